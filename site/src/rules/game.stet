@@ -1,0 +1,77 @@
+// One sketch, and where the player has put its glass.
+import ./advice { Advice, best_removal, taken_down }
+import ./geometry { Turn }
+import ./light { Piece, Pose }
+import ./sketch { Sketch, allowed }
+
+// The glass arrives askew, but never so far that its shape is hard to recognize.
+const first_turns: List<Turn> = [2, 21, 4, 22, 3, 19, 1, 20]
+
+// A piece that's dragged this close to where the painter had it, at the same turn, slips into
+// place.
+const settling_distance = 20
+
+pub type Game { pub readonly sketch: Sketch, pub readonly pieces: List<Piece> }
+  // The player always has just the glass that the sketch was made from.
+  claim @pieces.size == @sketch.pieces.size
+  claim every i in 0..@pieces.size { @pieces[i].glass == @sketch.pieces[i].glass }
+
+// Without a pose for every piece, the game begins with all the glass on the table.
+pub fn Game.new(sketch: Sketch, poses: [Pose] = []) -> Game {
+  pieces = List.filled_by(sketch.pieces.size, i => Piece {
+    glass: sketch.pieces[i].glass,
+    pose: if poses.size == sketch.pieces.size { allowed(poses[i]) } else { first_pose(i) },
+  })
+
+  Game { sketch, pieces }
+}
+
+fn first_pose(index: Int) -> Pose { Pose { turn: first_turns[index % first_turns.size] } }
+
+pub fn Game.poses(self) -> List<Pose> { @pieces.map(piece => piece.pose) }
+pub fn Game.hung_count(self) -> Int { @pieces.count(piece => piece.is_hung()) }
+pub fn Game.mismatch(self) -> Int { light.mismatch(@pieces, @sketch.spots) }
+pub fn Game.matched_count(self) -> Int { @sketch.spots.count(spot => spot.mismatch(@pieces) == 0) }
+pub fn Game.is_finished(self) -> Bool { @mismatch() == 0 }
+pub fn Game.advice(self) -> Advice? { best_removal(@pieces, @sketch.spots) }
+
+pub fn Game.set_pose(edit self, index: Int, pose: Pose) {
+  require 0 <= index < @pieces.size
+  claim @pieces[index].pose == allowed(pose)
+  claim every other in 0..@pieces.size { other == index or @pieces[other] == (old @pieces)[other] }
+
+  @pieces[index].pose = allowed(pose)
+}
+
+pub fn Game.take_down(edit self, index: Int) {
+  require 0 <= index < @pieces.size
+
+  // This is the move that the advice recommends, so it has to do what the advice promised.
+  claim if old @advice() is some(given) and given.index == index {
+    @mismatch() == given.mismatch_after and @mismatch() < old @mismatch()
+  }
+
+  @pieces = taken_down(@pieces, index)
+}
+
+// Where a piece comes to rest if it's let go in this pose.
+pub fn Game.settled(self, index: Int, pose: Pose) -> Pose {
+  painted = @sketch.pieces[index].pose
+  (some(place), some(home)) = (pose.place, painted.place) else return pose
+  if pose.turn == painted.turn and place.is_within(settling_distance, of: home) {
+    painted
+  } else {
+    pose
+  }
+}
+
+// The player can always finish, by hanging the glass as the painter did.
+pub proof fn every_sketch_can_be_finished(game: Game) {
+  require every i in 0..game.pieces.size {
+    game.pieces[i].pose == allowed(game.sketch.pieces[i].pose)
+  }
+
+  claim game.is_finished()
+
+  prove game.pieces == game.sketch.pieces
+}
