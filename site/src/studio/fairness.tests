@@ -1,0 +1,29 @@
+// What makes a sketch fair to play, whether it was drawn by hand or made up.
+import ../rules/game { Game }
+import ../rules/geometry { Point }
+import ../rules/sketch { Sketch }
+
+pub fn expect_fair(sketch: Sketch) {
+  // The advice names a piece, so no two may share a name.
+  expect Set.of(sketch.pieces.map(piece => piece.glass.name())).size == sketch.pieces.size
+  expect not Game(sketch).is_finished()
+
+  solved = Game(sketch, poses: sketch.pieces.map(piece => piece.pose))
+  expect solved.is_finished()
+  for index in 0..sketch.pieces.size {
+    if sketch.pieces[index].is_hung() { expect_needed_but_not_fussy(solved, index) }
+  }
+}
+
+fn expect_needed_but_not_fussy(solved: Game, index: Int) {
+  var game = copy solved
+  for (x, y) in [(6, 6), (-6, 6), (6, -6), (-6, -6)] {
+    var pose = solved.pieces[index].pose
+    pose.place = pose.place.map(place => place.plus(Point { x, y }))
+    game.set_pose(index, pose)
+    expect game.is_finished()
+  }
+
+  game.take_down(index)
+  expect not game.is_finished()
+}

@@ -1,0 +1,68 @@
+// Chooses which points of a picture become its marked spots.
+import ../rules/geometry { Point }
+import ../rules/light { Piece }
+import ../rules/sketch { hoop_radius }
+
+// A spot is about this far from every edge, at least, so that matching it takes no steady hand.
+const margin = 13
+const cells_each_way = hoop_radius / margin
+
+// Spots are at least this far apart, which leaves room for their numbers.
+const spacing = 50
+
+// A point, and the indexes of the pieces that cover it.
+pub data Site { at: Point, layers: List<Int> }
+
+// Returns at most `count` sites, from the top of the picture down.
+pub fn choose_sites(pieces: [Piece], count: Int) -> List<Site> {
+  var open = roomy_sites(pieces), chosen = List<Site>()
+  while chosen.size < count {
+    best = copy open.max_by(site => merit(site, chosen)) else break
+    open.retain(site => not site.at.is_within(spacing, of: best.at))
+    chosen.push(best)
+  }
+
+  chosen.sorted_by(site => (site.at.y, site.at.x))
+}
+
+// First every piece gets a spot, then each new overlap does, and otherwise the spots spread out.
+fn merit(site: Site, chosen: [Site]) -> (Bool, Bool, Int) {
+  has_new_piece = site.layers.any(index => not chosen.any(other => other.layers.has(index)))
+  is_new_overlap = not chosen.any(other => other.layers == site.layers)
+  room = chosen.map(other => other.at.minus(site.at).length_squared()).min() else 0
+  (has_new_piece, is_new_overlap, room)
+}
+
+// The points of a grid that are under glass, and under the same glass as their eight neighbors.
+fn roomy_sites(pieces: [Piece]) -> List<Site> {
+  layers = Map.of(grid(cells_each_way), at => (at, layers_at(pieces, at)))
+  neighbors = grid(1)
+  var sites = List<Site>()
+  for at, here in layers {
+    if not here.is_empty() and neighbors.all(step => layers.get(at.plus(step)) == here) {
+      sites.push(Site { at, layers: here })
+    }
+  }
+
+  sites
+}
+
+fn grid(each_way: Int) -> List<Point> {
+  var points = List<Point>()
+  for row in -each_way..=each_way {
+    for column in -each_way..=each_way {
+      points.push(Point { x: column * margin, y: row * margin })
+    }
+  }
+
+  points
+}
+
+fn layers_at(pieces: [Piece], point: Point) -> List<Int> {
+  var layers = List<Int>()
+  for index, piece in pieces {
+    if piece.covers(point) { layers.push(index) }
+  }
+
+  layers
+}
