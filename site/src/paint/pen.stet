@@ -54,3 +54,29 @@ pub fn paint_number(pen: Pen, number: Int, at: Vector, radius: F64) {
   pen.text_align = :center
   pen.fill_text("{number}", at.x, at.y + radius * 0.44, max_width: radius * 1.5)
 }
+
+// Fills the path with colors that are evenly spaced along a line.
+pub fn fill_blend(pen: Pen, from: Vector, to: Vector, colors: [Str]) {
+  blend = pen.create_linear_gradient(from.x, from.y, to.x, to.y)
+  for i, color in colors { blend.add_color_stop(F64(i) / F64(colors.size - 1), color) }
+  pen.fill_style = blend
+  pen.fill()
+}
+
+// This is further from the hoop than any screen shows.
+pub const far = 4000.0
+
+// Fills the room's whole width between two heights.
+pub fn fill_band(pen: Pen, top: F64, bottom: F64, colors: [Str]) {
+  pen.begin_path()
+  pen.rect(-far, top, 2.0 * far, bottom - top)
+  fill_blend(pen, Vector { y: top }, Vector { y: bottom }, colors)
+}
+
+// A canvas that isn't on the page, for a picture that's painted once and copied often.
+pub fn spare_canvas(width: Int, height: Int) -> HTMLCanvasElement {
+  canvas = document.create_element("canvas")
+  canvas.width = width
+  canvas.height = height
+  canvas
+}

@@ -1,0 +1,52 @@
+// Where things are in the room. Its origin is the middle of the hoop.
+import ./rules/geometry { Outline, fine }
+import ./vector { Vector }
+
+pub const sill_top = 300.0
+pub const table_top = 338.0
+
+// This much of the room always shows, and a canvas of another shape shows more.
+const least_width = 620.0
+const top = -330.0
+pub const bottom = 590.0
+
+// `scale` is the screen's pixels for each unit of the room, and `origin` is in those pixels.
+pub data Stage { scale: F64, origin: Vector }
+
+pub fn Stage.new(width: F64, height: F64) -> Stage {
+  scale = min(width / least_width, height / (bottom - top))
+  Stage { scale, origin: Vector { x: width / 2.0, y: (height - scale * (top + bottom)) / 2.0 } }
+}
+
+pub fn Stage.in_room(self, pixel: Vector) -> Vector { (pixel - @origin) / @scale }
+pub fn Stage.on_screen(self, point: Vector) -> Vector { point * @scale + @origin }
+
+// The part of the table where one loose piece lies.
+pub data Slot { middle: Vector, width: F64 }
+
+const slot_height = 116.0
+
+// The slots are in two rows, which spread out as far as the screen allows.
+pub fn Stage.slot(self, index: Int, count: Int) -> Slot {
+  in_back_row = count.ceil_div(2)
+  (row, column) = (index / in_back_row, index % in_back_row)
+  in_row = if row == 0 { in_back_row } else { count - in_back_row }
+  width = min(230.0, (2.0 * @origin.x / @scale - 24.0) / F64(in_back_row))
+  x = width * (F64(column) - F64(in_row - 1) / 2.0)
+  Slot { middle: Vector { x, y: table_top + 8.0 + slot_height * (F64(row) + 0.5) }, width }
+}
+
+pub fn Slot.has(self, point: Vector) -> Bool {
+  gap = point - @middle
+  gap.x.abs() <= @width / 2.0 and gap.y.abs() <= slot_height / 2.0
+}
+
+// How much a piece is shrunk to lie in this slot.
+pub fn Slot.scale_for(self, outline: Outline) -> F64 {
+  min(0.55, min(0.48 * @width, 78.0) / reach(outline))
+}
+
+// How far an outline goes from its middle.
+pub fn reach(outline: Outline) -> F64 {
+  F64(outline.points.map(point => point.length_squared()).max() else 0).sqrt() / F64(fine)
+}
