@@ -8,7 +8,7 @@
   --ink: #26383d;
 }
 
-body { background: var(--paper); color: var(--ink) }
+body, main { background: var(--paper); color: var(--ink) }
 
 main {
   display: grid;
@@ -30,6 +30,8 @@ h1 { flex: 1; margin: 0; font-size: 1.3rem; line-height: 1.1 }
 
 .scene { grid-area: scene; position: relative; background: #3a322e }
 #window { position: absolute; inset: 0; width: 100%; height: 100%; touch-action: none; user-select: none }
+#window.can-grab { cursor: grab }
+#window.grabbing { cursor: grabbing }
 
 /* The sketch, which is taped to the wall */
 
@@ -54,5 +56,5 @@ h1 { flex: 1; margin: 0; font-size: 1.3rem; line-height: 1.1 }
   rotate: -3deg;
 }
 
-.sketch h2 { margin: 0; font-size: 1.1rem; font-style: italic; font-weight: 400 }
+.sketch h2 { margin: 0; font: italic 1.15rem var(--font-heading) }
 .painting { display: block; width: 100%; height: auto }

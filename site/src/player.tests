@@ -1,5 +1,59 @@
 // What the page tests do and look at, in the hoop's own coordinates.
-import test_tabs { BrowserTab, TestColor, css }
+import test_tabs { BrowserTab, TestColor, css, open_tab, wait }
+import ./rules/sketch { Sketch }
+import ./stage { Stage }
+import ./studio/sketchbook { sketches }
+import ./vector { Vector }
+
+pub fn open_game() -> BrowserTab {
+  tab = open_tab("/")
+  tab.set_frame_rate(4)
+  tab
+}
+
+fn stage_in(tab: BrowserTab) -> Stage {
+  box = tab.bounding_box(css("#window"))
+  Stage(box.width, box.height)
+}
+
+pub fn at(x: Int, y: Int) -> Vector { Vector { x: F64(x), y: F64(y) } }
+pub fn pixel(tab: BrowserTab, point: Vector) -> Vector { stage_in(tab).on_screen(point) }
+
+// Where the piece of this name lies while it's on the table.
+pub fn slot_of(tab: BrowserTab, name: Str, sketch: Sketch = sketches[0]) -> Vector {
+  index = sketch.pieces.find_where(piece => piece.glass.name() == name) else panic("no such piece")
+  stage_in(tab).slot(index, sketch.pieces.size).middle
+}
+
+pub fn point(tab: BrowserTab, to: Vector) {
+  target = pixel(tab, to)
+  tab.point_at(css("#window"), target.x, target.y)
+}
+
+// Begins a drag, and leaves the button down.
+pub fn carry(tab: BrowserTab, from: Vector, to: Vector) {
+  point(tab, from)
+  tab.pointer_down()
+  point(tab, to)
+}
+
+pub fn drag(tab: BrowserTab, from: Vector, to: Vector) {
+  carry(tab, from, to)
+  tab.pointer_up()
+}
+
+pub fn hang(tab: BrowserTab, name: Str, to: Vector) { drag(tab, slot_of(tab, name), to) }
+
+pub fn hung_count(tab: BrowserTab) -> Int? {
+  tab.name_of(css("#window")).split(' ').list().filter_map(word => word.to_int()).first()
+}
+
+// Waits for the glass to come to rest, and then reads a pixel.
+pub fn color_in_room(tab: BrowserTab, spot: Vector) -> TestColor {
+  wait(1s)
+  target = pixel(tab, spot)
+  tab.color_at(css("#window"), target.x, target.y)
+}
 
 pub fn color_in_sketch(tab: BrowserTab, x: F64, y: F64) -> TestColor {
   width = tab.bounding_box(css(".painting")).width

@@ -1,7 +1,8 @@
 // The page's main canvas, which follows the size of its box and keeps a copy of the empty room.
 import browser
 import ../stage { Stage }
-import ./pen { Pen, pen_of, spare_canvas }
+import ./pebble { frost_pattern }
+import ./drawing { Pen, pen_of, spare_canvas }
 import ./room { paint_room }
 
 // A size in CSS pixels, and how many of the screen's own pixels are across each of those.
@@ -16,13 +17,20 @@ pub fn extent_of(canvas: HTMLCanvasElement) -> Extent {
   }
 }
 
-pub type Easel { pub readonly extent: Extent, pen: Pen, room: HTMLCanvasElement }
+pub type Easel {
+  pub readonly extent: Extent,
+  pub readonly frost: CanvasPattern,
+  pen: Pen,
+  room: HTMLCanvasElement,
+}
 
 pub fn Easel.new(canvas: HTMLCanvasElement) -> Easel {
   extent = extent_of(canvas)
   canvas.width = (extent.width * extent.pixel_ratio).ceil()
   canvas.height = (extent.height * extent.pixel_ratio).ceil()
-  easel = Easel { extent, pen: pen_of(canvas), room: spare_canvas(canvas.width, canvas.height) }
+  pen = pen_of(canvas)
+  room = spare_canvas(canvas.width, canvas.height)
+  easel = Easel { extent, frost: frost_pattern(pen), pen, room }
   paint_room(easel.aimed(pen_of(easel.room)))
   easel
 }

@@ -3,14 +3,13 @@ import browser
 import math { tau }
 import ../rules/sketch { hoop_radius }
 import ../vector { Vector }
-import ./pen { Pen, far, fill, stroke, trace_circle }
+import ./drawing { Pen, far, fill, stroke, trace_circle }
 
 const radius = F64(hoop_radius) + 8.0
 
 pub fn paint_hoop(pen: Pen) {
-  // The pane is pure white, so that the glass in front of it shows its true shade.
   trace_circle(pen, Vector {}, radius)
-  fill(pen, "white")
+  fill(pen, "rgb(255 254 250 / 0.8)")
   stroke(pen, "#5e4630", 12.0)
   for i, color in ["#8a6a47", "#b08d5f", "#cfae7c"] { paint_withy(pen, F64(i) * tau / 3.0, color) }
   paint_twine(pen)

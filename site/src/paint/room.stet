@@ -3,7 +3,7 @@ import browser
 import random { Rng }
 import ../stage { bottom, sill_top, table_top }
 import ../vector { Vector }
-import ./pen { Pen, apart, far, fill_band, fill_blend, stroke }
+import ./drawing { Pen, apart, far, fill_band, fill_blend, stroke }
 import ./seascape { paint_seascape }
 
 const window_edge = 420.0

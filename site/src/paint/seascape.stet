@@ -3,7 +3,7 @@ import browser
 import random { Rng }
 import ../stage { sill_top }
 import ../vector { Vector }
-import ./pen { Pen, apart, far, fill, fill_band, stroke, trace_circle }
+import ./drawing { Pen, apart, far, fill, fill_band, stroke, trace_circle }
 
 const horizon = 150.0
 

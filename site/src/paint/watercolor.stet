@@ -8,7 +8,9 @@ import ../rules/light { Spot }
 import ../rules/sketch { Sketch, hoop_radius }
 import ../vector { Vector }
 import ./color { color_of }
-import ./pen { Pen, apart, fill, ink, paint_number, pen_of, stroke, trace_circle, trace_outline }
+import ./drawing {
+  Pen, apart, fill, ink, paint_number, pen_of, stroke, trace_circle, trace_outline,
+}
 
 const paper_width = 590.0
 const pencil = "rgb(70 62 55 / 0.4)"

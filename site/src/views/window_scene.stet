@@ -1,21 +1,43 @@
 // The canvas on which the game is played.
 import browser
 import ../paint/easel { Easel, extent_of }
-import ../paint/hoop { paint_hoop }
+import ../paint/frame { paint_frame }
+import ../play
+import ../pointer
+import ../scene { Motion, Scene }
+
+live current = Scene { game: play.shown, grip: play.grip, hovered: pointer.hovered }
 
 pub view WindowScene() {
   <canvas
     id="window"
     role="img"
-    aria-label="A hoop in a window"
-    on.mount={await animate(element)}
+    aria-label="A hoop in a window, holding {play.game.hung_count()} of {play.game.pieces.size} pieces"
+    class.can-grab={pointer.hovered is not none}
+    class.grabbing={play.grip is not none}
+    on.pointerdown={pointer.press(event)}
+    on.pointermove={pointer.move(event)}
+    on.pointerup={pointer.lift(event)}
+    on.pointercancel={pointer.cancel(event)}
+    on.pointerleave={pointer.leave()}
+    on.mount={loop { await animate(element) }}
   ></canvas>
 }
 
+// Keeps the canvas up to date, and returns when its size changes.
 fn animate(canvas: HTMLCanvasElement) {
-  loop {
-    easel = Easel(canvas)
-    paint_hoop(easel.begin_frame())
-    while extent_of(canvas) == easel.extent { _ = await Window.next_frame() }
+  easel = Easel(canvas)
+  var painted = copy @current, motion = Motion.at_rest(@current, easel.stage())
+  paint_frame(easel, painted, motion)
+
+  var last_frame = await Window.next_frame()
+  while extent_of(canvas) == easel.extent {
+    now = await Window.next_frame()
+    next = motion.toward(Motion.at_rest(@current, easel.stage()), (now - last_frame) / 1000.0)
+    last_frame = now
+    if next == motion and @current == painted { continue }
+    motion = next
+    painted = @current
+    paint_frame(easel, painted, motion)
   }
 }

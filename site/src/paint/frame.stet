@@ -1,0 +1,55 @@
+// Paints one frame of the main canvas, from back to front.
+import browser
+import ../rules/light { Piece }
+import ../scene { Motion, Scene }
+import ../sprite { Sprite }
+import ../vector { Vector }
+import ./color { color_of }
+import ./easel { Easel }
+import ./hoop { paint_hoop }
+import ./pebble { paint_backlight, paint_glass }
+import ./drawing { Pen, apart, fill, stroke, trace_outline }
+
+pub fn paint_frame(easel: Easel, scene: Scene, motion: Motion) {
+  pen = easel.begin_frame()
+  pieces = scene.game.pieces
+  paint_hoop(pen)
+  for i, sprite in motion.sprites {
+    if not pieces[i].is_hung() { paint_underside(pen, pieces[i], sprite) }
+    at_sprite(pen, sprite, () => paint_backlight(pen, pieces[i].glass))
+  }
+
+  for i, sprite in motion.sprites {
+    at_sprite(pen, sprite, () => paint_glass(pen, pieces[i].glass, sprite.angle, easel.frost))
+  }
+
+  if scene.hovered is some(i) {
+    at_sprite(pen, motion.sprites[i], () => trace_outline(pen, pieces[i].glass.outline))
+    stroke(pen, "white", 2.5)
+  }
+}
+
+fn at_sprite(pen: Pen, sprite: Sprite, paint: fn()) {
+  apart(pen, () => {
+    pen.translate(sprite.at.x, sprite.at.y)
+    pen.scale(sprite.scale, sprite.scale * (1.0 - 0.25 * sprite.flatness))
+    pen.rotate(sprite.angle)
+    paint()
+  })
+}
+
+// A loose piece has a shadow, and an edge that shows how thick it is.
+fn paint_underside(pen: Pen, piece: Piece, sprite: Sprite) {
+  edge = 4.0 * F64(piece.glass.thickness.depth)
+  side = color_of(piece.glass.absorbs(), strength: 1.5)
+  for (drop, color) in [
+    (edge + 9.0, "rgb(0 0 0 / 0.12)"),
+    (edge + 4.0, "rgb(0 0 0 / 0.25)"),
+    (edge, side[..]),
+    (edge / 2.0, side[..]),
+  ] {
+    lowered = Sprite { ..sprite, at: sprite.at + Vector { y: drop } }
+    at_sprite(pen, lowered, () => trace_outline(pen, piece.glass.outline))
+    fill(pen, color)
+  }
+}
