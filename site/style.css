@@ -58,3 +58,25 @@ h1 { flex: 1; margin: 0; font-size: 1.3rem; line-height: 1.1 }
 
 .sketch h2 { margin: 0; font: italic 1.15rem var(--font-heading) }
 .painting { display: block; width: 100%; height: auto }
+
+/* The spots */
+
+.spots { grid-area: spots; overflow-y: auto; padding: 0 1rem 0.5rem }
+.spots table { font-size: 0.8rem }
+.spots :is(tr, th) { --row-background: var(--paper); background: var(--paper) }
+.spots :is(td, th) { height: auto; padding: 0.15rem 0.25rem; white-space: nowrap }
+.spots small { color: var(--muted-foreground) }
+
+.spot-number {
+  display: inline-block;
+  width: 1.15rem;
+  border-radius: 50%;
+  background: var(--ink);
+  color: white;
+  font-size: 0.65rem;
+  line-height: 1.15rem;
+  text-align: center;
+}
+
+.spot-number.matched { background: #23804f }
+.spots tr:has(.matched) { --row-background: #e2ecd8; background: #e2ecd8 }

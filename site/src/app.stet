@@ -1,5 +1,8 @@
+import widgets/tooltips
 import ./studio/sketchbook { sketches }
+import ./views/guidance { Guidance }
 import ./views/painting { Painting }
+import ./views/spot_table { SpotTable }
 import ./views/window_scene { WindowScene }
 
 view Page() {
@@ -9,6 +12,9 @@ view Page() {
       <Painting sketch={sketches[0]} shows_spots={true}/>
       <figcaption><h2>{sketches[0].title}</h2></figcaption>
     </figure>
+    <Guidance/>
     <div class="scene"><WindowScene/></div>
+    <SpotTable/>
+    <tooltips.Tooltips/>
   </main>
 }

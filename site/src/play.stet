@@ -9,6 +9,7 @@ pub var grip: Grip? = none
 
 // The game as it would be if the piece in hand were let go now.
 pub live shown = with_grip(@game, @grip)
+pub live advice = @shown.advice()
 
 fn with_grip(take moved: Game, held: Grip?) -> Game {
   if held is some(it) { moved.set_pose(it.index, it.pose) }
@@ -30,3 +31,9 @@ pub fn let_go() {
 }
 
 pub fn abandon_grip() { @grip = none }
+
+// The advice is about what's shown, so a piece that's still in hand is let go first.
+pub fn follow_advice() {
+  let_go()
+  if @game.advice() is some(given) { @game.take_down(given.index) }
+}

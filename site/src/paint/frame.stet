@@ -7,6 +7,7 @@ import ../vector { Vector }
 import ./color { color_of }
 import ./easel { Easel }
 import ./hoop { paint_hoop }
+import ./markers { paint_markers }
 import ./pebble { paint_backlight, paint_glass }
 import ./drawing { Pen, apart, fill, stroke, trace_outline }
 
@@ -23,10 +24,21 @@ pub fn paint_frame(easel: Easel, scene: Scene, motion: Motion) {
     at_sprite(pen, sprite, () => paint_glass(pen, pieces[i].glass, sprite.angle, easel.frost))
   }
 
-  if scene.hovered is some(i) {
-    at_sprite(pen, motion.sprites[i], () => trace_outline(pen, pieces[i].glass.outline))
-    stroke(pen, "white", 2.5)
+  if scene.hovered is some(i) { paint_halo(pen, pieces[i], motion.sprites[i], "white") }
+  if scene.advised is some(i) {
+    paint_halo(pen, pieces[i], motion.sprites[i], "#d8432a", dashes: [7.0, 8.0])
   }
+
+  paint_markers(pen, scene.game)
+}
+
+fn paint_halo(pen: Pen, piece: Piece, sprite: Sprite, color: Str, dashes: [F64] = []) {
+  at_sprite(pen, sprite, () => trace_outline(pen, piece.glass.outline))
+  apart(pen, () => {
+    stroke(pen, "rgb(255 255 255 / 0.85)", 5.0)
+    pen.set_line_dash(dashes)
+    stroke(pen, color, 2.5)
+  })
 }
 
 fn at_sprite(pen: Pen, sprite: Sprite, paint: fn()) {

@@ -6,7 +6,12 @@ import ../play
 import ../pointer
 import ../scene { Motion, Scene }
 
-live current = Scene { game: play.shown, grip: play.grip, hovered: pointer.hovered }
+live current = Scene {
+  game: play.shown,
+  grip: play.grip,
+  hovered: pointer.hovered,
+  advised: play.advice?.index,
+}
 
 pub view WindowScene() {
   <canvas

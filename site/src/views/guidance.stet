@@ -1,0 +1,35 @@
+// The mismatch, and what to do about it.
+import ../play
+
+pub view Guidance() {
+  live spot_count = play.shown.sketch.spots.size
+
+  <section class="guidance">
+    <p class="score">
+      <span>"Mismatch " <strong id="mismatch">"{play.shown.mismatch()}"</strong></span>
+      <span id="matched">"{play.shown.matched_count()} of {@spot_count} spots"</span>
+    </p>
+    <progress
+      aria-label="Spots matched"
+      max={@spot_count}
+      value={play.shown.matched_count()}
+    ></progress>
+    <div class="advice" tabindex="-1"><Advice/></div>
+  </section>
+}
+
+view Advice() {
+  <p id="advice" role="status">
+    if play.advice is some(advice) {
+      "Take down the " <strong>{play.shown.pieces[advice.index].glass.name()}</strong>
+      ", and the mismatch falls to {advice.mismatch_after}."
+    } else if play.shown.hung_count() == 0 {
+      "Drag glass into the hoop, and layer it until every ring is filled with its own color."
+    } else {
+      "No piece would be better taken down. Try moving, turning or adding one."
+    }
+  </p>
+  if play.advice is not none {
+    <button on.click={play.follow_advice()}>"Take it down"</button>
+  }
+}

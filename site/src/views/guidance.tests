@@ -1,0 +1,52 @@
+import test_tabs { css }
+import ../player { advice, at, carry, color_in_room, hang, is_about, mismatch, open_game, slot_of }
+
+with test_tabs
+
+test "the table of spots and the total follow the glass" {
+  tab = open_game()
+  expect mismatch(tab) == 158
+  hang(tab, "thin blue slab", at(-65, 208))
+  hang(tab, "thin brown pebble", at(0, -210))
+  hang(tab, "thin blue wedge", at(-130, -13))
+  expect tab.texts(css(".spots tbody tr")) == [
+    "1 Mainsail 2·2·2 2·5·11 Too dark 12",
+    "2 Sun 2·5·11 0·0·0 Too pale 18",
+    "3 Sun 4·7·13 0·0·0 Too pale 24",
+    "4 Jib 7·2·5 8·3·1 Wrong hue 6",
+    "5 Hull 4·10·22 0·0·0 Too pale 36",
+    "6 Hull 12·13·23 0·0·0 Too pale 48",
+    "7 Sea 8·3·1 8·3·1 Matched 0",
+  ]
+
+  expect mismatch(tab) == 144
+  expect tab.texts(css("#matched")) == ["1 of 7 spots"]
+}
+
+test "a ring has the color that its spot asks for, until the spot is matched" {
+  tab = open_game()
+  expect is_about(color_in_room(tab, at(156 - 11, -130)), 216, 168, 102, 0)
+  expect is_about(color_in_room(tab, at(156 + 25, -130 - 18)), 38, 56, 61, 0)
+  hang(tab, "thin brown pebble", at(156, -130))
+  expect is_about(color_in_room(tab, at(156 + 25, -130 - 18)), 216, 168, 102, 16)
+}
+
+test "the advice names the worst piece first, and keeps its promise each time" {
+  tab = open_game()
+  hang(tab, "thin brown pebble", at(0, -210))
+  hang(tab, "thick brown shard", at(-130, -13))
+  expect mismatch(tab) == 158 + (12 - 6) + (28 - 14)
+  expect advice(tab) == "Take down the thick brown shard, and the mismatch falls to 164."
+  tab.click("Take it down")
+  expect mismatch(tab) == 164
+  expect advice(tab) == "Take down the thin brown pebble, and the mismatch falls to 158."
+  tab.click("Take it down")
+  expect mismatch(tab) == 158 and not tab.is_visible("Take it down")
+}
+
+test "a piece that helps isn't named, and the figures follow it before it's let go" {
+  tab = open_game()
+  carry(tab, slot_of(tab, "thin brown pebble"), at(170, -130))
+  expect mismatch(tab) == 140
+  expect advice(tab).starts_with("No piece would be better taken down.")
+}
