@@ -23,6 +23,8 @@ main {
     / minmax(0, 1fr) clamp(23rem, 31vw, 30rem);
 }
 
+main button:not(.ghost, .primary, .plain, th *) { background: #fffdf7; box-shadow: inset 0 0 0 1px #bdb29b }
+
 main > header { grid-area: header; display: flex; align-items: center; padding: 0.6rem 0.75rem 0.6rem 1.25rem }
 h1 { flex: 1; margin: 0; font-size: 1.3rem; line-height: 1.1 }
 
@@ -62,7 +64,7 @@ h1 { flex: 1; margin: 0; font-size: 1.3rem; line-height: 1.1 }
 /* The spots */
 
 .spots { grid-area: spots; overflow-y: auto; padding: 0 1rem 0.5rem }
-.spots table { font-size: 0.8rem }
+.spots table { width: 100%; min-width: 0 !important; table-layout: auto; font-size: 0.8rem }
 .spots :is(tr, th) { --row-background: var(--paper); background: var(--paper) }
 .spots :is(td, th) { height: auto; padding: 0.15rem 0.25rem; white-space: nowrap }
 .spots small { color: var(--muted-foreground) }

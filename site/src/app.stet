@@ -3,6 +3,7 @@ import ./studio/sketchbook { sketches }
 import ./views/guidance { Guidance }
 import ./views/painting { Painting }
 import ./views/spot_table { SpotTable }
+import ./views/tools { Tools }
 import ./views/window_scene { WindowScene }
 
 view Page() {
@@ -14,6 +15,7 @@ view Page() {
     </figure>
     <Guidance/>
     <div class="scene"><WindowScene/></div>
+    <Tools/>
     <SpotTable/>
     <tooltips.Tooltips/>
   </main>

@@ -1,18 +1,36 @@
 // A gesture that's under way. It's kept apart from the game, so abandoning it changes nothing.
+import ./rules/geometry { Turn, radians, turned }
 import ./rules/light { Piece, Pose }
-import ./stage { Slot, Stage }
+import ./stage { Slot, Stage, knob_of }
 import ./vector { Vector }
 
+// A knob turns its piece by as much as the pointer has gone round the pivot since it was grasped.
+pub type Hold = body(offset: Vector) | knob(pivot: Vector, first_angle: F64, first_turn: Turn)
+
 // `pose` is where the piece is being held, which may be outside the hoop.
-pub data Grip { pointer: Int, index: Int, pose: Pose, offset: Vector }
+pub data Grip { pointer: Int, index: Int, pose: Pose, hold: Hold }
 
 // A hung piece stays put when it's grasped, and one on the table jumps into the hand.
-pub fn Grip.on_body(pointer: Int, index: Int, pose: Pose, at: Vector) -> Grip {
-  offset = pose.place.map(place => Vector.at(place) - at) else Vector {}
-  Grip { pointer, index, pose, offset }
+pub fn Hold.on_body(pose: Pose, at: Vector) -> Hold {
+  :body(pose.place.map(place => Vector.at(place) - at) else Vector {})
 }
 
-pub fn Grip.follow(edit self, at: Vector) { @pose.place = (at + @offset).rounded() }
+// Returns none unless the piece's knob is within `slack` of the pointer.
+pub fn Hold.on_knob(piece: Piece, at: Vector, slack: F64) -> Hold? {
+  pivot = Vector.at(try piece.pose.place)
+  if ((try knob_of(piece)) - at).length() > slack { return none }
+  :knob(pivot, (at - pivot).angle(), piece.pose.turn)
+}
+
+pub fn Grip.follow(edit self, at: Vector) {
+  match @hold {
+    :body(offset) => @pose.place = (at + offset).rounded()
+    :knob(pivot, first_angle, first_turn) => {
+      steps = ((at - pivot).angle() - first_angle) / radians(1)
+      @pose.turn = turned(first_turn, steps.round().to_int_clamped())
+    }
+  }
+}
 
 // The piece that someone means by pointing here. Glass is see-through, so that's the smallest one,
 // which would otherwise be out of reach wherever a larger one overlaps it.

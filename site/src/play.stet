@@ -1,22 +1,36 @@
 // The game that's being played, and every move that can be made in it.
 import ./grip { Grip }
 import ./rules/game { Game }
+import ./rules/geometry { Point, turned }
+import ./rules/light { Pose }
 import ./studio/sketchbook { sketches }
 import ./vector { Vector }
 
 pub var game = Game(sketches[0])
 pub var grip: Grip? = none
 
+// The piece that the buttons act on. If a piece is in hand, it's that one.
+pub var chosen: Int? = none
+
 // The game as it would be if the piece in hand were let go now.
 pub live shown = with_grip(@game, @grip)
 pub live advice = @shown.advice()
+pub live chosen_piece = @chosen.map(index => @shown.pieces[index])
 
 fn with_grip(take moved: Game, held: Grip?) -> Game {
   if held is some(it) { moved.set_pose(it.index, it.pose) }
   moved
 }
 
-pub fn grasp(held: Grip) { @grip = held }
+pub fn choose(index: Int?) {
+  abandon_grip()
+  @chosen = index
+}
+
+pub fn grasp(held: Grip) {
+  @chosen = held.index
+  @grip = held
+}
 
 pub fn drag_to(at: Vector) {
   if edit @grip is some(held) {
@@ -31,6 +45,27 @@ pub fn let_go() {
 }
 
 pub fn abandon_grip() { @grip = none }
+
+pub fn turn_chosen(steps: Int) {
+  index = @chosen else return
+  if edit @grip is some(held) {
+    held.pose = after_turning(index, held.pose, steps)
+  } else {
+    @game.set_pose(index, after_turning(index, @game.pieces[index].pose, steps))
+  }
+}
+
+fn after_turning(index: Int, pose: Pose, steps: Int) -> Pose {
+  @game.settled(index, Pose { ..pose, turn: turned(pose.turn, steps) })
+}
+
+// Hangs the chosen piece in the middle of the hoop, or takes it down if it's hanging.
+pub fn hang_or_take_down() {
+  piece = copy @chosen_piece else return
+  index = @chosen else return
+  abandon_grip()
+  @game.set_pose(index, Pose { ..piece.pose, place: if piece.is_hung() { none } else { Point {} } })
+}
 
 // The advice is about what's shown, so a piece that's still in hand is let go first.
 pub fn follow_advice() {

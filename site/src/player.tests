@@ -45,6 +45,7 @@ pub fn drag(tab: BrowserTab, from: Vector, to: Vector) {
 pub fn hang(tab: BrowserTab, name: Str, to: Vector) { drag(tab, slot_of(tab, name), to) }
 
 pub fn mismatch(tab: BrowserTab) -> Int? { tab.texts(css("#mismatch"))[0].to_int() }
+pub fn turn(tab: BrowserTab) -> Text { tab.texts(css("#turn"))[0] }
 pub fn advice(tab: BrowserTab) -> Text { tab.texts(css("#advice"))[0] }
 
 pub fn hung_count(tab: BrowserTab) -> Int? {

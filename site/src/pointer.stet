@@ -1,5 +1,5 @@
 // Turns the mouse or a finger on the canvas into moves.
-import ./grip { Grip, piece_at }
+import ./grip { Grip, Hold, piece_at }
 import ./play
 import ./stage { Stage }
 import ./vector { Vector }
@@ -7,32 +7,58 @@ import ./vector { Vector }
 // The piece that a press would pick up.
 pub var hovered: Int? = none
 
+// A trackpad sends many small turns of the wheel, which add up until they make one step.
+const wheel_step = 40.0
+var wheel_travel = 0.0
+
 fn stage_of(event: PointerEvent) -> Stage { Stage(event.width, event.height) }
 
 fn position(event: PointerEvent) -> Vector {
   stage_of(event).in_room(Vector { x: event.x, y: event.y })
 }
 
-fn piece_under(event: PointerEvent) -> Int? {
-  piece_at(play.game.pieces, stage_of(event), position(event))
-}
-
 fn has_grip(event: PointerEvent) -> Bool { play.grip?.pointer == event.id }
+
+// What a press here would take hold of. The chosen piece's knob comes before any glass.
+fn grip_for(event: PointerEvent) -> Grip? {
+  at = position(event)
+  if play.chosen is some(index) {
+    piece = play.game.pieces[index]
+    if Hold.on_knob(piece, at, if event.touch { 32.0 } else { 22.0 }) is some(hold) {
+      return Grip { pointer: event.id, index, pose: piece.pose, hold }
+    }
+  }
+
+  index = try piece_at(play.game.pieces, stage_of(event), at)
+  pose = play.game.pieces[index].pose
+  Grip { pointer: event.id, index, pose, hold: Hold.on_body(pose, at) }
+}
 
 pub fn press(event: PointerEvent) {
   // A second finger is ignored while the first is holding something.
   if event.button != 0 or play.grip is not none { return }
   @hovered = none
-  index = piece_under(event) else return
-  play.grasp(Grip.on_body(event.id, index, play.game.pieces[index].pose, position(event)))
+  if grip_for(event) is some(held) { play.grasp(held) } else { play.choose(none) }
 }
 
 pub fn move(event: PointerEvent) {
   if has_grip(event) {
     play.drag_to(position(event))
   } else if play.grip is none and not event.touch {
-    @hovered = piece_under(event)
+    @hovered = grip_for(event)?.index
   }
+}
+
+// The wheel turns the piece that it's over, or else the chosen one. With Ctrl, it zooms as usual.
+pub fn wheel(event: PointerEvent) {
+  if event.ctrl { return }
+  if @hovered is not none { play.choose(@hovered) }
+  if play.chosen is none { return }
+  event.prevent_default()
+  @wheel_travel += event.dy
+  if @wheel_travel.abs() < wheel_step { return }
+  play.turn_chosen(if @wheel_travel > 0.0 { 1 } else { -1 })
+  @wheel_travel = 0.0
 }
 
 pub fn lift(event: PointerEvent) {

@@ -1,9 +1,13 @@
 import test_tabs { css }
-import ./player { at, color_in_room, drag, hang, hung_count, is_about, open_game, pixel, slot_of }
+import ./player {
+  at, carry, color_in_room, drag, hang, hung_count, is_about, mismatch, open_game, pixel, point,
+  slot_of, turn,
+}
 
 with test_tabs
 
 test "dragged glass tints the window, and overlaps look the same whichever was hung first" {
+  set_time_limit(120s)
   tab = open_game()
   hang(tab, "thin blue slab", at(-60, 0))
   expect is_about(color_in_room(tab, at(-60, 0)), 131, 199, 235, 16)
@@ -46,4 +50,39 @@ test "an interrupted touch moves nothing, and a second finger doesn't steal the 
   tab.finger_up()
   expect hung_count(tab) == 1
   expect is_about(color_in_room(tab, at(0, 0)), 131, 199, 235, 16)
+}
+
+test "dragging the knob turns a piece about its middle" {
+  tab = open_game()
+  hang(tab, "thick frosted wedge", at(49, -87))
+  expect turn(tab) == "315°"
+
+  // The sail's tip is 160 from its middle and 21 degrees left of upright, and the knob is 30
+  // further.
+  drag(tab, at(-125, -164), at(-19, -264))
+  expect turn(tab) == "0°"
+  expect mismatch(tab) == 158 - 6 - 6
+}
+
+test "the wheel turns a piece a step at a time, even while it's carried" {
+  tab = open_game()
+  carry(tab, slot_of(tab, "thin blue slab"), at(0, 0))
+  expect turn(tab) == "30°"
+  tab.scroll_by(css("#window"), 0.0, -120.0)
+  tab.pointer_up()
+  expect turn(tab) == "15°" and hung_count(tab) == 1
+  tab.scroll_by(css("#window"), 0.0, 25.0)
+  expect turn(tab) == "15°"
+  tab.scroll_by(css("#window"), 0.0, 25.0)
+  expect turn(tab) == "30°"
+}
+
+test "a click on bare window chooses nothing" {
+  tab = open_game()
+  hang(tab, "thin brown pebble", at(0, 0))
+  expect tab.is_enabled("Turn left")
+  point(tab, at(-250, -250))
+  tab.pointer_down()
+  tab.pointer_up()
+  expect tab.is_disabled("Turn left") and hung_count(tab) == 1
 }

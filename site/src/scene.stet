@@ -5,7 +5,13 @@ import ./grip { Grip }
 import ./stage { Stage }
 import ./vector { Vector }
 
-pub data Scene { game: Game, grip: Grip? = none, hovered: Int? = none, advised: Int? = none }
+pub data Scene {
+  game: Game,
+  grip: Grip? = none,
+  chosen: Int? = none,
+  hovered: Int? = none,
+  advised: Int? = none,
+}
 
 // The part of the picture that lags behind the scene, so that nothing jumps.
 pub data Motion { sprites: List<Sprite> }

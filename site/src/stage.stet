@@ -1,5 +1,6 @@
 // Where things are in the room. Its origin is the middle of the hoop.
-import ./rules/geometry { Outline, fine }
+import ./rules/geometry { Outline, fine, radians }
+import ./rules/light { Piece }
 import ./vector { Vector }
 
 pub const sill_top = 300.0
@@ -43,10 +44,20 @@ pub fn Slot.has(self, point: Vector) -> Bool {
 
 // How much a piece is shrunk to lie in this slot.
 pub fn Slot.scale_for(self, outline: Outline) -> F64 {
-  min(0.55, min(0.48 * @width, 78.0) / reach(outline))
+  min(0.55, min(0.48 * @width, 78.0) / tip_of(outline).length())
 }
 
-// How far an outline goes from its middle.
-pub fn reach(outline: Outline) -> F64 {
-  F64(outline.points.map(point => point.length_squared()).max() else 0).sqrt() / F64(fine)
+// The knob that turns a hung piece is just beyond its tip, unless that's off the screen.
+pub fn knob_of(piece: Piece) -> Vector? {
+  tip = tip_of(piece.glass.outline)
+  arm = Vector.polar(tip.length() + 30.0, tip.angle() + radians(piece.pose.turn))
+  knob = Vector.at(try piece.pose.place) + arm
+  limit = least_width / 2.0 - 18.0
+  Vector { x: knob.x.clamp(-limit, limit), y: knob.y.clamp(top + 18.0, sill_top) }
+}
+
+// The point of an outline that's furthest from its middle.
+fn tip_of(outline: Outline) -> Vector {
+  tip = outline.points.max_by(point => point.length_squared()) else panic("an outline has points")
+  Vector.at(tip) / F64(fine)
 }

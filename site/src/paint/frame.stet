@@ -3,11 +3,12 @@ import browser
 import ../rules/light { Piece }
 import ../scene { Motion, Scene }
 import ../sprite { Sprite }
+import ../stage { knob_of }
 import ../vector { Vector }
 import ./color { color_of }
 import ./easel { Easel }
 import ./hoop { paint_hoop }
-import ./markers { paint_markers }
+import ./markers { paint_knob, paint_markers, teal }
 import ./pebble { paint_backlight, paint_glass }
 import ./drawing { Pen, apart, fill, stroke, trace_outline }
 
@@ -25,11 +26,13 @@ pub fn paint_frame(easel: Easel, scene: Scene, motion: Motion) {
   }
 
   if scene.hovered is some(i) { paint_halo(pen, pieces[i], motion.sprites[i], "white") }
+  if scene.chosen is some(i) { paint_halo(pen, pieces[i], motion.sprites[i], teal) }
   if scene.advised is some(i) {
     paint_halo(pen, pieces[i], motion.sprites[i], "#d8432a", dashes: [7.0, 8.0])
   }
 
   paint_markers(pen, scene.game)
+  if scene.chosen is some(i) and knob_of(pieces[i]) is some(knob) { paint_knob(pen, knob) }
 }
 
 fn paint_halo(pen: Pen, piece: Piece, sprite: Sprite, color: Str, dashes: [F64] = []) {

@@ -1,9 +1,11 @@
-// The sketch's spots, as they show in the hoop.
+// What's drawn over the glass: the sketch's spots, and the knob that turns a piece.
 import browser
 import ../rules/game { Game }
 import ../vector { Vector }
 import ./color { color_of }
-import ./drawing { Pen, ink, paint_number, stroke, trace_circle }
+import ./drawing { Pen, fill, ink, paint_number, stroke, trace_circle }
+
+pub const teal = "#17707a"
 
 // Each ring has the shade that its spot asks for, and the shade that it has shows in the middle.
 pub fn paint_markers(pen: Pen, game: Game) {
@@ -22,11 +24,24 @@ pub fn paint_markers(pen: Pen, game: Game) {
 }
 
 fn paint_tick(pen: Pen, middle: Vector) {
-  pen.begin_path()
-  for (x, y) in [(-7.0, -5.0), (0.0, 2.0), (11.0, -12.0)] {
-    pen.line_to(middle.x + x, middle.y + y)
-  }
-
+  trace_line(pen, middle, [(-7.0, -5.0), (0.0, 2.0), (11.0, -12.0)])
   stroke(pen, ink, 7.0)
   stroke(pen, "white", 4.0)
+}
+
+// A disc with an arrow that goes round it.
+pub fn paint_knob(pen: Pen, middle: Vector) {
+  trace_circle(pen, middle, 17.0)
+  fill(pen, teal)
+  stroke(pen, "white", 2.0)
+  pen.begin_path()
+  pen.arc(middle.x, middle.y, 8.0, 0.6, 5.8)
+  stroke(pen, "white", 2.4)
+  trace_line(pen, middle, [(8.0, -9.0), (8.0, -3.0), (2.0, -3.0)])
+  stroke(pen, "white", 2.4)
+}
+
+fn trace_line(pen: Pen, origin: Vector, offsets: [(F64, F64)]) {
+  pen.begin_path()
+  for (x, y) in offsets { pen.line_to(origin.x + x, origin.y + y) }
 }

@@ -5,7 +5,7 @@ import ./swatch { Swatch }
 
 pub view SpotTable() {
   live columns = [
-    data_table.column("number", "Spot"),
+    data_table.column("name", "Spot", sortable: false),
     data_table.column("asks", "Asks for", sortable: false, has_data: false),
     data_table.column("has", "Has", sortable: false, has_data: false),
     data_table.column("off_by", "Off by", numeric: true),
@@ -17,7 +17,7 @@ pub view SpotTable() {
     <data_table.Table table={@table} label="Spots" cards={false}>
       view cell(row, field) {
         match field {
-          "number" => <span>
+          "name" => <span>
             <b class="spot-number" class.matched={row.off_by == 0}>"{row.number}"</b>" {row.name}"
           </span>
           "asks" => <Swatch shade={row.wanted}/>

@@ -9,6 +9,7 @@ import ../scene { Motion, Scene }
 live current = Scene {
   game: play.shown,
   grip: play.grip,
+  chosen: play.chosen,
   hovered: pointer.hovered,
   advised: play.advice?.index,
 }
@@ -25,6 +26,7 @@ pub view WindowScene() {
     on.pointerup={pointer.lift(event)}
     on.pointercancel={pointer.cancel(event)}
     on.pointerleave={pointer.leave()}
+    on.wheel={pointer.wheel(event)}
     on.mount={loop { await animate(element) }}
   ></canvas>
 }
