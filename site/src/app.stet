@@ -1,3 +1,4 @@
+import widgets/toasts
 import widgets/tooltips
 import ./studio/sketchbook { sketches }
 import ./views/guidance { Guidance }
@@ -17,6 +18,7 @@ view Page() {
     <div class="scene"><WindowScene/></div>
     <Tools/>
     <SpotTable/>
+    <toasts.ToastList/>
     <tooltips.Tooltips/>
   </main>
 }

@@ -1,4 +1,5 @@
 // A gesture that's under way. It's kept apart from the game, so abandoning it changes nothing.
+import ./rules/game { Game }
 import ./rules/geometry { Turn, radians, turned }
 import ./rules/light { Piece, Pose }
 import ./stage { Slot, Stage, knob_of }
@@ -34,10 +35,12 @@ pub fn Grip.follow(edit self, at: Vector) {
 
 // The piece that someone means by pointing here. Glass is see-through, so that's the smallest one,
 // which would otherwise be out of reach wherever a larger one overlaps it.
-pub fn piece_at(pieces: [Piece], stage: Stage, at: Vector) -> Int? {
+pub fn piece_at(game: Game, stage: Stage, at: Vector) -> Int? {
+  pieces = game.pieces
+  is_cleared = game.is_finished()
   List
     .filled_by(pieces.size, index => index)
-    .filter(index => is_under(pieces[index], stage.slot(index, pieces.size), at))
+    .filter(index => is_under(pieces[index], stage.slot_for(pieces, index, is_cleared), at))
     .min_by(index => pieces[index].glass.outline.area())
 }
 

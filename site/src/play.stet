@@ -17,6 +17,17 @@ pub live shown = with_grip(@game, @grip)
 pub live advice = @shown.advice()
 pub live chosen_piece = @chosen.map(index => @shown.pieces[index])
 
+// The sun doesn't come out for a piece that's only passing through the right place.
+pub live is_finished = @game.is_finished() and @shown.is_finished()
+
+// Every move goes through here.
+fn make_move(change: fn(edit Game)) {
+  was_finished = @game.is_finished()
+  abandon_grip()
+  change(edit @game)
+  if @game.is_finished() and not was_finished { @chosen = none }
+}
+
 fn with_grip(take moved: Game, held: Grip?) -> Game {
   if held is some(it) { moved.set_pose(it.index, it.pose) }
   moved
@@ -40,8 +51,8 @@ pub fn drag_to(at: Vector) {
 }
 
 pub fn let_go() {
-  @game = @shown
-  @grip = none
+  held = copy @grip else return
+  make_move(it => it.set_pose(held.index, held.pose))
 }
 
 pub fn abandon_grip() { @grip = none }
@@ -51,7 +62,8 @@ pub fn turn_chosen(steps: Int) {
   if edit @grip is some(held) {
     held.pose = after_turning(index, held.pose, steps)
   } else {
-    @game.set_pose(index, after_turning(index, @game.pieces[index].pose, steps))
+    pose = after_turning(index, @game.pieces[index].pose, steps)
+    make_move(it => it.set_pose(index, pose))
   }
 }
 
@@ -63,12 +75,12 @@ fn after_turning(index: Int, pose: Pose, steps: Int) -> Pose {
 pub fn hang_or_take_down() {
   piece = copy @chosen_piece else return
   index = @chosen else return
-  abandon_grip()
-  @game.set_pose(index, Pose { ..piece.pose, place: if piece.is_hung() { none } else { Point {} } })
+  pose = Pose { ..piece.pose, place: if piece.is_hung() { none } else { Point {} } }
+  make_move(it => it.set_pose(index, pose))
 }
 
 // The advice is about what's shown, so a piece that's still in hand is let go first.
 pub fn follow_advice() {
   let_go()
-  if @game.advice() is some(given) { @game.take_down(given.index) }
+  if @game.advice() is some(given) { make_move(it => it.take_down(given.index)) }
 }

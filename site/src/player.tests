@@ -44,6 +44,17 @@ pub fn drag(tab: BrowserTab, from: Vector, to: Vector) {
 
 pub fn hang(tab: BrowserTab, name: Str, to: Vector) { drag(tab, slot_of(tab, name), to) }
 
+// Turns each piece of the picture upright, and drags it to where the painter had it.
+pub fn finish(tab: BrowserTab, sketch: Sketch = sketches[0]) {
+  for piece in sketch.pieces {
+    place = piece.pose.place else continue
+    tab.type("Piece", piece.glass.name())
+    button = if turn(tab).char_count() > 3 { "Turn right" } else { "Turn left" }
+    while turn(tab) != "0°" { tab.click(button) }
+    drag(tab, slot_of(tab, piece.glass.name(), sketch: sketch), Vector.at(place))
+  }
+}
+
 pub fn mismatch(tab: BrowserTab) -> Int? { tab.texts(css("#mismatch"))[0].to_int() }
 pub fn turn(tab: BrowserTab) -> Text { tab.texts(css("#turn"))[0] }
 pub fn advice(tab: BrowserTab) -> Text { tab.texts(css("#advice"))[0] }

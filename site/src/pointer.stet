@@ -29,7 +29,7 @@ fn grip_for(event: PointerEvent) -> Grip? {
     }
   }
 
-  index = try piece_at(play.game.pieces, stage_of(event), at)
+  index = try piece_at(play.game, stage_of(event), at)
   pose = play.game.pieces[index].pose
   Grip { pointer: event.id, index, pose, hold: Hold.on_body(pose, at) }
 }

@@ -22,17 +22,38 @@ pub fn Stage.new(width: F64, height: F64) -> Stage {
 pub fn Stage.in_room(self, pixel: Vector) -> Vector { (pixel - @origin) / @scale }
 pub fn Stage.on_screen(self, point: Vector) -> Vector { point * @scale + @origin }
 
-// The part of the table where one loose piece lies.
+fn Stage.width(self) -> F64 { 2.0 * @origin.x / @scale }
+
+// Where the light through a point of the hoop lands on the table. The top lands furthest from the
+// window, so the picture is upside down, and it spreads as it comes nearer.
+pub fn Stage.thrown(self, point: Vector, sway: F64) -> Vector {
+  depth = 0.5 - point.y / 560.0
+  spread = min(1.2, @width() / 780.0) * (1.0 + 0.55 * depth)
+  Vector {
+    x: (point.x + 2.0 * sway) * spread + 90.0 * (depth - 0.55),
+    y: table_top + 8.0 + 236.0 * depth * (0.85 + 0.15 * depth),
+  }
+}
+
+// The place where one loose piece lies.
 pub data Slot { middle: Vector, width: F64 }
 
 const slot_height = 116.0
 
-// The slots are in two rows, which spread out as far as the screen allows.
+// Once the table is cleared for the light, the pieces that are left over lie on the sill.
+pub fn Stage.slot_for(self, pieces: [Piece], index: Int, is_cleared: Bool) -> Slot {
+  if not is_cleared { return @slot(index, pieces.size) }
+  rank = pieces[..index].count(piece => not piece.is_hung())
+  side = if rank % 2 == 0 { 1.0 } else { -1.0 }
+  Slot { middle: Vector { x: side * (260.0 - 80.0 * F64(rank / 2)), y: sill_top }, width: 76.0 }
+}
+
+// The table's slots are in two rows, which spread out as far as the screen allows.
 pub fn Stage.slot(self, index: Int, count: Int) -> Slot {
   in_back_row = count.ceil_div(2)
   (row, column) = (index / in_back_row, index % in_back_row)
   in_row = if row == 0 { in_back_row } else { count - in_back_row }
-  width = min(230.0, (2.0 * @origin.x / @scale - 24.0) / F64(in_back_row))
+  width = min(230.0, (@width() - 24.0) / F64(in_back_row))
   x = width * (F64(column) - F64(in_row - 1) / 2.0)
   Slot { middle: Vector { x, y: table_top + 8.0 + slot_height * (F64(row) + 0.5) }, width }
 }

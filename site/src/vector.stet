@@ -12,6 +12,7 @@ pub fn Vector.polar(length: F64, angle: F64) -> Vector {
 
 pub fn Vector.length(self) -> F64 { @x.hypot(@y) }
 pub fn Vector.angle(self) -> F64 { @y.atan2(@x) }
+pub fn Vector.rotated(self, angle: F64) -> Vector { Vector.polar(@length(), @angle() + angle) }
 pub fn Vector.toward(self, other: Vector, share: F64) -> Vector { self + (other - self) * share }
 
 pub fn Vector.rounded(self) -> Point {

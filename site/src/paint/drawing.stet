@@ -28,6 +28,12 @@ pub fn trace_outline(pen: Pen, outline: Outline) {
   pen.close_path()
 }
 
+pub fn trace_polygon(pen: Pen, points: [Vector]) {
+  pen.begin_path()
+  for point in points { pen.line_to(point.x, point.y) }
+  pen.close_path()
+}
+
 pub fn trace_circle(pen: Pen, middle: Vector, radius: F64) {
   pen.begin_path()
   pen.arc(middle.x, middle.y, radius, 0, tau)

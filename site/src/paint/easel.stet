@@ -4,6 +4,7 @@ import ../stage { Stage }
 import ./pebble { frost_pattern }
 import ./drawing { Pen, pen_of, spare_canvas }
 import ./room { paint_room }
+import ./sunlight { pool_canvas }
 
 // A size in CSS pixels, and how many of the screen's own pixels are across each of those.
 pub data Extent { width: F64, height: F64, pixel_ratio: F64 }
@@ -20,6 +21,7 @@ pub fn extent_of(canvas: HTMLCanvasElement) -> Extent {
 pub type Easel {
   pub readonly extent: Extent,
   pub readonly frost: CanvasPattern,
+  pub readonly pool: HTMLCanvasElement,
   pen: Pen,
   room: HTMLCanvasElement,
 }
@@ -30,7 +32,7 @@ pub fn Easel.new(canvas: HTMLCanvasElement) -> Easel {
   canvas.height = (extent.height * extent.pixel_ratio).ceil()
   pen = pen_of(canvas)
   room = spare_canvas(canvas.width, canvas.height)
-  easel = Easel { extent, frost: frost_pattern(pen), pen, room }
+  easel = Easel { extent, frost: frost_pattern(pen), pool: pool_canvas(), pen, room }
   paint_room(easel.aimed(pen_of(easel.room)))
   easel
 }

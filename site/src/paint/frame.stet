@@ -10,29 +10,57 @@ import ./easel { Easel }
 import ./hoop { paint_hoop }
 import ./markers { paint_knob, paint_markers, teal }
 import ./pebble { paint_backlight, paint_glass }
+import ./sunlight { paint_glow, paint_motes, paint_thrown_light }
 import ./drawing { Pen, apart, fill, stroke, trace_outline }
 
 pub fn paint_frame(easel: Easel, scene: Scene, motion: Motion) {
   pen = easel.begin_frame()
   pieces = scene.game.pieces
-  paint_hoop(pen)
-  for i, sprite in motion.sprites {
+  faded(pen, motion.sunshine, () => paint_glow(pen))
+  faded(
+    pen,
+    motion.sunshine,
+    () => paint_thrown_light(pen, easel.pool, pieces, easel.stage(), motion.sway()),
+  )
+  faded(pen, motion.breeze(), () => paint_motes(pen, motion.sunny_seconds))
+  apart(pen, () => {
+    pen.translate(motion.sway(), 0)
+    paint_hoop(pen)
+  })
+
+  sprites = motion.swayed_sprites()
+  paint_pieces(pen, pieces, sprites, easel.frost)
+  paint_halos(pen, scene, sprites)
+  faded(pen, 1.0 - motion.sunshine, () => paint_markers(pen, scene.game))
+  if scene.chosen is some(i) and knob_of(pieces[i]) is some(knob) { paint_knob(pen, knob) }
+}
+
+fn faded(pen: Pen, opacity: F64, paint: fn()) {
+  if opacity <= 0.0 { return }
+  apart(pen, () => {
+    pen.global_alpha = opacity
+    paint()
+  })
+}
+
+fn paint_pieces(pen: Pen, pieces: [Piece], sprites: [Sprite], frost: CanvasPattern) {
+  for i, sprite in sprites {
     if not pieces[i].is_hung() { paint_underside(pen, pieces[i], sprite) }
     at_sprite(pen, sprite, () => paint_backlight(pen, pieces[i].glass))
   }
 
-  for i, sprite in motion.sprites {
-    at_sprite(pen, sprite, () => paint_glass(pen, pieces[i].glass, sprite.angle, easel.frost))
+  for i, sprite in sprites {
+    at_sprite(pen, sprite, () => paint_glass(pen, pieces[i].glass, sprite.angle, frost))
   }
+}
 
-  if scene.hovered is some(i) { paint_halo(pen, pieces[i], motion.sprites[i], "white") }
-  if scene.chosen is some(i) { paint_halo(pen, pieces[i], motion.sprites[i], teal) }
+fn paint_halos(pen: Pen, scene: Scene, sprites: [Sprite]) {
+  pieces = scene.game.pieces
+  if scene.hovered is some(i) { paint_halo(pen, pieces[i], sprites[i], "#9cc5c9") }
+  if scene.chosen is some(i) { paint_halo(pen, pieces[i], sprites[i], teal) }
   if scene.advised is some(i) {
-    paint_halo(pen, pieces[i], motion.sprites[i], "#d8432a", dashes: [7.0, 8.0])
+    paint_halo(pen, pieces[i], sprites[i], "#d8432a", dashes: [7.0, 8.0])
   }
-
-  paint_markers(pen, scene.game)
-  if scene.chosen is some(i) and knob_of(pieces[i]) is some(knob) { paint_knob(pen, knob) }
 }
 
 fn paint_halo(pen: Pen, piece: Piece, sprite: Sprite, color: Str, dashes: [F64] = []) {

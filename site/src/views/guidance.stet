@@ -1,5 +1,6 @@
 // The mismatch, and what to do about it.
 import ../play
+import ./finish { FinishButtons }
 
 pub view Guidance() {
   live spot_count = play.shown.sketch.spots.size
@@ -20,7 +21,11 @@ pub view Guidance() {
 
 view Advice() {
   <p id="advice" role="status">
-    if play.advice is some(advice) {
+    if play.is_finished {
+      "Every spot matches, and the sun is out."
+    } else if play.shown.is_finished() {
+      "That's it. Let go!"
+    } else if play.advice is some(advice) {
       "Take down the " <strong>{play.shown.pieces[advice.index].glass.name()}</strong>
       ", and the mismatch falls to {advice.mismatch_after}."
     } else if play.shown.hung_count() == 0 {
@@ -29,7 +34,9 @@ view Advice() {
       "No piece would be better taken down. Try moving, turning or adding one."
     }
   </p>
-  if play.advice is not none {
+  if play.is_finished {
+    <FinishButtons/>
+  } else if play.advice is not none {
     <button on.click={play.follow_advice()}>"Take it down"</button>
   }
 }

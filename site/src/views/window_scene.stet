@@ -12,6 +12,7 @@ live current = Scene {
   chosen: play.chosen,
   hovered: pointer.hovered,
   advised: play.advice?.index,
+  is_finished: play.is_finished,
 }
 
 pub view WindowScene() {
@@ -40,7 +41,9 @@ fn animate(canvas: HTMLCanvasElement) {
   var last_frame = await Window.next_frame()
   while extent_of(canvas) == easel.extent {
     now = await Window.next_frame()
-    next = motion.toward(Motion.at_rest(@current, easel.stage()), (now - last_frame) / 1000.0)
+    goal = Motion.at_rest(@current, easel.stage())
+    jumps = Window.matches_media("(prefers-reduced-motion: reduce)")
+    next = if jumps { goal } else { motion.toward(goal, (now - last_frame) / 1000.0) }
     last_frame = now
     if next == motion and @current == painted { continue }
     motion = next

@@ -1,0 +1,21 @@
+// What's offered once every spot matches.
+import browser
+import icons { Icon }
+import widgets/toasts
+import ../play
+import ./tools { IconButton }
+
+pub view FinishButtons() {
+  <IconButton label="Save a picture" on.click={await save_picture()}>
+    <Icon name={icons.download}/>
+  </IconButton>
+}
+
+fn save_picture() {
+  name = "{play.game.sketch.title}.png"
+  if await document.element("canvas#window").blob("image/png") is some(picture) {
+    Files.download(File([picture], name))
+  } else {
+    toasts.show("This browser couldn't make the picture.", kind: :error)
+  }
+}
