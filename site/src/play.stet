@@ -1,12 +1,15 @@
 // The game that's being played, and every move that can be made in it.
+import extra/undo
 import ./grip { Grip }
 import ./rules/game { Game }
 import ./rules/geometry { Point, turned }
 import ./rules/light { Pose }
+import ./rules/sketch { is_in_hoop }
 import ./studio/sketchbook { sketches }
 import ./vector { Vector }
 
 pub var game = Game(sketches[0])
+pub var history = undo.History<List<Pose>>.new()
 pub var grip: Grip? = none
 
 // The piece that the buttons act on. If a piece is in hand, it's that one.
@@ -20,14 +23,6 @@ pub live chosen_piece = @chosen.map(index => @shown.pieces[index])
 // The sun doesn't come out for a piece that's only passing through the right place.
 pub live is_finished = @game.is_finished() and @shown.is_finished()
 
-// Every move goes through here.
-fn make_move(change: fn(edit Game)) {
-  was_finished = @game.is_finished()
-  abandon_grip()
-  change(edit @game)
-  if @game.is_finished() and not was_finished { @chosen = none }
-}
-
 fn with_grip(take moved: Game, held: Grip?) -> Game {
   if held is some(it) { moved.set_pose(it.index, it.pose) }
   moved
@@ -36,6 +31,11 @@ fn with_grip(take moved: Game, held: Grip?) -> Game {
 pub fn choose(index: Int?) {
   abandon_grip()
   @chosen = index
+}
+
+pub fn choose_neighbor(step: Int) {
+  from = @chosen else (if step > 0 { -1 } else { 0 })
+  choose((from + step).floor_mod(@game.pieces.size))
 }
 
 pub fn grasp(held: Grip) {
@@ -83,4 +83,40 @@ pub fn hang_or_take_down() {
 pub fn follow_advice() {
   let_go()
   if @game.advice() is some(given) { make_move(it => it.take_down(given.index)) }
+}
+
+// A loose piece goes to the middle of the hoop, and a hung one stops at its rim.
+pub fn nudge_chosen(step: Point) {
+  index = @chosen else return
+  if @grip is not none { return }
+  pose = copy @game.pieces[index].pose
+  place = pose.place?.plus(step) else Point {}
+  if is_in_hoop(place) { make_move(it => it.set_pose(index, Pose { ..pose, place })) }
+}
+
+pub fn start_over() { make_move(it => it = Game(it.sketch)) }
+
+// Every move goes through here. One that changes nothing leaves nothing to undo.
+fn make_move(change: fn(edit Game)) {
+  abandon_grip()
+  before = copy @game
+  change(edit @game)
+  if @game == before { return }
+  @history.record(before.poses())
+  if @game.is_finished() and not before.is_finished() { @chosen = none }
+}
+
+pub fn undo_move() {
+  var poses = @game.poses()
+  if @history.undo(edit poses) { restore(poses) }
+}
+
+pub fn redo_move() {
+  var poses = @game.poses()
+  if @history.redo(edit poses) { restore(poses) }
+}
+
+fn restore(poses: [Pose]) {
+  abandon_grip()
+  @game = Game(@game.sketch, poses: poses)
 }

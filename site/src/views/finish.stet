@@ -3,7 +3,7 @@ import browser
 import icons { Icon }
 import widgets/toasts
 import ../play
-import ./tools { IconButton }
+import ./controls { IconButton }
 
 pub view FinishButtons() {
   <IconButton label="Save a picture" on.click={await save_picture()}>

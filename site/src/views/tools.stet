@@ -2,26 +2,14 @@
 import icons { Icon }
 import ../play
 import ../rules/geometry { turns_in_circle }
+import ./controls { IconButton }
 import ./swatch { Swatch }
 
 pub view Tools() {
-  live has_no_piece = play.chosen is none
-  live degrees = (play.chosen_piece?.pose.turn else 0) * 360 / turns_in_circle
-
   <section class="tools" aria-label="Tools">
     <div class="picker"><PiecePicker/></div>
-    <div>
-      <IconButton label="Turn left" disabled={@has_no_piece} on.click={play.turn_chosen(-1)}>
-        <Icon name={icons.rotate_ccw}/>
-      </IconButton>
-      <span id="turn" class.muted={@has_no_piece}>"{@degrees}°"</span>
-      <IconButton label="Turn right" disabled={@has_no_piece} on.click={play.turn_chosen(1)}>
-        <Icon name={icons.rotate_cw}/>
-      </IconButton>
-      <button class="hang" disabled={@has_no_piece} on.click={play.hang_or_take_down()}>
-        if play.chosen_piece?.is_hung() == true { "Put back" } else { "Hang" }
-      </button>
-    </div>
+    <div><PieceButtons/></div>
+    <div><HistoryButtons/></div>
   </section>
 }
 
@@ -43,6 +31,34 @@ view PiecePicker() {
   }
 }
 
-pub view IconButton(label: Str, children: view(), ...button) {
-  <button class="ghost icon" aria-label={label} data-tip={label} ...>children()</button>
+view PieceButtons() {
+  live has_no_piece = play.chosen is none
+  live degrees = (play.chosen_piece?.pose.turn else 0) * 360 / turns_in_circle
+
+  <IconButton label="Turn left" disabled={@has_no_piece} on.click={play.turn_chosen(-1)}>
+    <Icon name={icons.rotate_ccw}/>
+  </IconButton>
+  <span id="turn" class.muted={@has_no_piece}>"{@degrees}°"</span>
+  <IconButton label="Turn right" disabled={@has_no_piece} on.click={play.turn_chosen(1)}>
+    <Icon name={icons.rotate_cw}/>
+  </IconButton>
+  <button class="hang" disabled={@has_no_piece} on.click={play.hang_or_take_down()}>
+    if play.chosen_piece?.is_hung() == true { "Put back" } else { "Hang" }
+  </button>
+}
+
+view HistoryButtons() {
+  <IconButton label="Undo" disabled={not play.history.can_undo()} on.click={play.undo_move()}>
+    <Icon name={icons.undo_2}/>
+  </IconButton>
+  <IconButton label="Redo" disabled={not play.history.can_redo()} on.click={play.redo_move()}>
+    <Icon name={icons.redo_2}/>
+  </IconButton>
+  <IconButton
+    label="Start over"
+    disabled={play.game.hung_count() == 0}
+    on.click={play.start_over()}
+  >
+    <Icon name={icons.eraser}/>
+  </IconButton>
 }
