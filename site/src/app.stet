@@ -1,10 +1,10 @@
 import widgets/toasts
 import widgets/tooltips
 import ./keyboard
-import ./studio/sketchbook { sketches }
+import ./play
 import ./views/guidance { Guidance }
 import ./views/masthead { Masthead }
-import ./views/painting { Painting }
+import ./views/painting { PinnedSketch }
 import ./views/spot_table { SpotTable }
 import ./views/tools { Tools }
 import ./views/window_scene { WindowScene }
@@ -12,10 +12,7 @@ import ./views/window_scene { WindowScene }
 view Page() {
   <main class="light" on.keydown={keyboard.press(event)}>
     <Masthead/>
-    <figure class="sketch">
-      <Painting sketch={sketches[0]} shows_spots={true}/>
-      <figcaption><h2>{sketches[0].title}</h2></figcaption>
-    </figure>
+    <PinnedSketch sketch={play.game.sketch}/>
     <Guidance/>
     <div class="scene"><WindowScene/></div>
     <Tools/>

@@ -5,15 +5,20 @@ import ./rules/game { Game }
 import ./rules/geometry { Point, turned }
 import ./rules/light { Pose }
 import ./rules/sketch { is_in_hoop }
-import ./studio/sketchbook { sketches }
+import ./shelf
+import ./studio/sketchbook { PageNumber }
 import ./vector { Vector }
 
-pub var game = Game(sketches[0])
+pub var page = shelf.open_page()
+pub var game = shelf.game_on(shelf.open_page())
 pub var history = undo.History<List<Pose>>.new()
 pub var grip: Grip? = none
 
 // The piece that the buttons act on. If a piece is in hand, it's that one.
 pub var chosen: Int? = none
+
+// The piece that a press would pick up.
+pub var hovered: Int? = none
 
 // The game as it would be if the piece in hand were let go now.
 pub live shown = with_grip(@game, @grip)
@@ -27,6 +32,27 @@ fn with_grip(take moved: Game, held: Grip?) -> Game {
   if held is some(it) { moved.set_pose(it.index, it.pose) }
   moved
 }
+
+pub fn open(number: PageNumber) {
+  if number == @page { return }
+  choose(none)
+  hover(none)
+  @history.clear()
+  @page = number
+  @game = shelf.game_on(number)
+  shelf.bookmark(number)
+}
+
+// Takes up another tab's moves. The history goes, or Undo would erase them.
+pub fn catch_up() {
+  latest = Game(@game.sketch, poses: shelf.poses_on(@page))
+  if latest == @game { return }
+  abandon_grip()
+  @history.clear()
+  @game = latest
+}
+
+pub fn hover(index: Int?) { @hovered = index }
 
 pub fn choose(index: Int?) {
   abandon_grip()
@@ -103,6 +129,7 @@ fn make_move(change: fn(edit Game)) {
   change(edit @game)
   if @game == before { return }
   @history.record(before.poses())
+  shelf.keep(@page, @game.poses())
   if @game.is_finished() and not before.is_finished() { @chosen = none }
 }
 
@@ -119,4 +146,5 @@ pub fn redo_move() {
 fn restore(poses: [Pose]) {
   abandon_grip()
   @game = Game(@game.sketch, poses: poses)
+  shelf.keep(@page, poses)
 }

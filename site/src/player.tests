@@ -55,6 +55,12 @@ pub fn finish(tab: BrowserTab, sketch: Sketch = sketches[0]) {
   }
 }
 
+pub fn open_sketch(tab: BrowserTab, name: Str) {
+  tab.click("Sketchbook")
+  tab.click(css(".thumbnails button", showing: name))
+}
+
+pub fn title(tab: BrowserTab) -> Text { tab.texts(css("figcaption"))[0] }
 pub fn mismatch(tab: BrowserTab) -> Int? { tab.texts(css("#mismatch"))[0].to_int() }
 pub fn turn(tab: BrowserTab) -> Text { tab.texts(css("#turn"))[0] }
 pub fn advice(tab: BrowserTab) -> Text { tab.texts(css("#advice"))[0] }

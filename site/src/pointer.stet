@@ -4,9 +4,6 @@ import ./play
 import ./stage { Stage }
 import ./vector { Vector }
 
-// The piece that a press would pick up.
-pub var hovered: Int? = none
-
 // A trackpad sends many small turns of the wheel, which add up until they make one step.
 const wheel_step = 40.0
 var wheel_travel = 0.0
@@ -37,7 +34,7 @@ fn grip_for(event: PointerEvent) -> Grip? {
 pub fn press(event: PointerEvent) {
   // A second finger is ignored while the first is holding something.
   if event.button != 0 or play.grip is not none { return }
-  @hovered = none
+  play.hover(none)
   if grip_for(event) is some(held) { play.grasp(held) } else { play.choose(none) }
 }
 
@@ -45,14 +42,14 @@ pub fn move(event: PointerEvent) {
   if has_grip(event) {
     play.drag_to(position(event))
   } else if play.grip is none and not event.touch {
-    @hovered = grip_for(event)?.index
+    play.hover(grip_for(event)?.index)
   }
 }
 
 // The wheel turns the piece that it's over, or else the chosen one. With Ctrl, it zooms as usual.
 pub fn wheel(event: PointerEvent) {
   if event.ctrl { return }
-  if @hovered is not none { play.choose(@hovered) }
+  if play.hovered is not none { play.choose(play.hovered) }
   if play.chosen is none { return }
   event.prevent_default()
   @wheel_travel += event.dy
@@ -69,4 +66,4 @@ pub fn cancel(event: PointerEvent) {
   if has_grip(event) { play.abandon_grip() }
 }
 
-pub fn leave() { @hovered = none }
+pub fn leave() { play.hover(none) }

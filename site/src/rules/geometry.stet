@@ -1,8 +1,10 @@
 // Geometry in whole numbers, so that every browser agrees on what a piece of glass covers.
+import json { Json }
 import math { tau }
 
 // The origin is the middle of the hoop, and y points down.
 pub data Point { x: Int = 0, y: Int = 0 }
+pub Point is Json
 
 pub fn Point.plus(self, other: Point) -> Point { Point { x: @x + other.x, y: @y + other.y } }
 pub fn Point.minus(self, other: Point) -> Point { Point { x: @x - other.x, y: @y - other.y } }

@@ -1,9 +1,12 @@
 // What a stack of glass does to the light, and how far that is from what a sketch asks for.
+import json { Json }
 import ./geometry { Point, Turn }
 import ./glass { Glass, Shade }
 
 // A piece with no `place` is lying on the table, where no light passes through it.
 pub data Pose { place: Point? = none, turn: Turn = 0 }
+pub Pose is Json
+
 pub data Piece { glass: Glass, pose: Pose }
 
 pub fn Piece.is_hung(self) -> Bool { @pose.place is not none }

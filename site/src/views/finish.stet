@@ -3,12 +3,14 @@ import browser
 import icons { Icon }
 import widgets/toasts
 import ../play
+import ../studio/sketchbook { page_after }
 import ./controls { IconButton }
 
 pub view FinishButtons() {
   <IconButton label="Save a picture" on.click={await save_picture()}>
     <Icon name={icons.download}/>
   </IconButton>
+  <button class="primary" on.click={play.open(page_after(play.page))}>"Next sketch"</button>
 }
 
 fn save_picture() {

@@ -1,15 +1,21 @@
 import icons { Icon }
 import ./controls { IconButton }
+import ./gallery { Gallery }
 import ./help { Help }
 
 pub view Masthead() {
   var shows_help = false
+  var shows_gallery = false
 
   <header>
     <h1>"Sea Glass Suncatcher"</h1>
+    <IconButton label="Sketchbook" on.click={@shows_gallery = true}>
+      <Icon name={icons.book_open}/>
+    </IconButton>
     <IconButton label="How to play" on.click={@shows_help = true}>
       <Icon name={icons.circle_question_mark}/>
     </IconButton>
   </header>
+  if @shows_gallery { <Gallery on.close={@shows_gallery = false}/> }
   if @shows_help { <Help on.close={@shows_help = false}/> }
 }

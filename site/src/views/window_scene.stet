@@ -10,17 +10,18 @@ live current = Scene {
   game: play.shown,
   grip: play.grip,
   chosen: play.chosen,
-  hovered: pointer.hovered,
+  hovered: play.hovered,
   advised: play.advice?.index,
   is_finished: play.is_finished,
 }
 
 pub view WindowScene() {
   <canvas
+    key={play.page}
     id="window"
     role="img"
     aria-label="A hoop in a window, holding {play.game.hung_count()} of {play.game.pieces.size} pieces"
-    class.can-grab={pointer.hovered is not none}
+    class.can-grab={play.hovered is not none}
     class.grabbing={play.grip is not none}
     on.pointerdown={pointer.press(event)}
     on.pointermove={pointer.move(event)}

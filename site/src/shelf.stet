@@ -1,0 +1,31 @@
+// What this browser remembers: which page of the sketchbook is open, and each page's hanging.
+import json { Json }
+import storage
+import ./play
+import ./rules/game { Game }
+import ./rules/light { Pose }
+import ./studio/sketchbook { PageNumber, sketch_on }
+
+data Hanging { page: PageNumber, poses: List<Pose> }
+Hanging is Json
+
+data Shelf { open_page: PageNumber = 0, hangings: List<Hanging> = [] }
+Shelf is Json
+
+live saved = storage.slot("suncatcher", Shelf {}, on.outside_change: play.catch_up())
+
+pub fn open_page() -> PageNumber { @saved.value.open_page }
+
+pub fn poses_on(page: PageNumber) -> List<Pose> {
+  @saved.value.hangings.first_where(hanging => hanging.page == page)?.poses else []
+}
+
+pub fn game_on(page: PageNumber) -> Game { Game(sketch_on(page), poses: poses_on(page)) }
+pub fn bookmark(page: PageNumber) { @saved.change(it => it.open_page = page) }
+
+pub fn keep(page: PageNumber, poses: [Pose]) {
+  @saved.change(it => {
+    it.hangings.retain(hanging => hanging.page != page)
+    it.hangings.push(Hanging { page, poses })
+  })
+}

@@ -1,0 +1,50 @@
+import test_tabs { css, wait }
+import ./player { at, finish, hang, hung_count, mismatch, open_game, open_sketch, title }
+
+with test_tabs
+
+test "each sketch keeps its own hanging, through a reload, and Undo doesn't cross between them" {
+  set_time_limit(120s)
+  tab = open_game()
+  hang(tab, "thin brown pebble", at(156, -130))
+  open_sketch(tab, "The Harbor")
+  expect hung_count(tab) == 0 and tab.is_disabled("Undo") and tab.is_disabled("Hang")
+  tab.reload()
+  expect title(tab) == "The Harbor 14 pieces, 2 spare"
+  open_sketch(tab, "First Boat")
+  expect mismatch(tab) == 140
+}
+
+test "a finished sketch leads to the next, and is ticked in the sketchbook" {
+  set_time_limit(120s)
+  tab = open_game()
+  finish(tab)
+  tab.click("Next sketch")
+  expect title(tab) == "The Lighthouse 9 pieces, 1 spare"
+  tab.type("Piece", "thin brown bead")
+  tab.click("Hang")
+  tab.click("Sketchbook")
+  expect tab.texts(css(".thumbnails small"))
+    == ["✓ Finished", "0 of 10 spots", "11 pieces", "11 pieces", "12 pieces", "14 pieces"]
+}
+
+test "two tabs on one sketch don't lose each other's moves" {
+  set_time_limit(120s)
+  (first, second) = (open_game(), open_game())
+  hang(first, "thin brown pebble", at(156, -130))
+  hang(second, "thin blue slab", at(-65, 208))
+  wait(1s)
+  expect mismatch(first) == 128 and mismatch(second) == 128
+  expect first.is_disabled("Undo")
+}
+
+test "a damaged save gives a fresh game" {
+  tab = open_game()
+  tab.store(
+    :local,
+    "suncatcher",
+    each("?", `{"open_page":-4}`, `{"hangings":[{"page":0,"poses":[{"turn":3}]}]}`),
+  )
+  tab.reload()
+  expect mismatch(tab) == 158
+}

@@ -1,0 +1,17 @@
+.thumbnails { display: grid; grid-template-columns: repeat(3, minmax(0, 1fr)); gap: 0.6rem }
+
+.thumbnails button {
+  display: flex;
+  flex-direction: column;
+  align-items: center;
+  gap: 0.1rem;
+  padding: 0.4rem;
+  background: #fffefb;
+  box-shadow: 0 1px 4px rgb(60 45 20 / 0.25);
+  text-align: center;
+}
+
+.thumbnails button:hover { box-shadow: 0 3px 10px rgb(60 45 20 / 0.35) }
+.thumbnails button[aria-current="true"] { box-shadow: 0 0 0 2px var(--primary) }
+.thumbnails strong { font: italic 1rem/1.1 var(--font-heading) }
+.finished { color: #1d6e43; font-weight: 600 }
