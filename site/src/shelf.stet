@@ -4,7 +4,7 @@ import storage
 import ./play
 import ./rules/game { Game }
 import ./rules/light { Pose }
-import ./studio/sketchbook { PageNumber, sketch_on }
+import ./studio/sketchbook { PageNumber, TideNumber, sketch_on, tide_on }
 
 data Hanging { page: PageNumber, poses: List<Pose> }
 Hanging is Json
@@ -18,6 +18,11 @@ pub fn open_page() -> PageNumber { @saved.value.open_page }
 
 pub fn poses_on(page: PageNumber) -> List<Pose> {
   @saved.value.hangings.first_where(hanging => hanging.page == page)?.poses else []
+}
+
+// The tide on which a piece was last moved.
+pub fn latest_tide() -> TideNumber {
+  @saved.value.hangings.filter_map(hanging => tide_on(hanging.page)).last() else 1
 }
 
 pub fn game_on(page: PageNumber) -> Game { Game(sketch_on(page), poses: poses_on(page)) }

@@ -48,3 +48,23 @@ test "a damaged save gives a fresh game" {
   tab.reload()
   expect mismatch(tab) == 158
 }
+
+test "a tide opens by its number, and the sketchbook offers the one last played" {
+  set_time_limit(120s)
+  tab = open_game()
+  tab.click("Sketchbook")
+  for number in ["", "0", "366", "x"] {
+    tab.type("Tide", number)
+    tab.press("enter")
+    expect title(tab) == "First Boat 6 pieces, 1 spare"
+  }
+
+  tab.type("Tide", "365")
+  tab.click("Comb the beach")
+  expect title(tab) == "Tide 365 13 pieces, 3 spare"
+  tab.press("n")
+  tab.press("h")
+  open_sketch(tab, "First Boat")
+  tab.click("Sketchbook")
+  expect tab.value("Tide") == "365"
+}

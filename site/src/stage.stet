@@ -77,8 +77,4 @@ pub fn knob_of(piece: Piece) -> Vector? {
   Vector { x: knob.x.clamp(-limit, limit), y: knob.y.clamp(top + 18.0, sill_top) }
 }
 
-// The point of an outline that's furthest from its middle.
-fn tip_of(outline: Outline) -> Vector {
-  tip = outline.points.max_by(point => point.length_squared()) else panic("an outline has points")
-  Vector.at(tip) / F64(fine)
-}
+fn tip_of(outline: Outline) -> Vector { Vector.at(outline.tip()) / F64(fine) }

@@ -60,6 +60,11 @@ pub fn Outline.area(self) -> Int {
   doubled.abs() / (2 * fine * fine)
 }
 
+// The point that's furthest from the middle.
+pub fn Outline.tip(self) -> Point {
+  @points.max_by(point => point.length_squared()) else panic("an outline has points")
+}
+
 fn Outline.point_after(self, index: Int) -> Point { @points[(index + 1) % @points.size] }
 
 // Whether a ray that goes right from `point` crosses the edge between `from` and `to`.

@@ -1,5 +1,5 @@
 // Chooses which points of a picture become its marked spots.
-import ../rules/geometry { Point }
+import ../rules/geometry { Point, fine }
 import ../rules/light { Piece }
 import ../rules/sketch { hoop_radius }
 
@@ -35,7 +35,7 @@ fn merit(site: Site, chosen: [Site]) -> (Bool, Bool, Int) {
 
 // The points of a grid that are under glass, and under the same glass as their eight neighbors.
 fn roomy_sites(pieces: [Piece]) -> List<Site> {
-  layers = Map.of(grid(cells_each_way), at => (at, layers_at(pieces, at)))
+  layers = layers_at(grid(cells_each_way), pieces)
   neighbors = grid(1)
   var sites = List<Site>()
   for at, here in layers {
@@ -58,10 +58,18 @@ fn grid(each_way: Int) -> List<Point> {
   points
 }
 
-fn layers_at(pieces: [Piece], point: Point) -> List<Int> {
-  var layers = List<Int>()
+fn layers_at(points: [Point], pieces: [Piece]) -> Map<Point, List<Int>> {
+  var layers = Map.of(points, point => (point, List<Int>()))
   for index, piece in pieces {
-    if piece.covers(point) { layers.push(index) }
+    place = piece.pose.place else continue
+
+    // Most points are out of a piece's reach, which is much quicker to test than its outline.
+    reach_squared = piece.glass.outline.tip().length_squared().ceil_div(fine * fine)
+    for point in points {
+      if point.minus(place).length_squared() <= reach_squared and piece.covers(point) {
+        layers.get_or_insert(point, []).push(index)
+      }
+    }
   }
 
   layers

@@ -1,14 +1,25 @@
 // The sketches that were drawn by hand, from the easiest to the hardest.
 import ../rules/sketch { Sketch }
 import ./design { Design, Part, oval }
+import ./tides { tide }
 
 const designs = [first_boat, lighthouse, trawler, net_lofts, gull, harbor]
 
+// These are worked out as the page is built, so that the sketchbook opens at once.
 pub const sketches: List<Sketch> = List.filled_by(designs.size, i => designs[i].painted(i))
 
-pub type PageNumber = Int where 0 <= it < 6
+// The pages after the hand-drawn ones are the tides.
+pub const tide_count = 365
 
-pub fn sketch_on(page: PageNumber) -> Sketch { sketches[page] }
+pub type TideNumber = Int where 1 <= it <= tide_count, "Choose a tide from 1 to 365."
+pub type PageNumber = Int where 0 <= it < designs.size + tide_count
+
+pub fn sketch_on(page: PageNumber) -> Sketch {
+  if tide_on(page) is some(number) { tide(number) } else { sketches[page] }
+}
+
+pub fn tide_on(page: PageNumber) -> TideNumber? { TideNumber.of(page - designs.size + 1) }
+pub fn page_of_tide(number: TideNumber) -> PageNumber { designs.size + number - 1 }
 pub fn page_after(page: PageNumber) -> PageNumber { PageNumber.of(page + 1) else 0 }
 
 const first_boat = Design {

@@ -13,13 +13,15 @@ pub fn tumbled(corners: [Vector], edit rng: Rng) -> Outline {
 
 // Knocks off each corner, and makes each long side bulge a little.
 fn chipped(corners: [Vector], edit rng: Rng) -> List<Vector> {
+  // A triangle or a block is worn less, or a small one would lose its shape.
+  largest_share = if corners.size <= 4 { 0.1 } else { 0.25 }
   var points = List<Vector>()
   for i, from in corners {
     to = corners[(i + 1) % corners.size]
     side = to - from
-    wear = min(0.25, most_wear / side.length())
+    wear = min(largest_share, most_wear / side.length())
     points.push(from.toward(to, wear))
-    if wear < 0.25 {
+    if side.length() > 4.0 * most_wear {
       bulge = Vector { x: side.y, y: -side.x } * (0.01 + 0.035 * rng.float())
       points.push(from.toward(to, 0.4 + 0.2 * rng.float()) + bulge)
     }

@@ -1,7 +1,7 @@
 // The sketchbook, from which the player picks a sketch.
 import ../play
 import ../shelf
-import ../studio/sketchbook { PageNumber, sketches }
+import ../studio/sketchbook { PageNumber, TideNumber, page_of_tide, sketches, tide_count, tide_on }
 import ./controls { Popup }
 import ./painting { Painting }
 
@@ -15,6 +15,7 @@ pub view Gallery(on.close) {
     <div class="thumbnails">
       for page in 0..sketches.size { <Thumbnail page={page} on.pick={open(page)}/> }
     </div>
+    <TidePicker on.pick={open(page_of_tide(value))}/>
   </Popup>
 }
 
@@ -32,4 +33,14 @@ view Thumbnail(page: PageNumber, on.pick) {
       <small>"{@game.pieces.size} pieces"</small>
     }
   </button>
+}
+
+view TidePicker(on.pick: TideNumber) {
+  var number: TideNumber? = tide_on(play.page) else shelf.latest_tide()
+
+  <form class="tides" on.submit={if @number is some(picked) { on.pick(picked) }}>
+    <p>"Each of {tide_count} tides brings new glass, and another harbor."</p>
+    <label>"Tide" <input inputmode="numeric" value={edit @number}/></label>
+    <button disabled={@number is none}>"Comb the beach"</button>
+  </form>
 }
