@@ -1,8 +1,7 @@
 // What the page tests do and look at, in the hoop's own coordinates.
-import test_tabs { BrowserTab, TestColor, css, open_tab, wait }
-import ./rules/sketch { Sketch }
+import test_tabs { BrowserTab, TestColor, css, open_tab, role, wait }
 import ./stage { Stage }
-import ./studio/sketchbook { sketches }
+import ./studio/sketchbook { sketch_on }
 import ./vector { Vector }
 
 pub fn open_game() -> BrowserTab {
@@ -20,7 +19,8 @@ pub fn at(x: Int, y: Int) -> Vector { Vector { x: F64(x), y: F64(y) } }
 pub fn pixel(tab: BrowserTab, point: Vector) -> Vector { stage_in(tab).on_screen(point) }
 
 // Where the piece of this name lies while it's on the table.
-pub fn slot_of(tab: BrowserTab, name: Str, sketch: Sketch = sketches[0]) -> Vector {
+pub fn slot_of(tab: BrowserTab, name: Str, page: Int = 0) -> Vector {
+  sketch = sketch_on(page)
   index = sketch.pieces.find_where(piece => piece.glass.name() == name) else panic("no such piece")
   stage_in(tab).slot(index, sketch.pieces.size).middle
 }
@@ -45,18 +45,18 @@ pub fn drag(tab: BrowserTab, from: Vector, to: Vector) {
 pub fn hang(tab: BrowserTab, name: Str, to: Vector) { drag(tab, slot_of(tab, name), to) }
 
 // Turns each piece of the picture upright, and drags it to where the painter had it.
-pub fn finish(tab: BrowserTab, sketch: Sketch = sketches[0]) {
-  for piece in sketch.pieces {
+pub fn finish(tab: BrowserTab, page: Int = 0) {
+  for piece in sketch_on(page).pieces {
     place = piece.pose.place else continue
     tab.type("Piece", piece.glass.name())
     button = if turn(tab).char_count() > 3 { "Turn right" } else { "Turn left" }
     while turn(tab) != "0°" { tab.click(button) }
-    drag(tab, slot_of(tab, piece.glass.name(), sketch: sketch), Vector.at(place))
+    drag(tab, slot_of(tab, piece.glass.name(), page: page), Vector.at(place))
   }
 }
 
 pub fn open_sketch(tab: BrowserTab, name: Str) {
-  tab.click("Sketchbook")
+  tab.click(role(:button, "Sketchbook"))
   tab.click(css(".thumbnails button", showing: name))
 }
 

@@ -1,5 +1,6 @@
 // All that the main canvas shows in one frame. It's only painted again when this changes.
 import ./rules/game { Game }
+import ./rules/light { Piece }
 import ./sprite { Sprite }
 import ./grip { Grip }
 import ./stage { Stage }
@@ -11,6 +12,7 @@ pub data Scene {
   chosen: Int?,
   hovered: Int?,
   advised: Int?,
+  ghost: Piece?,
   is_finished: Bool,
 }
 

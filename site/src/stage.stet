@@ -78,3 +78,11 @@ pub fn knob_of(piece: Piece) -> Vector? {
 }
 
 fn tip_of(outline: Outline) -> Vector { Vector.at(outline.tip()) / F64(fine) }
+
+// A piece's outline where it hangs, which is empty if it's on the table.
+pub fn edge_of(piece: Piece) -> List<Vector> {
+  place = piece.pose.place else return []
+  piece.glass.outline.points.map(point => {
+    Vector.at(place) + (Vector.at(point) / F64(fine)).rotated(radians(piece.pose.turn))
+  })
+}

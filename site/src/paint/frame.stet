@@ -8,7 +8,7 @@ import ../vector { Vector }
 import ./color { color_of }
 import ./easel { Easel }
 import ./hoop { paint_hoop }
-import ./markers { paint_knob, paint_markers, teal }
+import ./markers { paint_ghost, paint_knob, paint_markers, teal }
 import ./pebble { paint_backlight, paint_glass }
 import ./sunlight { paint_glow, paint_motes, paint_thrown_light }
 import ./drawing { Pen, apart, fill, stroke, trace_outline }
@@ -30,6 +30,7 @@ pub fn paint_frame(easel: Easel, scene: Scene, motion: Motion) {
 
   sprites = motion.swayed_sprites()
   paint_pieces(pen, pieces, sprites, easel.frost)
+  if scene.ghost is some(piece) { paint_ghost(pen, piece) }
   paint_halos(pen, scene, sprites)
   faded(pen, 1.0 - motion.sunshine, () => paint_markers(pen, scene.game))
   if scene.chosen is some(i) and knob_of(pieces[i]) is some(knob) { paint_knob(pen, knob) }

@@ -1,9 +1,11 @@
-// What's drawn over the glass: the sketch's spots, and the knob that turns a piece.
+// What's drawn over the glass: the sketch's spots, a hint, and the knob that turns a piece.
 import browser
 import ../rules/game { Game }
+import ../rules/light { Piece }
+import ../stage { edge_of }
 import ../vector { Vector }
 import ./color { color_of }
-import ./drawing { Pen, fill, ink, paint_number, stroke, trace_circle }
+import ./drawing { Pen, apart, fill, ink, paint_number, stroke, trace_circle, trace_polygon }
 
 pub const teal = "#17707a"
 
@@ -27,6 +29,15 @@ fn paint_tick(pen: Pen, middle: Vector) {
   trace_line(pen, middle, [(-7.0, -5.0), (0.0, 2.0), (11.0, -12.0)])
   stroke(pen, ink, 7.0)
   stroke(pen, "white", 4.0)
+}
+
+pub fn paint_ghost(pen: Pen, piece: Piece) {
+  apart(pen, () => {
+    trace_polygon(pen, edge_of(piece))
+    fill(pen, "rgb(38 56 61 / 0.08)")
+    pen.set_line_dash([0.1, 8.0])
+    stroke(pen, ink, 3.5)
+  })
 }
 
 // A disc with an arrow that goes round it.

@@ -2,9 +2,8 @@
 import browser
 import math { tau }
 import random
-import ../rules/geometry { fine, radians }
 import ../rules/light { Piece }
-import ../stage { Stage, bottom, table_top }
+import ../stage { Stage, bottom, edge_of, table_top }
 import ../vector { Vector }
 import ./color { color_of }
 import ./drawing {
@@ -89,14 +88,6 @@ fn paint_beam(pen: Pen, piece: Piece, stage: Stage, sway: F64) {
   (clear, tinted) =
     (color_of(piece.glass.absorbs(), alpha: 0.0), color_of(piece.glass.absorbs(), alpha: 0.14))
   fill_blend(pen, Vector { y: left.y }, Vector { y: landing.y }, [clear, clear, tinted, clear])
-}
-
-// A piece's outline where it hangs, which is empty if it's on the table.
-fn edge_of(piece: Piece) -> List<Vector> {
-  place = piece.pose.place else return []
-  piece.glass.outline.points.map(point => {
-    Vector.at(place) + (Vector.at(point) / F64(fine)).rotated(radians(piece.pose.turn))
-  })
 }
 
 // Specks of dust drift through the sunbeam.

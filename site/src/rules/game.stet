@@ -1,7 +1,7 @@
 // One sketch, and where the player has put its glass.
 import ./advice { Advice, best_removal, taken_down }
 import ./geometry { Turn }
-import ./light { Piece, Pose }
+import ./light { Piece, Pose, same_glass_gives_same_shade, shade_at }
 import ./sketch { Sketch, allowed }
 
 // The glass arrives askew, but never so far that its shape is hard to recognize.
@@ -17,7 +17,7 @@ pub type Game { pub readonly sketch: Sketch, pub readonly pieces: List<Piece> }
   claim every i in 0..@pieces.size { @pieces[i].glass == @sketch.pieces[i].glass }
 
 // Without a pose for every piece, the game begins with all the glass on the table.
-pub fn Game.new(sketch: Sketch, poses: [Pose] = []) -> Game {
+pub fn Game.new(take sketch: Sketch, poses: [Pose] = []) -> Game {
   pieces = List.filled_by(sketch.pieces.size, i => Piece {
     glass: sketch.pieces[i].glass,
     pose: if poses.size == sketch.pieces.size { allowed(poses[i]) } else { first_pose(i) },
@@ -62,6 +62,42 @@ pub fn Game.settled(self, index: Int, pose: Pose) -> Pose {
     painted
   } else {
     pose
+  }
+}
+
+// Whether a piece covers any different spots than it did for the painter.
+pub fn Game.is_misplaced(self, index: Int) -> Bool {
+  (ours, painted) = (@pieces[index], @sketch.pieces[index])
+  @sketch.spots.any(spot => ours.absorbs_at(spot.at) != painted.absorbs_at(spot.at))
+}
+
+pub fn Game.first_misplaced(self) -> Int? {
+  claim if result is some(index) { 0 <= index < @pieces.size and @is_misplaced(index) }
+  claim if result is none {
+    every index in 0..@pieces.size { not @is_misplaced(index) }
+  }
+
+  for index in 0..@pieces.size {
+    if @is_misplaced(index) { return index }
+  }
+
+  none
+}
+
+// A game with no misplaced piece is finished, so there's always a hint for one that isn't.
+pub proof fn hints_never_run_out(game: Game) {
+  require every index in 0..game.pieces.size { not game.is_misplaced(index) }
+
+  // This only rules out numbers that are large enough to overflow.
+  require every index in 0..game.pieces.size { game.is_misplaced(index) returns _ }
+  require every spot in game.sketch.spots {
+    shade_at(game.pieces, spot.at) returns _ and shade_at(game.sketch.pieces, spot.at) returns _
+  }
+
+  claim game.is_finished()
+
+  prove every spot in game.sketch.spots { shade_at(game.pieces, spot.at) == spot.wanted } by {
+    same_glass_gives_same_shade(game.pieces, game.sketch.pieces, spot.at)
   }
 }
 

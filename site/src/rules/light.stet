@@ -57,3 +57,11 @@ pub proof fn order_never_changes_the_mismatch(stack: [Piece], restacked: [Piece]
     order_never_changes_a_shade(stack, restacked, spot.at)
   }
 }
+
+pub proof fn same_glass_gives_same_shade(ours: [Piece], theirs: [Piece], point: Point) {
+  require ours.size == theirs.size
+  require every i in 0..ours.size { ours[i].absorbs_at(point) == theirs[i].absorbs_at(point) }
+  claim shade_at(ours, point) == shade_at(theirs, point)
+
+  if ours.size > 0 { same_glass_gives_same_shade(ours[1..], theirs[1..], point) }
+}

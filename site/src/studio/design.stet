@@ -41,8 +41,13 @@ pub fn Part.mirrored(self) -> Part {
 
 pub data Design { title: Text, parts: List<Part>, spot_count: Int, spare_count: Size }
 
+// Real glass, set out for the painter.
+pub data StillLife { title: Text, pieces: List<Piece>, marks: List<Mark> }
+
+pub fn StillLife.painted(self) -> Sketch { Sketch(@title, @pieces, @marks) }
+
 // The seed decides how the glass is worn, which pieces get a spare, and their order on the table.
-pub fn Design.painted(self, seed: Int) -> Sketch {
+pub fn Design.set_out(self, seed: Int) -> StillLife {
   var rng = random.new(seed)
   var pieces = @parts.map(part => part.hung(edit rng))
   marks = choose_sites(pieces, @spot_count).map(site => @mark_for(site, pieces))
@@ -51,7 +56,7 @@ pub fn Design.painted(self, seed: Int) -> Sketch {
   }
 
   rng.shuffle(edit pieces)
-  Sketch(@title, pieces, marks)
+  StillLife { title: @title, pieces, marks }
 }
 
 fn Part.hung(self, edit rng: Rng) -> Piece {

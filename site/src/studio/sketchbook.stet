@@ -6,7 +6,9 @@ import ./tides { tide }
 const designs = [first_boat, lighthouse, trawler, net_lofts, gull, harbor]
 
 // These are worked out as the page is built, so that the sketchbook opens at once.
-pub const sketches: List<Sketch> = List.filled_by(designs.size, i => designs[i].painted(i))
+const still_lifes = List.filled_by(designs.size, i => designs[i].set_out(i))
+
+pub const drawn_count = designs.size
 
 // The pages after the hand-drawn ones are the tides.
 pub const tide_count = 365
@@ -15,7 +17,7 @@ pub type TideNumber = Int where 1 <= it <= tide_count, "Choose a tide from 1 to 
 pub type PageNumber = Int where 0 <= it < designs.size + tide_count
 
 pub fn sketch_on(page: PageNumber) -> Sketch {
-  if tide_on(page) is some(number) { tide(number) } else { sketches[page] }
+  if tide_on(page) is some(number) { tide(number) } else { still_lifes[page].painted() }
 }
 
 pub fn tide_on(page: PageNumber) -> TideNumber? { TideNumber.of(page - designs.size + 1) }

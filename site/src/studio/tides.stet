@@ -18,7 +18,7 @@ pub fn tide(number: Int) -> Sketch {
   var parts =
     sea(edit rng) + drifted(shore, 8, edit rng) + drifted(boat, 14, edit rng) + sky(edit rng)
   if rng.chance(0.5) { parts = parts.map(part => part.mirrored()) }
-  Design { title: "Tide {number}", parts, spot_count: 13, spare_count: 3 }.painted(number)
+  Design { title: "Tide {number}", parts, spot_count: 13, spare_count: 3 }.set_out(number).painted()
 }
 
 fn drifted(parts: [Part], most: Int, edit rng: Rng) -> List<Part> {

@@ -1,7 +1,9 @@
 // The sketchbook, from which the player picks a sketch.
 import ../play
 import ../shelf
-import ../studio/sketchbook { PageNumber, TideNumber, page_of_tide, sketches, tide_count, tide_on }
+import ../studio/sketchbook {
+  PageNumber, TideNumber, drawn_count, page_of_tide, tide_count, tide_on,
+}
 import ./controls { Popup }
 import ./painting { Painting }
 
@@ -13,7 +15,7 @@ pub view Gallery(on.close) {
 
   <Popup title="Sketchbook" on.close={on.close()}>
     <div class="thumbnails">
-      for page in 0..sketches.size { <Thumbnail page={page} on.pick={open(page)}/> }
+      for page in 0..drawn_count { <Thumbnail page={page} on.pick={open(page)}/> }
     </div>
     <TidePicker on.pick={open(page_of_tide(value))}/>
   </Popup>

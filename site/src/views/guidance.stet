@@ -1,4 +1,5 @@
 // The mismatch, and what to do about it.
+import ../hint
 import ../play
 import ./finish { FinishButtons }
 
@@ -38,5 +39,7 @@ view Advice() {
     <FinishButtons/>
   } else if play.advice is not none {
     <button on.click={play.follow_advice()}>"Take it down"</button>
+  } else {
+    <button on.click={hint.give()}>"Hint"</button>
   }
 }

@@ -1,5 +1,6 @@
 // The canvas on which the game is played.
 import browser
+import ../hint
 import ../paint/easel { Easel, extent_of }
 import ../paint/frame { paint_frame }
 import ../play
@@ -12,6 +13,7 @@ live current = Scene {
   chosen: play.chosen,
   hovered: play.hovered,
   advised: play.advice?.index,
+  ghost: hint.ghost,
   is_finished: play.is_finished,
 }
 

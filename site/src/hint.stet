@@ -1,0 +1,43 @@
+// For a player who's stuck, this shows where the painter had one piece.
+import widgets/toasts
+import ./play
+import ./rules/light { Piece }
+
+data Hint { page: Int, index: Int }
+
+var latest: Hint? = none
+
+// The hinted piece as the painter hung it. It shows until the player's own is in that place.
+pub live ghost = ghost_for(@latest)
+
+fn ghost_for(given: Hint?) -> Piece? {
+  Hint { page, index } = try given
+  if page != play.page or play.is_finished { return none }
+  painted = play.game.sketch.pieces[index]
+  if painted.is_hung() and painted != play.game.pieces[index] { painted } else { none }
+}
+
+// A hint that has done its job doesn't come back when the piece moves again.
+task forget_when_done {
+  run while @ghost is none and @latest is not none
+
+  @latest = none
+}
+
+// It's about the chosen piece if that's misplaced, and otherwise about the first that is.
+pub fn give() {
+  if play.game.is_finished() { return }
+  first = play.game.first_misplaced() else return
+  index = if play.chosen is some(chosen) and play.game.is_misplaced(chosen) {
+    chosen
+  } else {
+    first
+  }
+
+  play.choose(index)
+  @latest = Hint { page: play.page, index }
+
+  piece = play.game.sketch.pieces[index]
+  verdict = if piece.is_hung() { "fits the dotted outline" } else { "isn't in the sketch" }
+  toasts.show("The {piece.glass.name()} {verdict}.")
+}
