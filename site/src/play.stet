@@ -6,6 +6,7 @@ import ./rules/geometry { Point, turned }
 import ./rules/light { Pose }
 import ./rules/sketch { is_in_hoop }
 import ./shelf
+import ./sound
 import ./studio/sketchbook { PageNumber }
 import ./vector { Vector }
 
@@ -130,6 +131,7 @@ fn make_move(change: fn(edit Game)) {
   if @game == before { return }
   @history.record(before.poses())
   shelf.keep(@page, @game.poses())
+  sound.announce_move(before, @game)
   if @game.is_finished() and not before.is_finished() { @chosen = none }
 }
 

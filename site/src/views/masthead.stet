@@ -1,4 +1,5 @@
 import icons { Icon }
+import ../sound
 import ./controls { IconButton }
 import ./gallery { Gallery }
 import ./help { Help }
@@ -11,6 +12,12 @@ pub view Masthead() {
     <h1>"Sea Glass Suncatcher"</h1>
     <IconButton label="Sketchbook" on.click={@shows_gallery = true}>
       <Icon name={icons.book_open}/>
+    </IconButton>
+    <IconButton
+      label={if sound.is_on { "Turn the sound off" } else { "Turn the sound on" }}
+      on.click={sound.toggle()}
+    >
+      <Icon name={if sound.is_on { icons.volume_2 } else { icons.volume_x }}/>
     </IconButton>
     <IconButton label="How to play" on.click={@shows_help = true}>
       <Icon name={icons.circle_question_mark}/>
