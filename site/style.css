@@ -70,7 +70,7 @@ h1 { flex: 1; margin: 0; font-size: 1.3rem; line-height: 1.1 }
 .spots { grid-area: spots; overflow-y: auto; padding: 0 1rem 0.5rem }
 .spots table { width: 100%; min-width: 0 !important; table-layout: auto; font-size: 0.8rem }
 .spots :is(tr, th) { --row-background: var(--paper); background: var(--paper) }
-.spots :is(td, th) { height: auto; padding: 0.15rem 0.25rem; white-space: nowrap }
+.spots :is(td, th) { height: auto; padding: 0.06rem 0.25rem; white-space: nowrap }
 .spots small { color: var(--muted-foreground) }
 
 .spot-number {
@@ -86,3 +86,26 @@ h1 { flex: 1; margin: 0; font-size: 1.3rem; line-height: 1.1 }
 
 .spot-number.matched { background: #23804f }
 .spots tr:has(.matched) { --row-background: #e2ecd8; background: #e2ecd8 }
+
+/* On a phone, the sketch and the advice sit above the window, so that all three show at once. */
+
+@media (max-width: 54rem) {
+  main {
+    height: auto;
+    grid-template:
+      "header header" auto
+      "sketch advice" auto
+      "scene scene" clamp(21rem, 100svh - 20.7rem, 148vw)
+      "tools tools" auto
+      "spots spots" auto
+      / min(42%, 13rem) minmax(0, 1fr);
+  }
+
+  main > header { padding: 0.2rem 0.4rem 0.2rem 0.75rem }
+  h1 { font-size: 1.15rem }
+  .sketch { width: auto; align-self: start; margin: 0.2rem 0 0.5rem 0.75rem; padding: 0.1rem }
+  .sketch::before, .sketch small { display: none }
+  .sketch h2 { font-size: 0.9rem }
+  .spots { padding: 0.5rem 0.75rem }
+  .toasts { --toasts-inset: 0.5rem 0.5rem auto auto }
+}

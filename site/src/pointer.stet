@@ -8,6 +8,9 @@ import ./vector { Vector }
 const wheel_step = 40.0
 var wheel_travel = 0.0
 
+// A press within this many pixels of the knob takes hold of it.
+const knob_slack = 21.0
+
 fn stage_of(event: PointerEvent) -> Stage { Stage(event.width, event.height) }
 
 fn position(event: PointerEvent) -> Vector {
@@ -21,7 +24,7 @@ fn grip_for(event: PointerEvent) -> Grip? {
   at = position(event)
   if play.chosen is some(index) {
     piece = play.game.pieces[index]
-    if Hold.on_knob(piece, at, if event.touch { 32.0 } else { 22.0 }) is some(hold) {
+    if Hold.on_knob(piece, at, knob_slack / stage_of(event).scale) is some(hold) {
       return Grip { pointer: event.id, index, pose: piece.pose, hold }
     }
   }

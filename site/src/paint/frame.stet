@@ -33,7 +33,9 @@ pub fn paint_frame(easel: Easel, scene: Scene, motion: Motion) {
   if scene.ghost is some(piece) { paint_ghost(pen, piece) }
   paint_halos(pen, scene, sprites)
   faded(pen, 1.0 - motion.sunshine, () => paint_markers(pen, scene.game))
-  if scene.chosen is some(i) and knob_of(pieces[i]) is some(knob) { paint_knob(pen, knob) }
+  if scene.chosen is some(i) and knob_of(pieces[i]) is some(knob) {
+    apart(pen, () => paint_knob(pen, knob, easel.stage().scale))
+  }
 }
 
 fn faded(pen: Pen, opacity: F64, paint: fn()) {

@@ -40,15 +40,17 @@ pub fn paint_ghost(pen: Pen, piece: Piece) {
   })
 }
 
-// A disc with an arrow that goes round it.
-pub fn paint_knob(pen: Pen, middle: Vector) {
-  trace_circle(pen, middle, 17.0)
+// A disc with an arrow that goes round it. It's the same size however small the room is drawn.
+pub fn paint_knob(pen: Pen, middle: Vector, room_scale: F64) {
+  pen.translate(middle.x, middle.y)
+  pen.scale(0.85 / room_scale, 0.85 / room_scale)
+  trace_circle(pen, Vector {}, 17.0)
   fill(pen, teal)
   stroke(pen, "white", 2.0)
   pen.begin_path()
-  pen.arc(middle.x, middle.y, 8.0, 0.6, 5.8)
+  pen.arc(0, 0, 8.0, 0.6, 5.8)
   stroke(pen, "white", 2.4)
-  trace_line(pen, middle, [(8.0, -9.0), (8.0, -3.0), (2.0, -3.0)])
+  trace_line(pen, Vector {}, [(8.0, -9.0), (8.0, -3.0), (2.0, -3.0)])
   stroke(pen, "white", 2.4)
 }
 

@@ -19,4 +19,5 @@
 .tides { display: flex; flex-flow: row wrap; align-items: center; gap: 0.6rem }
 .tides p { flex: 1 1 13rem; margin: 0 }
 .tides label { display: flex; align-items: center; gap: 0.5rem }
+.tides button { align-self: center }
 .tides input { width: 4.2rem }

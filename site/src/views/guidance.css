@@ -9,3 +9,10 @@ progress { display: block; width: 100%; height: 0.3rem }
 .advice { display: flex; align-items: center; gap: 0.6rem; height: 5rem; outline: none }
 .advice p { flex: 1; line-height: 1.35 }
 .advice strong { color: #b23a22 }
+
+@media (max-width: 54rem) {
+  .guidance { padding: 0 0.75rem; font-size: 0.8rem }
+  .score strong { font-size: 1.2rem }
+  .advice { flex-wrap: wrap; align-content: space-between; gap: 0.2rem; height: 8rem; padding-top: 0.4rem }
+  .advice p { flex-basis: 100% }
+}

@@ -12,3 +12,9 @@
 select { width: 12.5rem; min-width: 0 }
 #turn { width: 2.2rem; text-align: center; font-variant-numeric: tabular-nums }
 .hang { width: 5.6rem; padding-inline: 0 }
+
+@media (max-width: 70rem) {
+  .tools { flex-wrap: wrap; justify-content: space-between; column-gap: 0; padding-block: 0.25rem; font-size: 0.875rem }
+  .tools > .picker { flex-basis: 100%; order: 1 }
+  .hang { width: 4.8rem }
+}
