@@ -28,18 +28,29 @@ pub fn paint_glass(pen: Pen, glass: Glass, angle: F64, frost: CanvasPattern) {
   pen.global_composite_operation = :source_over
   pen.fill_style = frost
   pen.fill()
+  paint_inner_glow(pen, glass, angle)
   for depth in [4.0, 6.5, 10.0] {
-    paint_highlight(pen, glass, Vector.polar(depth, 1.0 - angle))
+    paint_highlight(pen, glass, Vector.polar(depth, 1.0 - angle), 0.2)
   }
 }
 
+// Light that enters on one side gathers inside the other, as it does in a lens.
+fn paint_inner_glow(pen: Pen, glass: Glass, angle: F64) {
+  apart(pen, () => {
+    shift = Vector.polar(-11.0, 1.0 - angle)
+    pen.translate(shift.x, shift.y)
+    trace_outline(pen, glass.outline)
+    for width in [18.0, 12.0, 7.0, 3.0] { stroke(pen, "rgb(255 255 240 / 0.07)", width) }
+  })
+}
+
 // Lightens the crescent that's left uncovered when the outline is shifted.
-fn paint_highlight(pen: Pen, glass: Glass, shift: Vector) {
+fn paint_highlight(pen: Pen, glass: Glass, shift: Vector, opacity: F64) {
   apart(pen, () => {
     pen.translate(shift.x, shift.y)
     trace_outline(pen, glass.outline)
     pen.rect(-400, -400, 800, 800)
-    pen.fill_style = "rgb(255 255 255 / 0.2)"
+    pen.fill_style = "rgb(255 255 255 / {opacity})"
     pen.fill(fill_rule: :evenodd)
   })
 }

@@ -13,7 +13,7 @@ import ./drawing {
 // The pool of light is painted small and then enlarged, which softens its edges.
 const pool_scale = 0.4
 const pool_width = 1100.0
-const pool_depth = bottom - table_top + 20.0
+const pool_depth = bottom - table_top + 60.0
 
 pub fn pool_canvas() -> HTMLCanvasElement {
   spare_canvas(
@@ -42,8 +42,19 @@ pub fn paint_thrown_light(
   sway: F64,
 ) {
   paint_pool(pen_of(pool), pieces, stage, sway)
-  pen.global_composite_operation = :screen
-  pen.draw_image(pool, -pool_width / 2.0, table_top, pool_width, pool_depth)
+  soften(pool)
+
+  // Dodging brightens the wood and keeps its grain, and screening adds the color of the light.
+  sunshine = pen.global_alpha
+  for (mode, strength) in [
+    (GlobalCompositeOperation.color_dodge, 0.3),
+    (GlobalCompositeOperation.screen, 0.85),
+  ] {
+    pen.global_composite_operation = mode
+    pen.global_alpha = sunshine * strength
+    pen.draw_image(pool, -pool_width / 2.0, table_top, pool_width, pool_depth)
+  }
+
   for piece in pieces { paint_beam(pen, piece, stage, sway) }
 }
 
@@ -67,15 +78,30 @@ fn paint_pool(pen: Pen, pieces: [Piece], stage: Stage, sway: F64) {
   for patch in patches {
     trace_polygon(pen, patch)
     for width in [18.0, 11.0, 5.0] { stroke(pen, "rgb(255 255 255 / 0.12)", width) }
-    fill(pen, "#f4eee2")
+    fill(pen, "#ddd9d2")
   }
 
   pen.global_composite_operation = :multiply
   for i, patch in patches {
     trace_polygon(pen, patch)
-    fill(pen, color_of(pieces[i].glass.absorbs(), strength: 1.25))
+    fill(pen, color_of(pieces[i].glass.absorbs(), strength: 1.45))
     stroke(pen, color_of(pieces[i].glass.absorbs(), alpha: 0.2), 14.0)
   }
+}
+
+// Lets each patch bleed into its surroundings. A browser without filters only brightens them.
+fn soften(pool: HTMLCanvasElement) {
+  pen = pen_of(pool)
+  apart(pen, () => {
+    pen.reset_transform()
+    pen.filter = "blur(1.2px)"
+    pen.global_composite_operation = :copy_value
+    pen.draw_image(pool, 0, 0)
+    pen.filter = "blur(8px) saturate(2)"
+    pen.global_composite_operation = :lighter
+    pen.global_alpha = 0.25
+    pen.draw_image(pool, 0, 0)
+  })
 }
 
 // A faint shaft of color joins a piece to its patch on the table.
