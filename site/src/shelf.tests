@@ -10,7 +10,7 @@ test "each sketch keeps its own hanging, through a reload, and Undo doesn't cros
   open_sketch(tab, "The Harbor")
   expect hung_count(tab) == 0 and tab.is_disabled("Undo") and tab.is_disabled("Hang")
   tab.reload()
-  expect title(tab) == "The Harbor 14 pieces, 2 spare"
+  expect title(tab) == "The Harbor 15 pieces, 2 spare"
   open_sketch(tab, "First Boat")
   expect mismatch(tab) == 140
 }
@@ -25,7 +25,7 @@ test "a finished sketch leads to the next, and is ticked in the sketchbook" {
   tab.click("Hang")
   tab.click("Sketchbook")
   expect tab.texts(css(".thumbnails small"))
-    == ["✓ Finished", "0 of 10 spots", "11 pieces", "11 pieces", "12 pieces", "14 pieces"]
+    == ["✓ Finished", "0 of 10 spots", "11 pieces", "11 pieces", "12 pieces", "15 pieces"]
 }
 
 test "two tabs on one sketch don't lose each other's moves" {

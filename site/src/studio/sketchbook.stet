@@ -121,7 +121,8 @@ const harbor = Design {
     Part("Cottage", :thick, :frosted, "block", "-200,-128 -112,-128 -110,-30 -203,-30"),
     Part("Roof", :thick, :brown, "wedge", "-156,-204 -86,-120 -226,-120"),
     Part("Tower", :thick, :frosted, "post", "160,-100 212,-100 232,62 142,62"),
-    Part("Lantern", :thick, :green, "chip", "186,-180 236,-94 136,-94"),
+    Part("Lamp", :thin, :brown, "tile", "160,-154 212,-154 211,-98 161,-98"),
+    Part("Stripe", :thick, :brown, "chip", "150,-42 222,-56 227,0 144,12"),
     Part("Pier", :thin, :brown, "bar", "124,48 264,42 246,104 118,106"),
     Part("Hull", :thick, :brown, "shard", "-98,96 112,88 68,160 -56,162"),
     Part("Mainsail", :thick, :frosted, "wedge", "8,-150 112,80 6,90"),

@@ -49,6 +49,7 @@ fn sky(edit rng: Rng) -> List<Part> {
 }
 
 fn lighthouse(edit rng: Rng) -> List<Part> {
+  stripe = one_of([:green, :brown, :blue], edit rng)
   [
     Part(
       "Rock",
@@ -58,13 +59,8 @@ fn lighthouse(edit rng: Rng) -> List<Part> {
       "-236,124 -232,44 -160,16 -90,50 -62,130",
     ),
     Part("Tower", :thick, :frosted, "post", "-184,-120 -130,-120 -108,62 -206,62"),
-    Part(
-      "Lantern",
-      :thick,
-      one_of([:green, :brown, :blue], edit rng),
-      "chip",
-      "-157,-204 -104,-114 -210,-114",
-    ),
+    Part("Lamp", :thin, :brown, "bead", "-184,-176 -130,-176 -131,-118 -183,-118"),
+    Part("Stripe", :thick, stripe, "chip", "-194,-66 -120,-80 -114,-22 -201,-10"),
   ]
 }
 
