@@ -77,7 +77,7 @@ pub fn knob_of(piece: Piece) -> Vector? {
   Vector { x: knob.x.clamp(-limit, limit), y: knob.y.clamp(top + 18.0, sill_top) }
 }
 
-fn tip_of(outline: Outline) -> Vector { Vector.at(outline.tip()) / F64(fine) }
+pub fn tip_of(outline: Outline) -> Vector { Vector.at(outline.tip()) / F64(fine) }
 
 // A piece's outline where it hangs, which is empty if it's on the table.
 pub fn edge_of(piece: Piece) -> List<Vector> {

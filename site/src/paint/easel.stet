@@ -1,7 +1,8 @@
-// The page's main canvas, which follows the size of its box and keeps a copy of the empty room.
+// The page's main canvas at one size, with the pictures that are painted ahead of time for it.
 import browser
+import ../rules/light { Piece }
 import ../stage { Stage }
-import ./pebble { frost_pattern }
+import ./pebble { Pebble, frost_pattern }
 import ./drawing { Pen, pen_of, spare_canvas }
 import ./room { paint_room }
 import ./sunlight { pool_canvas }
@@ -20,19 +21,22 @@ pub fn extent_of(canvas: HTMLCanvasElement) -> Extent {
 
 pub type Easel {
   pub readonly extent: Extent,
-  pub readonly frost: CanvasPattern,
+  pub readonly pebbles: List<Pebble>,
   pub readonly pool: HTMLCanvasElement,
   pen: Pen,
   room: HTMLCanvasElement,
 }
 
-pub fn Easel.new(canvas: HTMLCanvasElement) -> Easel {
+pub fn Easel.new(canvas: HTMLCanvasElement, pieces: [Piece]) -> Easel {
   extent = extent_of(canvas)
   canvas.width = (extent.width * extent.pixel_ratio).ceil()
   canvas.height = (extent.height * extent.pixel_ratio).ceil()
   pen = pen_of(canvas)
   room = spare_canvas(canvas.width, canvas.height)
-  easel = Easel { extent, frost: frost_pattern(pen), pool: pool_canvas(), pen, room }
+  sharpness = Stage(extent.width, extent.height).scale * extent.pixel_ratio
+  frost = frost_pattern(pen)
+  pebbles = pieces.map(piece => Pebble(piece.glass, sharpness, frost))
+  easel = Easel { extent, pebbles, pool: pool_canvas(), pen, room }
   paint_room(easel.aimed(pen_of(easel.room)))
   easel
 }

@@ -9,7 +9,7 @@ import ./color { color_of }
 import ./easel { Easel }
 import ./hoop { paint_hoop }
 import ./markers { paint_ghost, paint_knob, paint_markers, teal }
-import ./pebble { paint_backlight, paint_glass }
+import ./pebble { Pebble, paint_backlight }
 import ./sunlight { paint_glow, paint_motes, paint_thrown_light }
 import ./drawing { Pen, apart, fill, stroke, trace_outline }
 
@@ -29,7 +29,7 @@ pub fn paint_frame(easel: Easel, scene: Scene, motion: Motion) {
   })
 
   sprites = motion.swayed_sprites()
-  paint_pieces(pen, pieces, sprites, easel.frost)
+  paint_pieces(pen, pieces, sprites, easel.pebbles)
   if scene.ghost is some(piece) { paint_ghost(pen, piece) }
   paint_halos(pen, scene, sprites)
   faded(pen, 1.0 - motion.sunshine, () => paint_markers(pen, scene.game))
@@ -46,15 +46,13 @@ fn faded(pen: Pen, opacity: F64, paint: fn()) {
   })
 }
 
-fn paint_pieces(pen: Pen, pieces: [Piece], sprites: [Sprite], frost: CanvasPattern) {
+fn paint_pieces(pen: Pen, pieces: [Piece], sprites: [Sprite], pebbles: [Pebble]) {
   for i, sprite in sprites {
     if not pieces[i].is_hung() { paint_underside(pen, pieces[i], sprite) }
     at_sprite(pen, sprite, () => paint_backlight(pen, pieces[i].glass))
   }
 
-  for i, sprite in sprites {
-    at_sprite(pen, sprite, () => paint_glass(pen, pieces[i].glass, sprite.angle, frost))
-  }
+  for i, sprite in sprites { at_sprite(pen, sprite, () => pebbles[i].stamp(pen)) }
 }
 
 fn paint_halos(pen: Pen, scene: Scene, sprites: [Sprite]) {

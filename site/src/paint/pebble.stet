@@ -1,10 +1,31 @@
-// Paints one piece of glass around the pen's origin.
+// The look of one piece of glass. It takes many strokes, so it's painted once and then stamped.
 import browser
 import random
 import ../rules/glass { Glass }
+import ../stage { tip_of }
 import ../vector { Vector }
 import ./color { color_of }
 import ./drawing { Pen, apart, fill, pen_of, spare_canvas, stroke, trace_circle, trace_outline }
+
+// `body` tints whatever is behind it, and `surface` is the frost and the highlights on top.
+pub type Pebble { reach: F64, body: HTMLCanvasElement, surface: HTMLCanvasElement }
+
+// `sharpness` is how many pixels it has for each unit of the room.
+pub fn Pebble.new(glass: Glass, sharpness: F64, frost: CanvasPattern) -> Pebble {
+  reach = tip_of(glass.outline).length() + 3.0
+  Pebble {
+    reach,
+    body: layer(reach, sharpness, pen => paint_body(pen, glass)),
+    surface: layer(reach, sharpness, pen => paint_surface(pen, glass, frost)),
+  }
+}
+
+pub fn Pebble.stamp(self, pen: Pen) {
+  pen.global_composite_operation = :multiply
+  pen.draw_image(@body, -@reach, -@reach, 2.0 * @reach, 2.0 * @reach)
+  pen.global_composite_operation = :source_over
+  pen.draw_image(@surface, -@reach, -@reach, 2.0 * @reach, 2.0 * @reach)
+}
 
 // The daylight behind a piece. All of these are painted before any glass, which then tints them.
 pub fn paint_backlight(pen: Pen, glass: Glass) {
@@ -12,46 +33,51 @@ pub fn paint_backlight(pen: Pen, glass: Glass) {
   fill(pen, "white")
 }
 
-// The pen has been turned by `angle`, which the highlight undoes so as to stay on the upper left.
-pub fn paint_glass(pen: Pen, glass: Glass, angle: F64, frost: CanvasPattern) {
+fn layer(reach: F64, sharpness: F64, paint: fn(Pen)) -> HTMLCanvasElement {
+  half = (reach * sharpness).ceil().to_int_clamped()
+  canvas = spare_canvas(2 * half, 2 * half)
+  pen = pen_of(canvas)
+  pen.set_transform(F64(half) / reach, 0, 0, F64(half) / reach, half, half)
+  paint(pen)
+  canvas
+}
+
+fn paint_body(pen: Pen, glass: Glass) {
   trace_outline(pen, glass.outline)
-  pen.global_composite_operation = :multiply
   fill(pen, color_of(glass.absorbs()))
+  pen.global_composite_operation = :multiply
   stroke(pen, "rgb(90 110 115 / 0.4)", 1.6)
   pen.clip()
 
   // Light takes a longer way through the rounded edge.
-  for width in [22.0, 15.0, 9.0, 4.0] {
-    stroke(pen, color_of(glass.tint.per_depth, strength: 0.13), width)
-  }
+  edge_color = color_of(glass.tint.per_depth, strength: 0.13)
+  for width in [22.0, 15.0, 9.0, 4.0] { stroke(pen, edge_color, width) }
+}
 
-  pen.global_composite_operation = :source_over
+fn paint_surface(pen: Pen, glass: Glass, frost: CanvasPattern) {
+  trace_outline(pen, glass.outline)
+  pen.clip()
   pen.fill_style = frost
   pen.fill()
-  paint_inner_glow(pen, glass, angle)
+
+  // Light that enters at the upper left gathers inside the lower right, as it does in a lens.
+  trace_shifted(pen, glass, -11.0)
+  for width in [18.0, 12.0, 7.0, 3.0] { stroke(pen, "rgb(255 255 240 / 0.07)", width) }
+
+  // The highlight is the crescent that a shifted outline leaves uncovered.
+  pen.fill_style = "rgb(255 255 255 / 0.2)"
   for depth in [4.0, 6.5, 10.0] {
-    paint_highlight(pen, glass, Vector.polar(depth, 1.0 - angle), 0.2)
+    trace_shifted(pen, glass, depth)
+    pen.rect(-400, -400, 800, 800)
+    pen.fill(fill_rule: :evenodd)
   }
 }
 
-// Light that enters on one side gathers inside the other, as it does in a lens.
-fn paint_inner_glow(pen: Pen, glass: Glass, angle: F64) {
+// A positive distance shifts the outline down and to the right.
+fn trace_shifted(pen: Pen, glass: Glass, distance: F64) {
   apart(pen, () => {
-    shift = Vector.polar(-11.0, 1.0 - angle)
-    pen.translate(shift.x, shift.y)
+    pen.translate(0.55 * distance, 0.85 * distance)
     trace_outline(pen, glass.outline)
-    for width in [18.0, 12.0, 7.0, 3.0] { stroke(pen, "rgb(255 255 240 / 0.07)", width) }
-  })
-}
-
-// Lightens the crescent that's left uncovered when the outline is shifted.
-fn paint_highlight(pen: Pen, glass: Glass, shift: Vector, opacity: F64) {
-  apart(pen, () => {
-    pen.translate(shift.x, shift.y)
-    trace_outline(pen, glass.outline)
-    pen.rect(-400, -400, 800, 800)
-    pen.fill_style = "rgb(255 255 255 / {opacity})"
-    pen.fill(fill_rule: :evenodd)
   })
 }
 

@@ -37,7 +37,7 @@ pub view WindowScene() {
 
 // Keeps the canvas up to date, and returns when its size changes.
 fn animate(canvas: HTMLCanvasElement) {
-  easel = Easel(canvas)
+  easel = Easel(canvas, play.game.pieces)
   var painted = copy @current, motion = Motion.at_rest(@current, easel.stage())
   paint_frame(easel, painted, motion)
 
