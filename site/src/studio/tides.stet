@@ -50,14 +50,9 @@ fn sky(edit rng: Rng) -> List<Part> {
 
 fn lighthouse(edit rng: Rng) -> List<Part> {
   stripe = one_of([:green, :brown, :blue], edit rng)
+  rock = one_of([:green, :brown], edit rng)
   [
-    Part(
-      "Rock",
-      :thin,
-      one_of([:green, :brown], edit rng),
-      "dome",
-      "-236,124 -232,44 -160,16 -90,50 -62,130",
-    ),
+    Part("Rock", :thin, rock, "dome", "-236,124 -232,44 -160,16 -90,50 -62,130"),
     Part("Tower", :thick, :frosted, "post", "-184,-120 -130,-120 -108,62 -206,62"),
     Part("Lamp", :thin, :brown, "bead", "-184,-176 -130,-176 -131,-118 -183,-118"),
     Part("Stripe", :thick, stripe, "chip", "-194,-66 -120,-80 -114,-22 -201,-10"),
@@ -65,16 +60,12 @@ fn lighthouse(edit rng: Rng) -> List<Part> {
 }
 
 fn cottage(edit rng: Rng) -> List<Part> {
+  walls = one_of([:blue, :brown], edit rng)
+  roof = one_of([:blue, :brown], edit rng)
   [
     Part("Hill", :thick, :green, "dome", "-236,124 -248,36 -160,6 -84,44 -56,130"),
-    Part(
-      "Cottage",
-      :thin,
-      one_of([:blue, :brown], edit rng),
-      "block",
-      "-212,-66 -104,-66 -102,32 -214,32",
-    ),
-    Part("Roof", :thick, one_of([:blue, :brown], edit rng), "chip", "-158,-152 -78,-60 -238,-60"),
+    Part("Cottage", :thin, walls, "block", "-212,-66 -104,-66 -102,32 -214,32"),
+    Part("Roof", :thick, roof, "chip", "-158,-152 -78,-60 -238,-60"),
   ]
 }
 
@@ -88,34 +79,19 @@ fn pines() -> List<Part> {
 
 fn sloop(edit rng: Rng) -> List<Part> {
   masthead = rng.between(-195, -150)
+  hull = one_of([:brown, :green], edit rng)
+  jib = one_of([:blue, :green], edit rng)
   [
-    Part(
-      "Hull",
-      :thick,
-      one_of([:brown, :green], edit rng),
-      "shard",
-      "-40,56 216,46 162,138 8,140",
-    ),
+    Part("Hull", :thick, hull, "shard", "-40,56 216,46 162,138 8,140"),
     Part("Mainsail", :thick, :frosted, "wedge", "80,{masthead} 202,38 78,50"),
-    Part(
-      "Jib",
-      :thin,
-      one_of([:blue, :green], edit rng),
-      "splinter",
-      "72,{masthead + 35} 70,48 -34,42",
-    ),
+    Part("Jib", :thin, jib, "splinter", "72,{masthead + 35} 70,48 -34,42"),
   ]
 }
 
 fn tug(edit rng: Rng) -> List<Part> {
+  hull = one_of([:blue, :green], edit rng)
   [
-    Part(
-      "Hull",
-      :thick,
-      one_of([:blue, :green], edit rng),
-      "shard",
-      "-36,46 120,42 226,16 172,136 -8,138",
-    ),
+    Part("Hull", :thick, hull, "shard", "-36,46 120,42 226,16 172,136 -8,138"),
     Part("Cabin", :thick, :frosted, "tile", "66,-62 166,-66 172,34 62,46"),
     Part("Funnel", :thick, :brown, "stub", "0,-76 56,-82 62,46 4,48"),
   ]
