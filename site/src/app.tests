@@ -29,3 +29,8 @@ test "the picture follows a change in the window's size" {
   tab.resize(700, 900, pixel_ratio: 2.0)
   expect is_about(color_in_room(tab, at(-60, 0)), 131, 199, 235, 16)
 }
+
+test "random use never breaks the page" {
+  set_time_limit(180s)
+  open_game().run_random_steps(60)
+}

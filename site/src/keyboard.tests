@@ -36,3 +36,11 @@ test "the help gives each tint's numbers, and the keys do nothing behind it" {
   tab.click("Close")
   expect hung_count(tab) == 0
 }
+
+test "the arrow keys can't push a piece out of the hoop" {
+  set_time_limit(120s)
+  tab = open_game()
+  tab.press("n")
+  for _ in 0..30 { tab.press("down") }
+  expect hung_count(tab) == 1 and mismatch(tab) == 158 - 12
+}

@@ -33,3 +33,11 @@ test "undoing in the middle of a drag ends the drag" {
   tab.press("ctrl+shift+z")
   expect mismatch(tab) == 140
 }
+
+test "what's undone stays undone after a reload" {
+  tab = open_game()
+  hang(tab, "thin brown pebble", at(156, -130))
+  tab.click("Undo")
+  tab.reload()
+  expect hung_count(tab) == 0
+}

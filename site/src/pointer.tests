@@ -86,3 +86,12 @@ test "a click on bare window chooses nothing" {
   tab.pointer_up()
   expect tab.is_disabled("Turn left") and hung_count(tab) == 1
 }
+
+test "a piece is drawn turned the way that the rules turn it" {
+  tab = open_game()
+
+  // At 60 degrees clockwise, the shard's right end reaches down to the spot at (26, 104).
+  hang(tab, "thick brown shard", at(-30, 10))
+  expect mismatch(tab) == 158 - 36
+  expect is_about(color_in_room(tab, at(26, 104)), 183, 111, 41, 24)
+}

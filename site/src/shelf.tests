@@ -68,3 +68,12 @@ test "a tide opens by its number, and the sketchbook offers the one last played"
   tab.click("Sketchbook")
   expect tab.value("Tide") == "365"
 }
+
+test "the game goes on when nothing can be saved" {
+  tab = open_game()
+  tab.set_storage_full(true)
+  hang(tab, "thin brown pebble", at(156, -130))
+  hang(tab, "thin blue slab", at(-65, 208))
+  wait(1s)
+  expect mismatch(tab) == 128
+}

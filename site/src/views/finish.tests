@@ -25,3 +25,12 @@ test "a finished hanging throws its colors on the table, until it's spoiled" {
   expect mismatch(tab) == 24 and not tab.is_visible("Save a picture")
   expect color_in_room(tab, jib_light).g < 100
 }
+
+test "with reduced motion, the thrown light keeps still" {
+  set_time_limit(120s)
+  tab = open_game()
+  tab.set_reduced_motion(true)
+  finish(tab)
+  first = color_in_room(tab, at(-30, 375))
+  expect is_lit_blue(first) and color_in_room(tab, at(-30, 375)) == first
+}

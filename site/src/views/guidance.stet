@@ -35,11 +35,17 @@ view Advice() {
       "No piece would be better taken down. Try moving, turning or adding one."
     }
   </p>
+
+  // The second half of a double click would act on advice that hasn't been read.
   if play.is_finished {
     <FinishButtons/>
   } else if play.advice is not none {
-    <button on.click={play.follow_advice()}>"Take it down"</button>
+    <button on.click={if event.click_count < 2 { play.follow_advice() }}>
+      "Take it down"
+    </button>
   } else {
-    <button on.click={hint.give()}>"Hint"</button>
+    <button on.click={if event.click_count < 2 { hint.give() }}>
+      "Hint"
+    </button>
   }
 }

@@ -50,3 +50,15 @@ test "a piece that helps isn't named, and the figures follow it before it's let 
   expect mismatch(tab) == 140
   expect advice(tab).starts_with("No piece would be better taken down.")
 }
+
+test "a double click takes down one piece, and doesn't ask for a hint" {
+  tab = open_game()
+  hang(tab, "thin brown pebble", at(0, -210))
+  hang(tab, "thick brown shard", at(-130, -13))
+  tab.double_click("Take it down")
+  expect mismatch(tab) == 164
+  tab.double_click("Take it down")
+  expect mismatch(tab) == 158 and tab.count(css(".toast")) == 0
+  tab.click("Hint")
+  expect tab.count(css(".toast")) == 1
+}
