@@ -95,3 +95,15 @@ test "a piece is drawn turned the way that the rules turn it" {
   expect mismatch(tab) == 158 - 36
   expect is_about(color_in_room(tab, at(26, 104)), 183, 111, 41, 24)
 }
+
+test "an upright piece that's dropped near its place slips into it" {
+  tab = open_game()
+  bare = color_in_room(tab, at(0, 245))
+  tab.type("Piece", "thin blue slab")
+  tab.click("Turn left")
+  tab.click("Turn left")
+
+  // Where it's dropped, the slab would reach below y = 245, and in its place it doesn't.
+  hang(tab, "thin blue slab", at(5, 132 + 19))
+  expect color_in_room(tab, at(0, 245)) == bare and mismatch(tab) == 158 - 24
+}

@@ -1,5 +1,5 @@
 import test_tabs { TestColor, wait }
-import ../player { advice, at, color_in_room, drag, finish, mismatch, open_game }
+import ../player { advice, at, carry, color_in_room, drag, finish, mismatch, open_game }
 
 with test_tabs
 
@@ -33,4 +33,15 @@ test "with reduced motion, the thrown light keeps still" {
   finish(tab)
   first = color_in_room(tab, at(-30, 375))
   expect is_lit_blue(first) and color_in_room(tab, at(-30, 375)) == first
+}
+
+test "the sun waits until the last piece is let go" {
+  set_time_limit(120s)
+  tab = open_game()
+  finish(tab)
+  drag(tab, at(0, 200), at(0, 100))
+  carry(tab, at(-200, 10), at(-200, 110))
+  expect advice(tab) == "That's it. Let go!" and not tab.is_visible("Next sketch")
+  tab.pointer_up()
+  expect tab.is_visible("Next sketch")
 }

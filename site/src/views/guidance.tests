@@ -1,5 +1,9 @@
-import test_tabs { css }
+import test_tabs { BrowserTab, css }
 import ../player { advice, at, carry, color_in_room, hang, is_about, mismatch, open_game, slot_of }
+import ../rules/game { Game }
+import ../stage { edge_of }
+import ../studio/sketchbook { sketch_on }
+import ../vector { Vector }
 
 with test_tabs
 
@@ -61,4 +65,21 @@ test "a double click takes down one piece, and doesn't ask for a hint" {
   expect mismatch(tab) == 158 and tab.count(css(".toast")) == 0
   tab.click("Hint")
   expect tab.count(css(".toast")) == 1
+}
+
+// Whether any of the edge of a piece that's hung here is drawn in red.
+fn is_ringed(tab: BrowserTab, name: Str, place: Vector) -> Bool {
+  var piece = copy Game(sketch_on(0)).pieces.first_where(it => it.glass.name() == name)
+    else panic("no such piece")
+  piece.pose.place = place.rounded()
+  edge_of(piece)[..12].any(point => is_about(color_in_room(tab, point), 216, 67, 42, 20))
+}
+
+test "the piece that's named is the one that's ringed in red" {
+  set_time_limit(120s)
+  tab = open_game()
+  hang(tab, "thick brown shard", at(-130, -13))
+  hang(tab, "thin brown pebble", at(0, -210))
+  expect is_ringed(tab, "thick brown shard", at(-130, -13))
+  expect not is_ringed(tab, "thin brown pebble", at(0, -210))
 }
