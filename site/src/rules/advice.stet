@@ -7,6 +7,8 @@ pub data Advice { index: Int, mismatch_after: Int }
 // The same pieces, with one of them back on the table.
 pub fn taken_down(pieces: [Piece], index: Int) -> List<Piece> {
   require 0 <= index < pieces.size
+  claim result.size == pieces.size and not result[index].is_hung()
+  claim every other in 0..pieces.size { other == index or result[other] == pieces[other] }
 
   var rest: List<Piece> = pieces
   rest[index].pose.place = none
