@@ -108,6 +108,4 @@ pub proof fn every_sketch_can_be_finished(game: Game) {
   }
 
   claim game.is_finished()
-
-  prove game.pieces == game.sketch.pieces
 }

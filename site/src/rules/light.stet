@@ -53,6 +53,7 @@ pub proof fn order_never_changes_the_mismatch(stack: [Piece], restacked: [Piece]
   require is_permutation(stack, restacked)
   claim mismatch(stack, spots) == mismatch(restacked, spots)
 
+  // Each spot keeps its shade, and so its share of the total.
   prove every spot in spots { spot.mismatch(stack) == spot.mismatch(restacked) } by {
     order_never_changes_a_shade(stack, restacked, spot.at)
   }
