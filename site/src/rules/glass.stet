@@ -29,6 +29,12 @@ pub data Glass { tint: Tint, thickness: Thickness, form: Text, outline: Outline 
 pub fn Glass.name(self) -> Text { "{@thickness.name} {@tint.name} {@form}" }
 
 pub fn Glass.absorbs(self) -> Shade {
+  // A thin piece absorbs its tint's amounts, and a thick one twice as much.
+  spec times = if @thickness == :thick { 2 } else { 1 }
+  claim result.red == times * @tint.per_depth.red
+    and result.green == times * @tint.per_depth.green
+    and result.blue == times * @tint.per_depth.blue
+
   // No glass adds light, and none is perfectly clear.
   claim result.red > 0 and result.green > 0 and result.blue > 0
 

@@ -22,7 +22,42 @@ pub fn Piece.absorbs_at(self, point: Point) -> Shade {
   if @covers(point) { @glass.absorbs() } else { Shade {} }
 }
 
+// The rules as "How to play" gives them. The claims hold the code to these, so keep the two apart.
+spec fn red_over(pieces: [Piece], point: Point) -> Int {
+  pieces.sum(piece => if piece.covers(point) { piece.glass.absorbs().red } else { 0 })
+}
+
+spec fn green_over(pieces: [Piece], point: Point) -> Int {
+  pieces.sum(piece => if piece.covers(point) { piece.glass.absorbs().green } else { 0 })
+}
+
+spec fn blue_over(pieces: [Piece], point: Point) -> Int {
+  pieces.sum(piece => if piece.covers(point) { piece.glass.absorbs().blue } else { 0 })
+}
+
+pub spec fn off_by(spot: Spot, pieces: [Piece]) -> Int {
+  gap(red_over(pieces, spot.at), spot.wanted.red)
+    + gap(green_over(pieces, spot.at), spot.wanted.green)
+    + gap(blue_over(pieces, spot.at), spot.wanted.blue)
+}
+
+spec fn gap(a: Int, b: Int) -> Int { max(a, b) - min(a, b) }
+
 pub fn shade_at(pieces: [Piece], point: Point) -> Shade {
+  claim result.red == red_over(pieces, point)
+  claim result.green == green_over(pieces, point)
+  claim result.blue == blue_over(pieces, point)
+
+  // Glass that's elsewhere never tints a point, and no piece undoes what another has absorbed.
+  claim if every piece in pieces { not piece.covers(point) } { result == Shade {} }
+  claim every piece in pieces {
+    if piece.covers(point) {
+      result.red >= piece.glass.absorbs().red
+        and result.green >= piece.glass.absorbs().green
+        and result.blue >= piece.glass.absorbs().blue
+    }
+  }
+
   Shade {
     red: pieces.sum(piece => piece.absorbs_at(point).red),
     green: pieces.sum(piece => piece.absorbs_at(point).green),
@@ -33,9 +68,14 @@ pub fn shade_at(pieces: [Piece], point: Point) -> Shade {
 // A marked spot of a sketch, and the shade that it asks for.
 pub data Spot { name: Text, at: Point, wanted: Shade }
 
-pub fn Spot.mismatch(self, pieces: [Piece]) -> Int { shade_at(pieces, @at).distance(@wanted) }
+pub fn Spot.mismatch(self, pieces: [Piece]) -> Int {
+  claim result == off_by(self, pieces)
+
+  shade_at(pieces, @at).distance(@wanted)
+}
 
 pub fn mismatch(pieces: [Piece], spots: [Spot]) -> Int {
+  claim result == spots.sum(spot => off_by(spot, pieces))
   claim result >= 0
 
   // A spot that's too dark never makes up for one that's too pale.

@@ -13,6 +13,10 @@ pub table Verdict | words: Str {
 
 pub fn verdict(wanted: Shade, actual: Shade) -> Verdict {
   claim (result == :matched) == (wanted == actual)
+  claim (result is :matched | :too_pale)
+    == (actual.red <= wanted.red and actual.green <= wanted.green and actual.blue <= wanted.blue)
+  claim (result is :matched | :too_dark)
+    == (actual.red >= wanted.red and actual.green >= wanted.green and actual.blue >= wanted.blue)
 
   match (exceeds(wanted, actual), exceeds(actual, wanted)) {
     (false, false) => :matched
@@ -31,6 +35,16 @@ pub data Reading { number: Int, name: Text, wanted: Shade, actual: Shade, off_by
 pub Reading is fields.Fields
 
 pub fn readings(game: Game) -> List<Reading> {
+  // Each spot has one row, with its own figures.
+  claim result.size == game.sketch.spots.size
+  claim every i, spot in game.sketch.spots {
+    result[i].number == i + 1
+      and result[i].name == spot.name
+      and result[i].wanted == spot.wanted
+      and result[i].actual == shade_at(game.pieces, spot.at)
+      and result[i].off_by == light.off_by(spot, game.pieces)
+  }
+
   // The rows add up to the total that's shown above them.
   claim result.sum(row => row.off_by) == game.mismatch()
 
