@@ -15,9 +15,20 @@ pub type Game { pub readonly sketch: Sketch, pub readonly pieces: List<Piece> }
   // The player always has just the glass that the sketch was made from.
   claim @pieces.size == @sketch.pieces.size
   claim every i in 0..@pieces.size { @pieces[i].glass == @sketch.pieces[i].glass }
+  // No piece ever hangs outside the hoop.
+  claim every piece in @pieces { allowed(piece.pose) == piece.pose }
 
 // Without a pose for every piece, the game begins with all the glass on the table.
 pub fn Game.new(take sketch: Sketch, poses: [Pose] = []) -> Game {
+  claim result.sketch == sketch
+  claim every i, piece in result.pieces {
+    if poses.size == sketch.pieces.size {
+      piece.pose == allowed(poses[i])
+    } else {
+      not piece.is_hung()
+    }
+  }
+
   pieces = List.filled_by(sketch.pieces.size, i => Piece {
     glass: sketch.pieces[i].glass,
     pose: if poses.size == sketch.pieces.size { allowed(poses[i]) } else { first_pose(i) },
@@ -30,13 +41,33 @@ fn first_pose(index: Int) -> Pose { Pose { turn: first_turns[index % first_turns
 
 pub fn Game.poses(self) -> List<Pose> { @pieces.map(piece => piece.pose) }
 pub fn Game.hung_count(self) -> Int { @pieces.count(piece => piece.is_hung()) }
-pub fn Game.mismatch(self) -> Int { light.mismatch(@pieces, @sketch.spots) }
 pub fn Game.matched_count(self) -> Int { @sketch.spots.count(spot => spot.mismatch(@pieces) == 0) }
-pub fn Game.is_finished(self) -> Bool { @mismatch() == 0 }
-pub fn Game.advice(self) -> Advice? { best_removal(@pieces, @sketch.spots) }
+
+pub fn Game.mismatch(self) -> Int {
+  claim result == @sketch.spots.sum(spot => light.off_by(spot, @pieces))
+
+  light.mismatch(@pieces, @sketch.spots)
+}
+
+pub fn Game.is_finished(self) -> Bool {
+  claim result == every spot in @sketch.spots { shade_at(@pieces, spot.at) == spot.wanted }
+
+  @mismatch() == 0
+}
+
+pub fn Game.advice(self) -> Advice? {
+  // No removal beats the advice, or helps at all if there's none.
+  claim every index in 0..@pieces.size {
+    light.mismatch(taken_down(@pieces, index), @sketch.spots)
+      >= (result?.mismatch_after else @mismatch())
+  }
+
+  best_removal(@pieces, @sketch.spots)
+}
 
 pub fn Game.set_pose(edit self, index: Int, pose: Pose) {
   require 0 <= index < @pieces.size
+  claim @sketch == old @sketch
   claim @pieces[index].pose == allowed(pose)
   claim every other in 0..@pieces.size { other == index or @pieces[other] == (old @pieces)[other] }
 
@@ -45,6 +76,8 @@ pub fn Game.set_pose(edit self, index: Int, pose: Pose) {
 
 pub fn Game.take_down(edit self, index: Int) {
   require 0 <= index < @pieces.size
+  claim @sketch == old @sketch and not @pieces[index].is_hung()
+  claim every other in 0..@pieces.size { other == index or @pieces[other] == (old @pieces)[other] }
 
   // This is the move that the advice recommends, so it has to do what the advice promised.
   claim if old @advice() is some(given) and given.index == index {
@@ -56,6 +89,10 @@ pub fn Game.take_down(edit self, index: Int) {
 
 // Where a piece comes to rest if it's let go in this pose.
 pub fn Game.settled(self, index: Int, pose: Pose) -> Pose {
+  // Settling never turns a piece, hangs a loose one, or takes down a hung one.
+  claim result.turn == pose.turn and (result.place is none) == (pose.place is none)
+  claim result == pose or result == @sketch.pieces[index].pose
+
   painted = @sketch.pieces[index].pose
   (some(place), some(home)) = (pose.place, painted.place) else return pose
   if pose.turn == painted.turn and place.is_within(settling_distance, of: home) {

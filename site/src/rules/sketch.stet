@@ -6,6 +6,9 @@ pub const hoop_radius = 270
 
 // The box is tested first, so that a wild number in a saved game is never squared.
 pub fn is_in_hoop(point: Point) -> Bool {
+  claim result == (point.x * point.x + point.y * point.y <= hoop_radius * hoop_radius)
+  claim never panics
+
   -hoop_radius <= point.x <= hoop_radius
     and -hoop_radius <= point.y <= hoop_radius
     and point.is_within(hoop_radius)
@@ -13,6 +16,13 @@ pub fn is_in_hoop(point: Point) -> Bool {
 
 // A piece can only hang with its middle in the hoop. Anywhere else, it goes back to the table.
 pub fn allowed(pose: Pose) -> Pose {
+  claim result.turn == pose.turn
+  claim if pose.place is some(place) and is_in_hoop(place) {
+    result == pose
+  } else {
+    result.place is none
+  }
+
   if pose.place is some(place) and not is_in_hoop(place) { Pose { turn: pose.turn } } else { pose }
 }
 
@@ -30,6 +40,9 @@ pub type Sketch {
 
 pub fn Sketch.new(title: Str, arranged: [Piece], marks: [Mark]) -> Sketch {
   claim result.pieces.size == arranged.size and result.spots.size == marks.size
+  claim every i, piece in arranged {
+    result.pieces[i].glass == piece.glass and result.pieces[i].pose == allowed(piece.pose)
+  }
 
   pieces = arranged.map(piece => Piece { glass: piece.glass, pose: allowed(piece.pose) })
   spots =
