@@ -1,6 +1,7 @@
 // For a player who's stuck, this shows where the painter had one piece.
 import widgets/toasts
 import ./play
+import ./rules/hints { hinted_piece }
 import ./rules/light { Piece }
 
 data Hint { page: Int, index: Int }
@@ -24,16 +25,8 @@ task forget_when_done {
   @latest = none
 }
 
-// It's about the chosen piece if that's misplaced, and otherwise about the first that is.
 pub fn give() {
-  if play.game.is_finished() { return }
-  first = play.game.first_misplaced() else return
-  index = if play.chosen is some(chosen) and play.game.is_misplaced(chosen) {
-    chosen
-  } else {
-    first
-  }
-
+  index = hinted_piece(play.game, play.chosen) else return
   play.choose(index)
   @latest = Hint { page: play.page, index }
 

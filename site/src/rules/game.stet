@@ -111,7 +111,7 @@ pub fn Game.is_misplaced(self, index: Int) -> Bool {
 pub fn Game.first_misplaced(self) -> Int? {
   claim if result is some(index) { 0 <= index < @pieces.size and @is_misplaced(index) }
   claim if result is none {
-    every index in 0..@pieces.size { not @is_misplaced(index) }
+    every index in 0..@pieces.size { @is_misplaced(index) returns _ and not @is_misplaced(index) }
   }
 
   for index in 0..@pieces.size {

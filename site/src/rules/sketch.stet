@@ -35,7 +35,9 @@ pub type Sketch {
   pub readonly pieces: List<Piece>,
   pub readonly spots: List<Spot>,
 }
-  claim every spot in @spots { spot.wanted == shade_at(@pieces, spot.at) }
+  claim every spot in @spots {
+    shade_at(@pieces, spot.at) returns _ and spot.wanted == shade_at(@pieces, spot.at)
+  }
   claim every piece in @pieces { allowed(piece.pose) == piece.pose }
 
 pub fn Sketch.new(title: Str, arranged: [Piece], marks: [Mark]) -> Sketch {
