@@ -1,5 +1,9 @@
 import test_tabs { css, open_blank_tab, open_tab }
 import ./player { at, color_in_room, color_in_sketch, hang, is_about, mismatch, open_game }
+import ./referee { expect_shown_as_saved, save_elsewhere }
+import ./rules/geometry { Point }
+import ./rules/light { Pose }
+import ./studio/sketchbook { drawn_count, sketch_on }
 
 with test_tabs
 
@@ -30,7 +34,19 @@ test "the picture follows a change in the window's size" {
   expect is_about(color_in_room(tab, at(-60, 0)), 131, 199, 235, 16)
 }
 
-test "random use never breaks the page" {
+test "random use never breaks the page, which shows the true figures for what it saved" {
   set_time_limit(180s)
-  open_game().run_random_steps(60)
+  tab = open_game()
+
+  // Random steps seldom hang much, so one run begins with a heap of glass in every hoop.
+  if each(false, true) {
+    for page in reverse 0..drawn_count {
+      save_elsewhere(tab, page, sketch_on(page).pieces.map(_ => Pose { place: Point {} }))
+    }
+  }
+
+  for _ in 0..20 {
+    tab.run_random_steps(3)
+    expect_shown_as_saved(tab)
+  }
 }

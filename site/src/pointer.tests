@@ -1,8 +1,10 @@
-import test_tabs { css }
+import test_tabs { css, role, wait }
 import ./player {
-  at, carry, color_in_room, drag, hang, hung_count, is_about, mismatch, open_game, pixel, point,
-  slot_of, turn,
+  at, carry, color_in_room, drag, hang, hung_count, is_about, mismatch, open_game, open_sketch,
+  title, pixel, point, slot_of, turn,
 }
+import ./referee { save_elsewhere }
+import ./studio/sketchbook { sketch_on }
 
 with test_tabs
 
@@ -106,4 +108,27 @@ test "an upright piece that's dropped near its place slips into it" {
   // Where it's dropped, the slab would reach below y = 245, and in its place it doesn't.
   hang(tab, "thin blue slab", at(5, 132 + 19))
   expect color_in_room(tab, at(0, 245)) == bare and mismatch(tab) == 158 - 24
+}
+
+test "opening a sketch with fewer pieces forgets the piece that was hovered or held" {
+  set_time_limit(120s)
+  is_held = each(false, true)
+  tab = open_game()
+  save_elsewhere(tab, 5, sketch_on(5).pieces.map(piece => piece.pose))
+  tab.reload()
+
+  // A click shows that the pointer is over The Harbor's last piece, a spare that's on the sill.
+  last = at(-260, 300)
+  drag(tab, last, last)
+  expect tab.value("Piece") == "14"
+  if is_held { tab.pointer_down() } else { point(tab, last + at(2, 0)) }
+  cursor = css(if is_held { "#window.grabbing" } else { "#window.can-grab" })
+  expect tab.count(cursor) == 1
+
+  // The sketchbook's dialog would end the hover by itself, but this button leaves the pointer be.
+  tab.press_in("Next sketch", "enter")
+  wait(1s)
+  expect title(tab) == "Tide 1 13 pieces, 3 spare" and tab.count(cursor) == 0
+  if is_held { tab.pointer_up() }
+  expect hung_count(tab) == 0 and tab.is_disabled("Hang")
 }

@@ -1,5 +1,7 @@
 import test_tabs { BrowserTab, css }
-import ../player { advice, at, carry, color_in_room, hang, is_about, mismatch, open_game, slot_of }
+import ../player {
+  advice, at, carry, color_in_room, hang, hung_count, is_about, mismatch, open_game, slot_of,
+}
 import ../rules/game { Game }
 import ../stage { edge_of }
 import ../studio/sketchbook { sketch_on }
@@ -53,6 +55,28 @@ test "a piece that helps isn't named, and the figures follow it before it's let 
   carry(tab, slot_of(tab, "thin brown pebble"), at(170, -130))
   expect mismatch(tab) == 140
   expect advice(tab).starts_with("No piece would be better taken down.")
+}
+
+test "the advice keeps its promise about the piece that's in hand" {
+  tab = open_game()
+  hang(tab, "thin brown pebble", at(0, -210))
+  carry(tab, slot_of(tab, "thick brown shard"), at(-130, -13))
+  expect advice(tab) == "Take down the thick brown shard, and the mismatch falls to 164."
+  tab.press_in("Take it down", "enter")
+  expect mismatch(tab) == 164
+  tab.pointer_up()
+  expect mismatch(tab) == 164 and hung_count(tab) == 1
+}
+
+test "the advice keeps its promise about one piece while another is in hand" {
+  tab = open_game()
+  hang(tab, "thick brown shard", at(-130, -13))
+  carry(tab, slot_of(tab, "thin brown pebble"), at(170, -130))
+  expect advice(tab) == "Take down the thick brown shard, and the mismatch falls to 140."
+  tab.press_in("Take it down", "enter")
+  expect mismatch(tab) == 140
+  tab.pointer_up()
+  expect mismatch(tab) == 140 and hung_count(tab) == 1
 }
 
 test "a double click takes down one piece, and doesn't ask for a hint" {

@@ -1,0 +1,103 @@
+// Works out afresh what the page should say about a hanging. Of the rules' code it uses only
+// `covers`, so keep it apart from the rest.
+import json { Json }
+import test_tabs { BrowserTab, css }
+import ./player { advice, mismatch, title }
+import ./rules/glass { Tint }
+import ./rules/light { Piece, Pose, Spot }
+import ./rules/sketch { Sketch }
+import ./studio/sketchbook { sketch_on }
+
+table amounts(tint: Tint) -> List<Int> {
+  :green   => [7, 2, 5]
+  :brown   => [2, 5, 11]
+  :blue    => [8, 3, 1]
+  :frosted => [1, 1, 1]
+}
+
+fn absorbed(sketch: Sketch, poses: [Pose], spot: Spot) -> List<Int> {
+  var total: List<Int> = [0, 0, 0]
+  for i, pose in poses {
+    glass = sketch.pieces[i].glass
+    if not (Piece { glass, pose }).covers(spot.at) { continue }
+    for color, amount in amounts(glass.tint) {
+      total[color] += if glass.thickness == :thick { 2 * amount } else { amount }
+    }
+  }
+
+  total
+}
+
+fn off_by(sketch: Sketch, poses: [Pose], spot: Spot) -> Int {
+  wanted = absorbed(sketch, sketch.pieces.map(piece => piece.pose), spot)
+  actual = absorbed(sketch, poses, spot)
+  [0, 1, 2].sum(color => (wanted[color] - actual[color]).abs())
+}
+
+pub fn total_off(sketch: Sketch, poses: [Pose]) -> Int {
+  sketch.spots.sum(spot => off_by(sketch, poses, spot))
+}
+
+fn total_without(sketch: Sketch, take poses: List<Pose>, index: Int) -> Int {
+  poses[index].place = none
+  total_off(sketch, poses)
+}
+
+pub fn worst_piece(sketch: Sketch, poses: [Pose]) -> Int? {
+  List
+    .filled_by(poses.size, index => index)
+    .filter(index => total_without(sketch, poses, index) < total_off(sketch, poses))
+    .min_by(index => total_without(sketch, poses, index))
+}
+
+pub fn expect_shown(tab: BrowserTab, sketch: Sketch, poses: [Pose]) {
+  names = sketch.pieces.map(piece => piece.glass.name())
+  expect title(tab).starts_with("{sketch.title} {names.size} pieces")
+
+  offs = sketch.spots.map(spot => off_by(sketch, poses, spot))
+  expect mismatch(tab) == offs.sum()
+  expect tab.texts(css("#matched")) == ["{offs.count(off => off == 0)} of {offs.size} spots"]
+
+  // The player may have sorted the rows.
+  rows = tab.texts(css(".spots tbody tr"))
+  expect rows.size == offs.size
+  for i, off in offs {
+    expect rows.any(row => row.starts_with("{i + 1} ") and row.ends_with(" {off}"))
+  }
+
+  if worst_piece(sketch, poses) is some(index) {
+    promised = total_without(sketch, poses, index)
+    expect advice(tab) == "Take down the {names[index]}, and the mismatch falls to {promised}."
+  } else {
+    expect not advice(tab).starts_with("Take down")
+  }
+}
+
+pub data SavedHanging { page: Int, poses: List<Pose> }
+pub SavedHanging is Json
+
+pub data Save { open_page: Int = 0, hangings: List<SavedHanging> = [] }
+pub Save is Json
+
+pub fn read_save(tab: BrowserTab) -> Save {
+  text = tab.stored(:local, "suncatcher") else return Save {}
+  json.try_decode<Save>(text) else panic("the save can be read")
+}
+
+pub fn Save.poses_on(self, page: Int) -> List<Pose>? {
+  @hangings.first_where(hanging => hanging.page == page)?.poses
+}
+
+// Saves a hanging as another tab would.
+pub fn save_elsewhere(tab: BrowserTab, page: Int, poses: [Pose]) {
+  others = read_save(tab).hangings.filter(hanging => hanging.page != page)
+  save = Save { open_page: page, hangings: others + [SavedHanging { page, poses }] }
+  tab.store(:local, "suncatcher", json.encode(save))
+}
+
+pub fn expect_shown_as_saved(tab: BrowserTab) {
+  save = read_save(tab)
+  sketch = sketch_on(save.open_page)
+  bare = List.filled(sketch.pieces.size, Pose {})
+  expect_shown(tab, sketch, save.poses_on(save.open_page) else bare)
+}
