@@ -1,0 +1,195 @@
+// The game that's being played, and every move that can be made in it. It's one value, so that its
+// claims hold whatever the page's handlers do with it.
+import extra/undo
+import ./grip { Grip }
+import ./rules/game { Game }
+import ./rules/geometry { Point, turned }
+import ./rules/light { Pose }
+import ./rules/sketch { is_in_hoop }
+import ./studio/sketchbook { PageNumber, sketch_on }
+import ./vector { Vector }
+
+pub type Session {
+  pub readonly page: PageNumber,
+  pub readonly game: Game,
+  pub readonly history: undo.History<List<Pose>>,
+  pub readonly grip: Grip? = none,
+
+  // The piece that the buttons act on.
+  pub readonly chosen: Int? = none,
+
+  // The piece that a press would pick up.
+  pub readonly hovered: Int? = none,
+}
+  // The game is always on the open page's sketch, and so has that sketch's glass.
+  claim @game.sketch == sketch_on(@page)
+  // Only a piece of this handful is ever chosen or hovered, and a piece in hand is the chosen one.
+  claim if @chosen is some(index) { 0 <= index < @game.pieces.size }
+  claim if @hovered is some(index) { 0 <= index < @game.pieces.size }
+  claim if @grip is some(held) { @chosen == held.index }
+
+pub fn Session.new(page: PageNumber, poses: [Pose] = []) -> Session {
+  claim result.page == page and result.game == Game(sketch_on(page), poses: poses)
+
+  Session { page, game: Game(sketch_on(page), poses: poses), history: undo.History.new() }
+}
+
+// The game as it would be if the piece in hand were let go now.
+pub fn Session.shown(self) -> Game {
+  claim result.sketch == @game.sketch
+  claim if @grip is none { result == @game }
+
+  var moved = @game
+  if @grip is some(held) { moved.set_pose(held.index, held.pose) }
+  moved
+}
+
+// Takes up another tab's moves. The history goes, or Undo would erase them.
+pub fn Session.catch_up(edit self, poses: [Pose]) {
+  claim @game == Game(old @game.sketch, poses: poses)
+  claim if @game != old @game { not @history.can_undo() and not @history.can_redo() }
+
+  latest = Game(@game.sketch, poses: poses)
+  if latest == @game { return }
+  @abandon_grip()
+  @history.clear()
+  @game = latest
+}
+
+pub fn Session.hover(edit self, index: Int?) {
+  require if index is some(it) { 0 <= it < @game.pieces.size }
+
+  @hovered = index
+}
+
+pub fn Session.choose(edit self, index: Int?) {
+  require if index is some(it) { 0 <= it < @game.pieces.size }
+
+  @abandon_grip()
+  @chosen = index
+}
+
+pub fn Session.choose_neighbor(edit self, step: Int) {
+  from = @chosen else (if step > 0 { -1 } else { 0 })
+  @choose((from + step).floor_mod(@game.pieces.size))
+}
+
+pub fn Session.grasp(edit self, held: Grip) {
+  require 0 <= held.index < @game.pieces.size
+  claim @game == old @game
+
+  @chosen = held.index
+  @grip = held
+}
+
+pub fn Session.drag_to(edit self, at: Vector) {
+  claim @game == old @game
+
+  if edit @grip is some(held) {
+    held.follow(at)
+    held.pose = @game.settled(held.index, held.pose)
+  }
+}
+
+pub fn Session.let_go(edit self) {
+  claim @grip is none and @game == old @shown()
+
+  if @grip is not none { @move_to(@shown()) }
+}
+
+pub fn Session.abandon_grip(edit self) {
+  claim @shown() == old @game
+
+  @grip = none
+}
+
+pub fn Session.turn_chosen(edit self, steps: Int) {
+  index = @chosen else return
+  if edit @grip is some(held) {
+    held.pose = after_turning(@game, index, held.pose, steps)
+  } else {
+    @set_pose(index, after_turning(@game, index, @game.pieces[index].pose, steps))
+  }
+}
+
+fn after_turning(game: Game, index: Int, pose: Pose, steps: Int) -> Pose {
+  game.settled(index, Pose { ..pose, turn: turned(pose.turn, steps) })
+}
+
+// Hangs the chosen piece in the middle of the hoop, or takes it down if it's hanging.
+pub fn Session.hang_or_take_down(edit self) {
+  index = @chosen else return
+  pose = @shown().pieces[index].pose
+  @set_pose(index, Pose { ..pose, place: if pose.place is none { Point {} } else { none } })
+}
+
+// The advice is about what's shown, so a piece that's still in hand is let go first.
+pub fn Session.follow_advice(edit self) {
+  spec before = old @shown()
+  claim if before.advice() is some(given) {
+    @shown().mismatch() == given.mismatch_after and @shown().mismatch() < before.mismatch()
+  }
+
+  // It takes down the piece that was named, and moves no other.
+  claim @grip is none
+  claim every index, piece in @game.pieces {
+    if before.advice()?.index == index {
+      not piece.is_hung()
+    } else {
+      piece == before.pieces[index]
+    }
+  }
+
+  @let_go()
+  given = @game.advice() else return
+  var next = @game
+  next.take_down(given.index)
+  @move_to(next)
+}
+
+// A loose piece goes to the middle of the hoop, and a hung one stops at its rim.
+pub fn Session.nudge_chosen(edit self, step: Point) {
+  index = @chosen else return
+  if @grip is not none { return }
+  pose = copy @game.pieces[index].pose
+  place = pose.place?.plus(step) else Point {}
+  if is_in_hoop(place) { @set_pose(index, Pose { ..pose, place }) }
+}
+
+pub fn Session.start_over(edit self) {
+  claim every piece in @shown().pieces { not piece.is_hung() }
+
+  @move_to(Game(@game.sketch))
+}
+
+fn Session.set_pose(edit self, index: Int, pose: Pose) {
+  var next = @game
+  next.set_pose(index, pose)
+  @move_to(next)
+}
+
+// Every move goes through here. One that changes nothing leaves nothing to undo.
+fn Session.move_to(edit self, take next: Game) {
+  proved require next.sketch == @game.sketch
+
+  @abandon_grip()
+  if next == @game { return }
+  @history.record(@game.poses())
+  if next.is_finished() and not @game.is_finished() { @chosen = none }
+  @game = next
+}
+
+pub fn Session.undo_move(edit self) {
+  var poses = @game.poses()
+  if @history.undo(edit poses) { @restore(poses) }
+}
+
+pub fn Session.redo_move(edit self) {
+  var poses = @game.poses()
+  if @history.redo(edit poses) { @restore(poses) }
+}
+
+fn Session.restore(edit self, poses: [Pose]) {
+  @abandon_grip()
+  @game = Game(@game.sketch, poses: poses)
+}
