@@ -1,5 +1,9 @@
-import test_tabs
-import ./player { at, color_in_room, hang, hung_count, open_game, open_sketch }
+import test_tabs { BrowserTab, css, wait }
+import ./player {
+  advice, at, color_in_room, drag, hang, hung_count, open_game, open_sketch, slot_of, turn_upright,
+}
+import ./studio/sketchbook { sketch_on }
+import ./vector { Vector }
 
 with test_tabs
 
@@ -21,4 +25,47 @@ test "a hint gives away a spare piece that's covering a spot" {
   hang(tab, "thin blue wedge", at(-130, -13))
   tab.click("Hint")
   expect tab.is_visible("The thin blue wedge isn't in the sketch.")
+}
+
+test "a hint is about the chosen piece, once no glass is wrongly hung" {
+  tab = open_game()
+  hang(tab, "thin blue wedge", at(-130, -13))
+  tab.type("Piece", "thin brown pebble")
+  tab.click("Hint")
+  expect tab.is_visible("The thin blue wedge isn't in the sketch.")
+  tab.press("h")
+  tab.type("Piece", "thin brown pebble")
+  tab.click("Hint")
+  expect tab.is_visible("The thin brown pebble fits the dotted outline.")
+}
+
+fn take_hint(tab: BrowserTab, page: Int) {
+  tab.click("Hint")
+  said = tab.texts(css(".toast")).join(" ")
+  sketch = sketch_on(page)
+  piece =
+    sketch.pieces.first_where(it => said.contains(it.glass.name())) else panic("no piece is named")
+  expect said.contains("fits the dotted outline") == piece.is_hung()
+
+  // The toast goes, and the buttons act on the hinted piece, since the hint has chosen it.
+  wait(10s)
+  if tab.is_visible("Put back") { tab.click("Put back") }
+  place = piece.pose.place else return
+  turn_upright(tab)
+  drag(tab, slot_of(tab, piece.glass.name(), page: page), Vector.at(place) + at(9, -9))
+}
+
+// With the beam across the lamp, a hint once put up a piece that the advice then took down.
+test "taking whatever the page offers, advice or hint, finishes the picture" {
+  set_time_limit(120s)
+  tab = open_game()
+  open_sketch(tab, "The Lighthouse")
+  drag(tab, slot_of(tab, "thin brown wedge", page: 1), at(-39, -156))
+  tab.press("escape")
+  for _ in 0..3 * 9 {
+    if tab.is_visible("Next sketch") { break }
+    if tab.is_visible("Take it down") { tab.click("Take it down") } else { take_hint(tab, 1) }
+  }
+
+  expect advice(tab) == "Every spot matches, and the sun is out."
 }

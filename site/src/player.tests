@@ -49,10 +49,14 @@ pub fn finish(tab: BrowserTab, page: Int = 0) {
   for piece in sketch_on(page).pieces {
     place = piece.pose.place else continue
     tab.type("Piece", piece.glass.name())
-    button = if turn(tab).char_count() > 3 { "Turn right" } else { "Turn left" }
-    while turn(tab) != "0°" { tab.click(button) }
+    turn_upright(tab)
     drag(tab, slot_of(tab, piece.glass.name(), page: page), Vector.at(place))
   }
+}
+
+pub fn turn_upright(tab: BrowserTab) {
+  button = if turn(tab).char_count() > 3 { "Turn right" } else { "Turn left" }
+  while turn(tab) != "0°" { tab.click(button) }
 }
 
 pub fn open_sketch(tab: BrowserTab, name: Str) {

@@ -1,5 +1,5 @@
 // Finds the piece whose removal would help most.
-import ./light { Piece, Pose, Spot, mismatch }
+import ./light { Piece, Pose, Spot, mismatch, total_off }
 
 // Taking down the piece at `index` would leave this mismatch.
 pub data Advice { index: Int, mismatch_after: Int }
@@ -22,6 +22,11 @@ pub fn best_removal(pieces: [Piece], spots: [Spot]) -> Advice? {
     0 <= advice.index < pieces.size
       and mismatch(taken_down(pieces, advice.index), spots) == advice.mismatch_after
       and advice.mismatch_after < mismatch(pieces, spots)
+  }
+
+  // That's so by the rules' own sums, and not only by the code's.
+  claim if result is some(advice) {
+    total_off(taken_down(pieces, advice.index), spots) < total_off(pieces, spots)
   }
 
   // No other removal does better, and there's advice whenever some removal would help.

@@ -1,7 +1,7 @@
 // One sketch, and where the player has put its glass.
 import ./advice { Advice, best_removal, taken_down }
 import ./geometry { Turn }
-import ./light { Piece, Pose, same_glass_gives_same_shade, shade_at }
+import ./light { Piece, Pose, is_over, same_glass_gives_same_shade, shade_at }
 import ./sketch { Sketch, allowed }
 
 // The glass arrives askew, but never so far that its shape is hard to recognize.
@@ -44,7 +44,7 @@ pub fn Game.hung_count(self) -> Int { @pieces.count(piece => piece.is_hung()) }
 pub fn Game.matched_count(self) -> Int { @sketch.spots.count(spot => spot.mismatch(@pieces) == 0) }
 
 pub fn Game.mismatch(self) -> Int {
-  claim result == @sketch.spots.sum(spot => light.off_by(spot, @pieces))
+  claim result == light.total_off(@pieces, @sketch.spots)
 
   light.mismatch(@pieces, @sketch.spots)
 }
@@ -103,7 +103,15 @@ pub fn Game.settled(self, index: Int, pose: Pose) -> Pose {
 }
 
 // Whether a piece covers any different spots than it did for the painter.
+pub spec fn covers_other_spots(game: Game, index: Int) -> Bool {
+  any spot in game.sketch.spots {
+    is_over(game.pieces[index], spot.at) != is_over(game.sketch.pieces[index], spot.at)
+  }
+}
+
 pub fn Game.is_misplaced(self, index: Int) -> Bool {
+  claim result == covers_other_spots(self, index)
+
   (ours, painted) = (@pieces[index], @sketch.pieces[index])
   @sketch.spots.any(spot => ours.absorbs_at(spot.at) != painted.absorbs_at(spot.at))
 }

@@ -15,3 +15,16 @@ test "the hints sort out a heap of all the glass, spares and all" {
   expect game.mismatch() == 0
   expect game.hung_count() == game.pieces.size - game.sketch.spare_count()
 }
+
+test "the advice and the hints finish a picture that began with any one piece on any spot" {
+  set_time_limit(120s)
+  bare = Game(sketch_on(each(0..3)))
+  for index, piece in bare.pieces {
+    for spot in bare.sketch.spots {
+      var game = copy bare
+      game.set_pose(index, Pose { ..piece.pose, place: spot.at })
+      expect follow_advice_and_hints(edit game) <= 3 * bare.pieces.size
+      expect game.mismatch() == 0
+    }
+  }
+}

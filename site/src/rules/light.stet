@@ -22,23 +22,32 @@ pub fn Piece.absorbs_at(self, point: Point) -> Shade {
   if @covers(point) { @glass.absorbs() } else { Shade {} }
 }
 
+// This is `covers` for proofs, which need an answer even where that would overflow.
+pub spec fn is_over(piece: Piece, point: Point) -> Bool {
+  piece.covers(point) returns _ and piece.covers(point)
+}
+
 // The rules as "How to play" gives them. The claims hold the code to these, so keep the two apart.
 spec fn red_over(pieces: [Piece], point: Point) -> Int {
-  pieces.sum(piece => if piece.covers(point) { piece.glass.absorbs().red } else { 0 })
+  pieces.sum(piece => if is_over(piece, point) { piece.glass.absorbs().red } else { 0 })
 }
 
 spec fn green_over(pieces: [Piece], point: Point) -> Int {
-  pieces.sum(piece => if piece.covers(point) { piece.glass.absorbs().green } else { 0 })
+  pieces.sum(piece => if is_over(piece, point) { piece.glass.absorbs().green } else { 0 })
 }
 
 spec fn blue_over(pieces: [Piece], point: Point) -> Int {
-  pieces.sum(piece => if piece.covers(point) { piece.glass.absorbs().blue } else { 0 })
+  pieces.sum(piece => if is_over(piece, point) { piece.glass.absorbs().blue } else { 0 })
 }
 
 pub spec fn off_by(spot: Spot, pieces: [Piece]) -> Int {
   gap(red_over(pieces, spot.at), spot.wanted.red)
     + gap(green_over(pieces, spot.at), spot.wanted.green)
     + gap(blue_over(pieces, spot.at), spot.wanted.blue)
+}
+
+pub spec fn total_off(pieces: [Piece], spots: [Spot]) -> Int {
+  spots.sum(spot => off_by(spot, pieces))
 }
 
 spec fn gap(a: Int, b: Int) -> Int { max(a, b) - min(a, b) }
@@ -75,7 +84,7 @@ pub fn Spot.mismatch(self, pieces: [Piece]) -> Int {
 }
 
 pub fn mismatch(pieces: [Piece], spots: [Spot]) -> Int {
-  claim result == spots.sum(spot => off_by(spot, pieces))
+  claim result == total_off(pieces, spots)
   claim result >= 0
 
   // A spot that's too dark never makes up for one that's too pale.
@@ -105,4 +114,29 @@ pub proof fn same_glass_gives_same_shade(ours: [Piece], theirs: [Piece], point: 
   claim shade_at(ours, point) == shade_at(theirs, point)
 
   if ours.size > 0 { same_glass_gives_same_shade(ours[1..], theirs[1..], point) }
+}
+
+// Each piece of `fewer` that covers the point is there in `more` too.
+pub spec fn is_part_of(fewer: [Piece], more: [Piece], point: Point) -> Bool {
+  fewer.size == more.size and every i in 0..fewer.size {
+    fewer[i].glass == more[i].glass and if is_over(fewer[i], point) { is_over(more[i], point) }
+  }
+}
+
+proof fn less_glass_is_paler(fewer: [Piece], more: [Piece], point: Point) {
+  require is_part_of(fewer, more, point)
+  claim red_over(fewer, point) <= red_over(more, point)
+  claim green_over(fewer, point) <= green_over(more, point)
+  claim blue_over(fewer, point) <= blue_over(more, point)
+
+  if fewer.size > 0 { less_glass_is_paler(fewer[1..], more[1..], point) }
+}
+
+pub proof fn less_glass_is_further_off(fewer: [Piece], more: [Piece], right: [Piece], spot: Spot) {
+  require is_part_of(fewer, more, spot.at) and is_part_of(more, right, spot.at)
+  require off_by(spot, right) == 0
+  claim off_by(spot, fewer) >= off_by(spot, more)
+
+  less_glass_is_paler(fewer, more, spot.at)
+  less_glass_is_paler(more, right, spot.at)
 }
