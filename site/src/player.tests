@@ -18,6 +18,11 @@ fn stage_in(tab: BrowserTab) -> Stage {
 pub fn at(x: Int, y: Int) -> Vector { Vector { x: F64(x), y: F64(y) } }
 pub fn pixel(tab: BrowserTab, point: Vector) -> Vector { stage_in(tab).on_screen(point) }
 
+pub fn pixels(tab: BrowserTab, points: [Vector]) -> List<Vector> {
+  stage = stage_in(tab)
+  points.map(point => stage.on_screen(point))
+}
+
 // Where the piece of this name lies while it's on the table.
 pub fn slot_of(tab: BrowserTab, name: Str, page: Int = 0) -> Vector {
   sketch = sketch_on(page)
