@@ -47,17 +47,18 @@ pub fn hang_or_take_down() { make_move(it => it.hang_or_take_down()) }
 pub fn follow_advice() { make_move(it => it.follow_advice()) }
 pub fn nudge_chosen(step: Point) { make_move(it => it.nudge_chosen(step)) }
 pub fn start_over() { make_move(it => it.start_over()) }
-pub fn undo_move() { change_and_save(it => it.undo_move()) }
-pub fn redo_move() { change_and_save(it => it.redo_move()) }
+pub fn undo_move() { make_move(it => it.undo_move(), is_silent: true) }
+pub fn redo_move() { make_move(it => it.redo_move(), is_silent: true) }
 
-fn make_move(change: fn(edit Session)) {
+fn make_move(change: fn(edit Session), is_silent: Bool = false) {
   before = copy @game
-  change_and_save(change)
-  sound.announce_move(before, @game)
-}
 
-fn change_and_save(change: fn(edit Session)) {
-  before = @game.poses()
+  // If another tab turns out to have changed this hanging, the move was meant for the old one.
+  shelf.look_again()
+  if @game != before { return }
+
   change(edit @current)
-  if @game.poses() != before { shelf.keep(@page, @game.poses()) }
+  if @game == before { return }
+  shelf.keep(@page, @game.poses())
+  if not is_silent { sound.announce_move(before, @game) }
 }

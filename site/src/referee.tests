@@ -89,10 +89,10 @@ pub fn Save.poses_on(self, page: Int) -> List<Pose>? {
 }
 
 // Saves a hanging as another tab would.
-pub fn save_elsewhere(tab: BrowserTab, page: Int, poses: [Pose]) {
+pub fn save_elsewhere(tab: BrowserTab, page: Int, poses: [Pose], is_heard: Bool = true) {
   others = read_save(tab).hangings.filter(hanging => hanging.page != page)
   save = Save { open_page: page, hangings: others + [SavedHanging { page, poses }] }
-  tab.store(:local, "suncatcher", json.encode(save))
+  tab.store(:local, "suncatcher", json.encode(save), is_heard: is_heard)
 }
 
 pub fn expect_shown_as_saved(tab: BrowserTab) {

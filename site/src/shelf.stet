@@ -14,6 +14,9 @@ Shelf is Json
 
 live saved = storage.slot("suncatcher", Shelf {}, on.outside_change: play.catch_up())
 
+// A tab that was frozen doesn't hear of the saves that other tabs made meanwhile.
+pub fn look_again() { @saved.read_again() }
+
 pub fn open_page() -> PageNumber { @saved.value.open_page }
 
 pub fn poses_on(page: PageNumber) -> List<Pose> {

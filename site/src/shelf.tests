@@ -1,5 +1,9 @@
 import test_tabs { css, wait }
 import ./player { at, finish, hang, hung_count, mismatch, open_game, open_sketch, title }
+import ./referee { expect_shown_as_saved, read_save, save_elsewhere }
+import ./rules/geometry { Point }
+import ./rules/light { Pose }
+import ./studio/sketchbook { sketch_on }
 
 with test_tabs
 
@@ -36,6 +40,35 @@ test "two tabs on one sketch don't lose each other's moves" {
   wait(1s)
   expect mismatch(first) == 128 and mismatch(second) == 128
   expect first.is_disabled("Undo")
+}
+
+test "a tab that slept through another's save keeps that hanging, and its own move" {
+  tab = open_game()
+  lighthouse = sketch_on(1).pieces.map(piece => piece.pose)
+  save_elsewhere(tab, 1, lighthouse, is_heard: false)
+  hang(tab, "thin brown pebble", at(156, -130))
+  wait(1s)
+  expect title(tab) == "First Boat 6 pieces, 1 spare" and mismatch(tab) == 140
+  expect read_save(tab).poses_on(1) == lighthouse
+}
+
+test "a tab that slept through a save of its own sketch shows that, and doesn't act on old advice" {
+  tab = open_game()
+  hang(tab, "thick brown shard", at(-130, -13))
+  heap = List.filled(6, Pose { place: Point { x: -130, y: -13 } })
+  save_elsewhere(tab, 0, heap, is_heard: false)
+  tab.click("Take it down")
+  expect read_save(tab).poses_on(0) == heap and tab.is_disabled("Undo")
+  expect_shown_as_saved(tab)
+}
+
+test "a saved piece that's far outside the hoop comes back to the table" {
+  tab = open_game()
+  far = Pose { place: Point { x: each(271, 9_000_000_000_000_000) } }
+  save_elsewhere(tab, 0, List.filled(6, far))
+  expect hung_count(tab) == 0
+  tab.reload()
+  expect hung_count(tab) == 0 and mismatch(tab) == 158
 }
 
 test "a damaged save gives a fresh game" {

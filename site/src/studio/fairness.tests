@@ -2,6 +2,7 @@
 import ../rules/game { Game }
 import ../rules/geometry { Point }
 import ../rules/sketch { Sketch }
+import ../rules/light
 
 pub fn expect_fair(sketch: Sketch) {
   // The advice names a piece, so no two may share a name.
@@ -10,6 +11,7 @@ pub fn expect_fair(sketch: Sketch) {
 
   solved = Game(sketch, poses: sketch.pieces.map(piece => piece.pose))
   expect solved.is_finished()
+  expect Game(sketch, poses: sketch.pieces.map(piece => nearest_by_keys(piece.pose))).is_finished()
   for index in 0..sketch.pieces.size {
     if sketch.pieces[index].is_hung() { expect_needed_but_not_fussy(solved, index) }
   }
@@ -26,4 +28,13 @@ fn expect_needed_but_not_fussy(solved: Game, index: Int) {
 
   game.take_down(index)
   expect not game.is_finished()
+}
+
+// The arrow keys move a piece from the middle of the hoop, 10 at a time.
+fn nearest_by_keys(pose: light.Pose) -> light.Pose {
+  Point { x, y } = pose.place else return pose
+  light.Pose {
+    ..pose,
+    place: Point { x: (x + 5).floor_div(10) * 10, y: (y + 5).floor_div(10) * 10 },
+  }
 }
