@@ -5,7 +5,7 @@ import ./grip { Grip }
 import ./rules/game { Game }
 import ./rules/geometry { Point, turned }
 import ./rules/light { Pose }
-import ./rules/sketch { is_in_hoop }
+import ./rules/sketch { allowed, is_in_hoop }
 import ./studio/sketchbook { PageNumber, sketch_on }
 import ./vector { Vector }
 
@@ -38,6 +38,11 @@ pub fn Session.new(page: PageNumber, poses: [Pose] = []) -> Session {
 pub fn Session.shown(self) -> Game {
   claim result.sketch == @game.sketch
   claim if @grip is none { result == @game }
+  claim if @grip is some(held) {
+    every index, piece in result.pieces {
+      piece.pose == if index == held.index { allowed(held.pose) } else { @game.pieces[index].pose }
+    }
+  }
 
   var moved = @game
   if @grip is some(held) { moved.set_pose(held.index, held.pose) }
@@ -58,12 +63,14 @@ pub fn Session.catch_up(edit self, poses: [Pose]) {
 
 pub fn Session.hover(edit self, index: Int?) {
   require if index is some(it) { 0 <= it < @game.pieces.size }
+  claim @game == old @game
 
   @hovered = index
 }
 
 pub fn Session.choose(edit self, index: Int?) {
   require if index is some(it) { 0 <= it < @game.pieces.size }
+  claim @game == old @game
 
   @abandon_grip()
   @chosen = index
