@@ -109,11 +109,12 @@ pub proof fn order_never_changes_the_mismatch(stack: [Piece], restacked: [Piece]
 }
 
 pub proof fn same_glass_gives_same_shade(ours: [Piece], theirs: [Piece], point: Point) {
-  require ours.size == theirs.size
-  require every i in 0..ours.size { ours[i].absorbs_at(point) == theirs[i].absorbs_at(point) }
+  require is_part_of(ours, theirs, point) and is_part_of(theirs, ours, point)
   claim shade_at(ours, point) == shade_at(theirs, point)
 
-  if ours.size > 0 { same_glass_gives_same_shade(ours[1..], theirs[1..], point) }
+  // Neither is darker than the other.
+  less_glass_is_paler(ours, theirs, point)
+  less_glass_is_paler(theirs, ours, point)
 }
 
 // Each piece of `fewer` that covers the point is there in `more` too.
