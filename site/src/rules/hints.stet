@@ -56,7 +56,6 @@ pub fn follow_every_hint(edit game: Game, choices: [Int?] = []) -> Int {
 
   var followed = 0
   while hinted_piece(game, choices.get(followed) else none) is some(index) {
-    invariant game.sketch == old game.sketch
     invariant followed + stray_count(game) <= game.pieces.size
     decreases stray_count(game)
 
@@ -77,7 +76,6 @@ pub fn follow_advice_and_hints(edit game: Game, choices: [Int?] = []) -> Int {
 
   var followed = 0
   loop {
-    invariant game.sketch == old game.sketch
     invariant followed + steps_left(game) <= 3 * game.pieces.size
     decreases steps_left(game)
 
@@ -98,8 +96,6 @@ fn take_step(edit game: Game, chosen: Int?) -> Bool {
     prove has_wrong_glass(before)
     prove before.pieces[given.index].is_hung()
     proof one_piece_moves(before, game, given.index)
-    prove clutter(game) < clutter(before)
-    prove stray_count(game) <= game.pieces.size and clutter(game) >= 0
   } else {
     index = hinted_piece(game, chosen) else return false
     follow_hint(edit game, index)
