@@ -13,39 +13,47 @@ It's written in Stet, whose pages are experimental. It has only been tried in Ch
 
 - Drag a piece from the table into the hoop. Turn it by its knob, the wheel or the buttons. To put it back, drag it out. The keyboard works too, and "How to play" lists the keys.
 - Each ring has the shade that its spot asks for. The *mismatch* adds up how far each spot is from that, in red, green and blue. Any arrangement with a mismatch of 0 wins.
-- Whenever taking a piece down would help, the page names the one that would help most. Otherwise it offers a hint.
-- Some pieces are spare. A piece that's near where the painter had it, and turned the same way, slips into place.
+- Whenever taking a piece down would help, the page names the one that would help most. Otherwise it offers a hint. Hints deal with wrongly hung glass first, and subject to that, with the chosen piece.
+- Some pieces are spare. A piece that's dragged near where the painter had it, and turned the same way, slips into place.
 - Where pieces overlap, you pick up the smallest.
-- The browser remembers each sketch's hanging. Undo goes back as far as when you opened the sketch.
+- The browser remembers each sketch's hanging. Undo goes back as far as when you opened the sketch, or another tab last changed it. If this tab slept through that change, your next move shows it instead of being made.
 
 ## The rules, and how they're checked
 
-The proofs are about the code in site/src/rules. They cover calls that return, so they say nothing about numbers that are large enough to overflow.
+The proofs are about site/src/rules and site/src/session.stet. They stop where the page begins: which move a button or a gesture makes, and what's drawn or saved, are only tested. They cover calls that return, so they say nothing about numbers that are large enough to overflow.
 
 **Each piece absorbs whole amounts of red, green and blue, and stacking order never matters.**
-- Proved: every piece absorbs a positive whole amount of each. Any reordering of the pieces gives the same shade at every point, and the same mismatch.
-- Proved: the mismatch is 0 exactly when every spot has its shade, and the spots' own figures add up to it.
-- Only tested: which points a piece covers, that overlapping shades add up, and the size of a mismatch that isn't 0.
+- Proved: every piece absorbs a positive whole amount of each, and a thick one twice what a thin one does. A point's shade is the sum of what the pieces over it absorb. Any reordering of the pieces gives the same shade at every point, and the same mismatch.
+- Proved: the mismatch is the total of how far each spot's red, green and blue are from what it asks for, so it's 0 exactly when every spot has its shade. The table is given one row for each spot, with that spot's own figures.
+- Only tested: each tint's numbers, and which points a piece covers, which all the proofs take as given. That's compared with the drawn outline, to a fifth of a unit, for every piece of the six sketches at all 24 turns, and for every piece of the tides at one turn each. One piece is compared with the canvas's pixels at all 24.
 
 **Advice to remove a piece really reduces the mismatch.**
 - Proved: the named piece is hanging, and taking down just that piece lowers the mismatch to the figure that's promised. No other removal does better, and there's advice whenever some removal would help.
-- Only tested: that the page shows that piece's name, rings it in red and takes it down, and that no two pieces in a handful share a name.
+- Proved: the "Take it down" move gives that figure even with a piece in hand, and leaves every other piece where it was shown.
+- Only tested: that the page shows that name and figure, rings the piece in red and makes that move, and that no two pieces in a handful share a name.
 
-The advice looks one move ahead. It may name a piece that belongs in the picture but is in the wrong place.
+The advice looks one move ahead. It may name a piece that belongs in the picture, even one that's in its right place under wrong glass.
 
 **Every sketch is made from the glass that the player receives.**
-- Proved: a game always has just its sketch's glass, and each spot asks for the shade that this glass gave the painter. Hanging it as the painter did is allowed, and wins. An unfinished game always has a misplaced piece to give a hint about.
-- Only tested, on all 371 sketches: none begins finished, taking down any piece of the picture spoils it, and a piece that's slightly off its place still counts.
+- Proved: a game always has just its sketch's glass, and each spot asks for the shade that this glass gave the painter. Hanging it as the painter did is allowed, and wins.
+- Proved: after any move, including a drag, a turn, undo, redo, starting over and taking up another tab's save, the game is on the open page's sketch and no piece hangs outside the hoop.
+- Checked on every call: that a piece that's being chosen, hovered or grasped is one of the handful. It's proved to stay so afterward.
+- Only tested, on all 371 sketches: none begins finished, taking down any piece of the picture spoils it, a piece that's slightly off its place still counts, and the arrow keys' steps come close enough.
 
-Dragging, touch, keys, undo, saving and the colors on the canvases are only tested. No test listens to the sound.
+**Doing as the page says finishes the picture.**
+- Proved: there's a hint exactly when the picture is unfinished, and it's about a misplaced piece. From any hanging, and whichever pieces are chosen on the way, following hints finishes it in at most one for each piece. Taking the advice whenever there is some, and a hint otherwise, finishes it in at most three steps for each piece.
+- Those proofs put each hinted piece exactly in its place. That the page shows that place, and that a piece dropped near it slips in, are only tested.
+
+Which hanging a drag, a key, undo or redo leads to, and what's saved, are only tested. moves.tests compares the page with a plain model after each of some 240 shuffled moves, and referee.tests works out the figures afresh for that and for random use. Touch and the colors on the canvases are tested by examples. No test listens to the sound.
 
 ## The code
 
 | In site/src | |
 |-|-|
-| rules/ | Glass, light, sketches, games and advice, with their claims |
+| rules/ | Glass, light, sketches, games, advice and hints, with their claims |
 | studio/ | Turns drawings into pebbles, and chooses their spots |
-| play.stet | The game's state. pointer.stet and keyboard.stet make its moves, and shelf.stet saves them |
+| session.stet | The open game and every move in it, with their claims |
+| play.stet | Holds the session. pointer.stet and keyboard.stet make its moves, and shelf.stet saves them |
 | stage.stet, scene.stet | Where things are in the room, and how they glide |
 | paint/ | The drawing on the canvases |
 | views/ | The markup |
