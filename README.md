@@ -44,7 +44,7 @@ The advice looks one move ahead. It may name a piece that belongs in the picture
 - Proved: there's a hint exactly when the picture is unfinished, and it's about a misplaced piece. From any hanging, and whichever pieces are chosen on the way, following hints finishes it in at most one for each piece. Taking the advice whenever there is some, and a hint otherwise, finishes it in at most three steps for each piece.
 - Those proofs put each hinted piece exactly in its place. That the page shows that place, and that a piece dropped near it slips in, are only tested.
 
-Which hanging a drag, a key, undo or redo leads to, and what's saved, are only tested. moves.tests compares the page with a plain model after each of some 240 shuffled moves, and referee.tests works out the figures afresh for that and for random use. Touch and the colors on the canvases are tested by examples. No test listens to the sound.
+Which hanging a drag, a key, undo or redo leads to, and what's saved, are only tested. moves.tests compares the page with a plain model after each of some 260 shuffled moves, and referee.tests works out the figures afresh for that and for random use. Touch and the colors on the canvases are tested by examples. No test listens to the sound.
 
 ## The code
 

@@ -28,15 +28,19 @@ test "a hint gives away a spare piece that's covering a spot" {
 }
 
 test "a hint is about the chosen piece, once no glass is wrongly hung" {
+  set_time_limit(120s)
   tab = open_game()
   hang(tab, "thin blue wedge", at(-130, -13))
   tab.type("Piece", "thin brown pebble")
   tab.click("Hint")
   expect tab.is_visible("The thin blue wedge isn't in the sketch.")
   tab.press("h")
+  (sun, sea) = (color_in_room(tab, at(105, -150)), color_in_room(tab, at(100, 170)))
   tab.type("Piece", "thin brown pebble")
   tab.click("Hint")
   expect tab.is_visible("The thin brown pebble fits the dotted outline.")
+  expect color_in_room(tab, at(105, -150)).r < sun.r - 10
+    and color_in_room(tab, at(100, 170)) == sea
 }
 
 fn take_hint(tab: BrowserTab, page: Int) {

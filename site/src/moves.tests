@@ -21,7 +21,8 @@ type Move =
   | undo
   | redo
   | start_over
-  | other_tab
+  | other_tab_here
+  | other_tab_elsewhere
   | open
 
 // `held` is the pose of the chosen piece while it's in hand.
@@ -38,6 +39,8 @@ type Model {
 fn Model.new(page: Int, poses: [Pose]) -> Model { Model { page, sketch: sketch_on(page), poses } }
 
 fn bare(page: Int) -> List<Pose> { Game(sketch_on(page)).poses() }
+
+fn Model.other_page(self, edit rng: Rng) -> Int { (@page + rng.between(1, 2)) % 3 }
 
 fn Model.shown(self) -> List<Pose> {
   var poses = @poses
@@ -137,8 +140,8 @@ fn Run.make(edit self, move: Move, edit rng: Rng) {
       @tab.press_in("Start over", "enter")
       @model.move_to(bare(@model.page))
     }
-    :other_tab => {
-      page = if rng.chance(0.7) { @model.page } else { rng.below(3) }
+    :other_tab_here | :other_tab_elsewhere => {
+      page = if move == :other_tab_here { @model.page } else { @model.other_page(edit rng) }
       poses = bare(page).map(_ => scattered(edit rng))
       save_elsewhere(@tab, page, poses)
       @saved[page] = poses
@@ -149,7 +152,7 @@ fn Run.make(edit self, move: Move, edit rng: Rng) {
     :open => {
       @let_go()
       @saved[@model.page] = @model.poses
-      page = (@model.page + rng.between(1, 2)) % 3
+      page = @model.other_page(edit rng)
       @model = Model(page, @saved.get(page) else bare(page))
       open_sketch(@tab, @model.sketch.title)
     }
