@@ -110,3 +110,10 @@ test "the game goes on when nothing can be saved" {
   wait(1s)
   expect mismatch(tab) == 128
 }
+
+// A test can't kill its browser, so this only checks that the save is where Stet guards against it.
+test "a hanging is saved where it outlasts a browser that's killed" {
+  tab = open_game()
+  hang(tab, "thin brown pebble", at(156, -130))
+  expect tab.stored(:unsent, "suncatcher")?.contains(`{"x":156,"y":-130}`) == true
+}
