@@ -80,7 +80,7 @@ pub data Save { open_page: Int = 0, hangings: List<SavedHanging> = [] }
 pub Save is Json
 
 pub fn read_save(tab: BrowserTab) -> Save {
-  text = tab.stored(:local, "suncatcher") else return Save {}
+  text = tab.stored(:unsent, "suncatcher") else return Save {}
   json.try_decode<Save>(text) else panic("the save can be read")
 }
 
@@ -92,7 +92,7 @@ pub fn Save.poses_on(self, page: Int) -> List<Pose>? {
 pub fn save_elsewhere(tab: BrowserTab, page: Int, poses: [Pose], is_heard: Bool = true) {
   others = read_save(tab).hangings.filter(hanging => hanging.page != page)
   save = Save { open_page: page, hangings: others + [SavedHanging { page, poses }] }
-  tab.store(:local, "suncatcher", json.encode(save), is_heard: is_heard)
+  tab.store(:unsent, "suncatcher", json.encode(save), is_heard: is_heard)
 }
 
 pub fn expect_shown_as_saved(tab: BrowserTab) {

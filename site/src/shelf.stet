@@ -12,7 +12,12 @@ Hanging is Json
 data Shelf { open_page: PageNumber = 0, hangings: List<Hanging> = [] }
 Shelf is Json
 
-live saved = storage.slot("suncatcher", Shelf {}, on.outside_change: play.catch_up())
+// Earlier versions of the page saved here. It stands in until the first save, and is never written.
+live earlier = storage.slot("suncatcher", Shelf {}, on.outside_change: play.catch_up())
+
+// Of the browser's areas, only :unsent keeps its latest saves when the browser is killed.
+live saved =
+  storage.slot("suncatcher", @earlier.value, area: :unsent, on.outside_change: play.catch_up())
 
 // A tab that was frozen doesn't hear of the saves that other tabs made meanwhile.
 pub fn look_again() { @saved.read_again() }

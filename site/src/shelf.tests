@@ -1,6 +1,7 @@
-import test_tabs { css, wait }
+import json
+import test_tabs { TabStorageArea, css, open_blank_tab, wait }
 import ./player { at, finish, hang, hung_count, mismatch, open_game, open_sketch, title }
-import ./referee { expect_shown_as_saved, read_save, save_elsewhere }
+import ./referee { Save, SavedHanging, expect_shown_as_saved, read_save, save_elsewhere }
 import ./rules/geometry { Point }
 import ./rules/light { Pose }
 import ./studio/sketchbook { sketch_on }
@@ -74,7 +75,7 @@ test "a saved piece that's far outside the hoop comes back to the table" {
 test "a damaged save gives a fresh game" {
   tab = open_game()
   tab.store(
-    :local,
+    each(TabStorageArea.unsent, TabStorageArea.local),
     "suncatcher",
     each("?", `{"open_page":-4}`, `{"hangings":[{"page":0,"poses":[{"turn":3}]}]}`),
   )
@@ -116,4 +117,20 @@ test "a hanging is saved where it outlasts a browser that's killed" {
   tab = open_game()
   hang(tab, "thin brown pebble", at(156, -130))
   expect tab.stored(:unsent, "suncatcher")?.contains(`{"x":156,"y":-130}`) == true
+}
+
+test "the hangings that an earlier version saved are kept, and don't come back over later moves" {
+  set_time_limit(120s)
+  hangings =
+    [0, 1].map(page => SavedHanging { page, poses: sketch_on(page).pieces.map(it => it.pose) })
+  tab = open_blank_tab()
+  tab.set_frame_rate(4)
+  tab.store(:local, "suncatcher", json.encode(Save { open_page: 1, hangings }))
+  tab.visit("/")
+  expect title(tab) == "The Lighthouse 9 pieces, 1 spare" and mismatch(tab) == 0
+  tab.click("Start over")
+  tab.reload()
+  expect title(tab) == "The Lighthouse 9 pieces, 1 spare" and hung_count(tab) == 0
+  open_sketch(tab, "First Boat")
+  expect mismatch(tab) == 0
 }
