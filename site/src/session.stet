@@ -27,6 +27,8 @@ pub type Session {
   claim if @chosen is some(index) { 0 <= index < @game.pieces.size }
   claim if @hovered is some(index) { 0 <= index < @game.pieces.size }
   claim if @grip is some(held) { @chosen == held.index }
+  // The history never has to forget a move to make room for another.
+  claim every moves: Size { moves <= @history.max_steps }
 
 pub fn Session.new(page: PageNumber, poses: [Pose] = []) -> Session {
   claim result.page == page and result.game == Game(sketch_on(page), poses: poses)
