@@ -33,7 +33,8 @@ pub type Session {
 pub fn Session.new(page: PageNumber, poses: [Pose] = []) -> Session {
   claim result.page == page and result.game == Game(sketch_on(page), poses: poses)
 
-  Session { page, game: Game(sketch_on(page), poses: poses), history: undo.History.new() }
+  history = undo.History<List<Pose>>.new(max_steps: Size.largest())
+  Session { page, game: Game(sketch_on(page), poses: poses), history }
 }
 
 // The game as it would be if the piece in hand were let go now.
