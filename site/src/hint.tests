@@ -1,7 +1,9 @@
 import test_tabs { BrowserTab, css, wait }
 import ./player {
-  advice, at, color_in_room, drag, hang, hung_count, open_game, open_sketch, slot_of, turn_upright,
+  advice, at, carry, color_in_room, drag, hang, hung_count, mismatch, open_game, open_sketch,
+  slot_of, turn_upright,
 }
+import ./referee { save_elsewhere }
 import ./studio/sketchbook { sketch_on }
 import ./vector { Vector }
 
@@ -41,6 +43,22 @@ test "a hint is about the chosen piece, once no glass is wrongly hung" {
   expect tab.is_visible("The thin brown pebble fits the dotted outline.")
   expect color_in_room(tab, at(105, -150)).r < sun.r - 10
     and color_in_room(tab, at(100, 170)) == sea
+}
+
+test "asking for a hint leaves the piece in hand where it was shown" {
+  tab = open_game()
+  carry(tab, slot_of(tab, "thin brown pebble"), at(156, -130))
+  tab.press_in("Hint", "enter")
+  tab.pointer_up()
+  expect mismatch(tab) == 140
+}
+
+test "there's a hint for a piece that's being carried off a finished picture" {
+  tab = open_game()
+  save_elsewhere(tab, 0, sketch_on(0).pieces.map(piece => piece.pose))
+  carry(tab, at(0, 200), at(0, 500))
+  tab.press_in("Hint", "enter")
+  expect tab.is_visible("The thin blue slab fits the dotted outline.")
 }
 
 fn take_hint(tab: BrowserTab, page: Int) {
