@@ -2,7 +2,7 @@
 import random { Rng }
 import test_tabs { BrowserTab }
 import ./player { carry, open_game, open_sketch, point, slot_of }
-import ./referee { expect_shown, read_save, save_elsewhere, worst_piece }
+import ./referee { expect_shown, is_misplaced, read_save, save_elsewhere, worst_piece }
 import ./rules/game { Game }
 import ./rules/geometry { Point }
 import ./rules/light { Pose }
@@ -18,6 +18,7 @@ type Move =
   | turn
   | hang
   | take_advice
+  | ask_for_hint
   | undo
   | redo
   | start_over
@@ -122,6 +123,14 @@ fn Run.make(edit self, move: Move, edit rng: Rng) {
       @model.move_to(poses)
       poses[index].place = none
       @model.move_to(poses)
+    }
+    :ask_for_hint => {
+      if worst_piece(@model.sketch, @model.shown()) is not none { return }
+      @tab.press_in("Hint", "enter")
+      @model.move_to(@model.shown())
+      index = @tab.value("Piece").to_int() else panic("the picker holds a number")
+      expect is_misplaced(@model.sketch, @model.poses, index)
+      @model.chosen = index
     }
     :undo => {
       @tab.press("ctrl+z")

@@ -50,6 +50,12 @@ pub fn worst_piece(sketch: Sketch, poses: [Pose]) -> Int? {
     .min_by(index => total_without(sketch, poses, index))
 }
 
+pub fn is_misplaced(sketch: Sketch, poses: [Pose], index: Int) -> Bool {
+  painted = sketch.pieces[index]
+  ours = Piece { ..painted, pose: poses[index] }
+  sketch.spots.any(spot => ours.covers(spot.at) != painted.covers(spot.at))
+}
+
 pub fn expect_shown(tab: BrowserTab, sketch: Sketch, poses: [Pose]) {
   names = sketch.pieces.map(piece => piece.glass.name())
   expect title(tab).starts_with("{sketch.title} {names.size} pieces")
