@@ -25,7 +25,9 @@ task forget_when_done {
   @latest = none
 }
 
+// A hint is about what's shown, as the advice is, so a piece that's still in hand is let go first.
 pub fn give() {
+  play.let_go()
   index = hinted_piece(play.game, play.chosen) else return
   play.choose(index)
   @latest = Hint { page: play.page, index }
