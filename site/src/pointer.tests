@@ -79,6 +79,19 @@ test "the wheel turns a piece a step at a time, even while it's carried" {
   expect turn(tab) == "30°"
 }
 
+test "the wheel doesn't turn a piece that has since left the pointer" {
+  tab = open_game()
+  hang(tab, "thin brown pebble", at(0, 130))
+  point(tab, at(5, 130))
+  point(tab, at(0, 130))
+
+  // The wheel is turned at the canvas's middle, where the pointer already is.
+  for key in ["h", "n", "n"] { tab.press(key) }
+  expect tab.value("Piece") == "0" and turn(tab) == "30°"
+  tab.scroll_by(css("#window"), 0.0, 120.0)
+  expect tab.value("Piece") == "0" and turn(tab) == "45°"
+}
+
 test "a click on bare window chooses nothing" {
   tab = open_game()
   hang(tab, "thin brown pebble", at(0, 0))
