@@ -27,6 +27,8 @@ pub type Session {
   claim if @chosen is some(index) { 0 <= index < @game.pieces.size }
   claim if @hovered is some(index) { 0 <= index < @game.pieces.size }
   claim if @grip is some(held) { @chosen == held.index }
+  // Once the glass has moved, there's no knowing what's under the pointer until that moves too.
+  claim every method { if @game != old @game { @hovered is none } }
   // The history never has to forget a move to make room for another.
   claim every moves: Size { moves <= @history.max_steps }
 
