@@ -79,6 +79,15 @@ test "the wheel turns a piece a step at a time, even while it's carried" {
   expect turn(tab) == "30°"
 }
 
+test "the wheel goes on turning the piece that it began on" {
+  tab = open_game()
+  hang(tab, "thin brown pebble", at(0, 130))
+  tab.press("n")
+  point(tab, at(5, 130))
+  for _ in 0..3 { tab.scroll_by(css("#window"), 0.0, 120.0) }
+  expect tab.value("Piece") == "4" and turn(tab) == "90°"
+}
+
 test "the wheel doesn't turn a piece that has since left the pointer" {
   tab = open_game()
   hang(tab, "thin brown pebble", at(0, 130))

@@ -61,9 +61,8 @@ pub fn Session.catch_up(edit self, poses: [Pose]) {
 
   latest = Game(@game.sketch, poses: poses)
   if latest == @game { return }
-  @abandon_grip()
   @history.clear()
-  @game = latest
+  @set_game(latest)
 }
 
 pub fn Session.hover(edit self, index: Int?) {
@@ -188,7 +187,7 @@ fn Session.move_to(edit self, take next: Game) {
   if next == @game { return }
   @history.record(@game.poses())
   if next.is_finished() and not @game.is_finished() { @chosen = none }
-  @game = next
+  @set_game(next)
 }
 
 pub fn Session.undo_move(edit self) {
@@ -201,7 +200,13 @@ pub fn Session.redo_move(edit self) {
   if @history.redo(edit poses) { @restore(poses) }
 }
 
-fn Session.restore(edit self, poses: [Pose]) {
-  @abandon_grip()
-  @game = Game(@game.sketch, poses: poses)
+fn Session.restore(edit self, poses: [Pose]) { @set_game(Game(@game.sketch, poses: poses)) }
+
+// What the pointer held or was over belongs to the old hanging.
+fn Session.set_game(edit self, take next: Game) {
+  proved require next.sketch == @game.sketch
+
+  @grip = none
+  @hovered = none
+  @game = next
 }
