@@ -34,6 +34,16 @@ test "a small piece can be pulled out from under a large one" {
   expect is_about(color_in_room(tab, at(-60, 0)), 131, 199, 235, 16)
 }
 
+test "a piece that hangs down over the table can be picked up by that end" {
+  tab = open_game()
+  hang(tab, "thin blue slab", at(90, 250))
+  for key in ["e", "e", "e", "e", "escape"] { tab.press(key) }
+
+  // This is well clear of the frosted wedge, but on its patch of the table.
+  drag(tab, at(100, 380), at(100, 380))
+  expect tab.value("Piece") == "0"
+}
+
 test "an interrupted touch moves nothing, and a second finger doesn't steal the piece" {
   tab = open_game()
   canvas = css("#window")
