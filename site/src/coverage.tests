@@ -15,7 +15,7 @@ const rounding = 0.2
 fn cross(a: Vector, b: Vector) -> F64 { a.x * b.y - a.y * b.x }
 fn dot(a: Vector, b: Vector) -> F64 { a.x * b.x + a.y * b.y }
 
-fn is_filled(edge: [Vector], point: Vector) -> Bool {
+pub fn is_filled(edge: [Vector], point: Vector) -> Bool {
   var windings = 0
   for i, corner in edge {
     (from, to) = (corner - point, edge[(i + 1) % edge.size] - point)
@@ -26,11 +26,11 @@ fn is_filled(edge: [Vector], point: Vector) -> Bool {
   windings != 0
 }
 
-fn is_on_edge(edge: [Vector], point: Vector) -> Bool {
+pub fn is_on_edge(edge: [Vector], point: Vector, within: F64 = rounding) -> Bool {
   for i, from in edge {
     side = edge[(i + 1) % edge.size] - from
     share = (dot(point - from, side) / dot(side, side)).clamp(0.0, 1.0)
-    if (from + side * share - point).length() <= rounding { return true }
+    if (from + side * share - point).length() <= within { return true }
   }
 
   false
