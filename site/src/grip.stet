@@ -2,7 +2,8 @@
 import ./rules/game { Game }
 import ./rules/geometry { Turn, radians, turned }
 import ./rules/light { Piece, Pose }
-import ./stage { Slot, Stage, knob_of }
+import ./sprite { Sprite }
+import ./stage { Stage, knob_of }
 import ./vector { Vector }
 
 // A knob turns its piece by as much as the pointer has gone round the pivot since it was grasped.
@@ -34,16 +35,17 @@ pub fn Grip.follow(edit self, at: Vector) {
 }
 
 // The piece that someone means by pointing here. Glass is see-through, so that's the smallest one,
-// which would otherwise be out of reach wherever a larger one overlaps it.
+// which would otherwise be out of reach wherever a larger one overlaps it. Where there's no glass,
+// it's the loose piece whose slot this is.
 pub fn piece_at(game: Game, stage: Stage, at: Vector) -> Int? {
-  pieces = game.pieces
   is_cleared = game.is_finished()
-  List
-    .filled_by(pieces.size, index => index)
-    .filter(index => is_under(pieces[index], stage.slot_for(pieces, index, is_cleared), at))
-    .min_by(index => pieces[index].glass.outline.area())
-}
+  var under = List<Int>(), near = List<Int>()
+  for index, piece in game.pieces {
+    slot = stage.slot_for(game.pieces, index, is_cleared)
+    if Sprite.resting(piece, slot).covers(piece.glass.outline, at) { under.push(index) }
+    if not piece.is_hung() and slot.has(at) { near.push(index) }
+  }
 
-fn is_under(piece: Piece, slot: Slot, at: Vector) -> Bool {
-  if piece.is_hung() { piece.covers(at.rounded()) } else { slot.has(at) }
+  meant = if under.is_empty() { near } else { under }
+  meant.min_by(index => game.pieces[index].glass.outline.area())
 }

@@ -2,7 +2,7 @@ import math { tau }
 import random { Rng }
 import ./coverage { is_filled, is_on_edge }
 import ./rules/geometry { fine }
-import ./sprite { Sprite }
+import ./stage { Slot }
 import ./studio/sketchbook { drawn_count, sketch_on }
 
 // A piece's outline as it's drawn, whether it's hanging or lying flat.

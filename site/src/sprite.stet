@@ -1,6 +1,6 @@
 // How a piece appears at one moment, as it glides between the table and the hoop.
 import math { pi, tau }
-import ./rules/geometry { radians }
+import ./rules/geometry { Outline, radians }
 import ./rules/light { Piece }
 import ./stage { Slot }
 import ./vector { Vector }
@@ -12,6 +12,16 @@ pub fn Sprite.resting(piece: Piece, slot: Slot) -> Sprite {
   angle = radians(piece.pose.turn)
   if piece.pose.place is some(place) { return Sprite { at: Vector.at(place), angle } }
   Sprite { at: slot.middle, angle, scale: slot.scale_for(piece.glass.outline), flatness: 1.0 }
+}
+
+// A piece that's lying down is foreshortened.
+pub fn Sprite.height_scale(self) -> F64 { @scale * (1.0 - 0.25 * @flatness) }
+
+// Whether glass of this outline is drawn over the point.
+pub fn Sprite.covers(self, outline: Outline, point: Vector) -> Bool {
+  gap = point - @at
+  upright = Vector { x: gap.x / @scale, y: gap.y / @height_scale() }
+  outline.encloses(upright.rotated(-@angle).rounded(), 0)
 }
 
 // Where the sprite is after gliding toward `goal` for this long. It turns the short way round.

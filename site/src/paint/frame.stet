@@ -76,7 +76,7 @@ fn paint_halo(pen: Pen, piece: Piece, sprite: Sprite, color: Str, dashes: [F64] 
 fn at_sprite(pen: Pen, sprite: Sprite, paint: fn()) {
   apart(pen, () => {
     pen.translate(sprite.at.x, sprite.at.y)
-    pen.scale(sprite.scale, sprite.scale * (1.0 - 0.25 * sprite.flatness))
+    pen.scale(sprite.scale, sprite.height_scale())
     pen.rotate(sprite.angle)
     paint()
   })
