@@ -2,7 +2,10 @@ import test_tabs { BrowserTab, css }
 import ../player {
   advice, at, carry, color_in_room, hang, hung_count, is_about, mismatch, open_game, slot_of,
 }
+import ../referee { save_elsewhere }
 import ../rules/game { Game }
+import ../rules/geometry { Point }
+import ../rules/light { Pose }
 import ../stage { edge_of }
 import ../studio/sketchbook { sketch_on }
 import ../vector { Vector }
@@ -48,6 +51,17 @@ test "the advice names the worst piece first, and keeps its promise each time" {
   expect advice(tab) == "Take down the thin brown pebble, and the mismatch falls to 158."
   tab.click("Take it down")
   expect mismatch(tab) == 158 and not tab.is_visible("Take it down")
+}
+
+test "of two pieces that would help equally, the advice spares the one that's in its place" {
+  tab = open_game()
+  on_roof = Pose { place: Point { x: -26, y: -234 } }
+  save_elsewhere(tab, 1, sketch_on(1).pieces
+    .map(it => if it.is_hung() { it.pose } else { on_roof }))
+  tab.reload()
+
+  // The spare is a dome, and the roof is a wedge of the same glass.
+  expect advice(tab) == "Take down the thick blue dome, and the mismatch falls to 0."
 }
 
 test "a piece that helps isn't named, and the figures follow it before it's let go" {
