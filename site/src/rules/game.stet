@@ -62,6 +62,15 @@ pub fn Game.advice(self) -> Advice? {
       >= (result?.mismatch_after else @mismatch())
   }
 
+  // Nobody is told to take down a piece that's in its place, if a misplaced one would help as much.
+  claim if result is some(given) and not covers_other_spots(self, given.index) {
+    every index in 0..@pieces.size {
+      if covers_other_spots(self, index) {
+        light.mismatch(taken_down(@pieces, index), @sketch.spots) > given.mismatch_after
+      }
+    }
+  }
+
   best_removal(@pieces, @sketch.spots)
 }
 
