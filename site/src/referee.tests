@@ -47,7 +47,7 @@ pub fn worst_piece(sketch: Sketch, poses: [Pose]) -> Int? {
   List
     .filled_by(poses.size, index => index)
     .filter(index => total_without(sketch, poses, index) < total_off(sketch, poses))
-    .min_by(index => total_without(sketch, poses, index))
+    .min_by(index => (total_without(sketch, poses, index), not is_misplaced(sketch, poses, index)))
 }
 
 pub fn is_misplaced(sketch: Sketch, poses: [Pose], index: Int) -> Bool {

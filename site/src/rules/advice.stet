@@ -15,8 +15,9 @@ pub fn taken_down(pieces: [Piece], index: Int) -> List<Piece> {
   rest
 }
 
-// Returns none if no removal would help. Of pieces that would help equally, it names the first.
-pub fn best_removal(pieces: [Piece], spots: [Spot]) -> Advice? {
+// Returns none if no removal would help. Of pieces that would help equally, it names the first
+// that's misplaced, or else the first.
+pub fn best_removal(pieces: [Piece], spots: [Spot], is_misplaced: [Bool] = []) -> Advice? {
   // Following the advice really reduces the mismatch, to just the figure that was promised.
   claim if result is some(advice) {
     0 <= advice.index < pieces.size
@@ -39,11 +40,26 @@ pub fn best_removal(pieces: [Piece], spots: [Spot]) -> Advice? {
   claim if mismatch(pieces, spots) == 0 { result is none }
   claim if result is some(advice) { pieces[advice.index].is_hung() }
 
+  // A tie goes against a misplaced piece.
+  claim if result is some(advice) and is_misplaced.get(advice.index) != true {
+    every other in 0..pieces.size {
+      if is_misplaced.get(other) == true {
+        mismatch(taken_down(pieces, other), spots) > advice.mismatch_after
+      }
+    }
+  }
+
   now = mismatch(pieces, spots)
   var best: Advice? = none
   for index in 0..pieces.size {
     mismatch_after = mismatch(taken_down(pieces, index), spots)
-    if mismatch_after < (best?.mismatch_after else now) { best = Advice { index, mismatch_after } }
+    wins_tie = best is some(rival)
+      and mismatch_after == rival.mismatch_after
+      and is_misplaced.get(index) == true
+      and is_misplaced.get(rival.index) != true
+    if wins_tie or mismatch_after < (best?.mismatch_after else now) {
+      best = Advice { index, mismatch_after }
+    }
   }
 
   best

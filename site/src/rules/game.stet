@@ -71,7 +71,8 @@ pub fn Game.advice(self) -> Advice? {
     }
   }
 
-  best_removal(@pieces, @sketch.spots)
+  is_misplaced = List.filled_by(@pieces.size, index => @is_misplaced(index))
+  best_removal(@pieces, @sketch.spots, is_misplaced: is_misplaced)
 }
 
 pub fn Game.set_pose(edit self, index: Int, pose: Pose) {
