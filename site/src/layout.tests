@@ -1,0 +1,31 @@
+// The page on small screens.
+import test_tabs { BrowserTab, css, open_blank_tab, wait }
+import ./referee { save_elsewhere }
+import ./rules/geometry { Point }
+import ./rules/light { Pose }
+import ./studio/sketchbook { sketch_on }
+
+with test_tabs
+
+// It has the most spots and the most glass, and so the longest figures.
+const harbor = 5
+
+fn open_harbor(width: Int, height: Int) -> BrowserTab {
+  tab = open_blank_tab()
+  tab.add_touch_screen()
+  tab.set_frame_rate(4)
+  tab.resize(width, height)
+  tab.visit("/")
+  save_elsewhere(tab, harbor, [])
+  tab.reload()
+  tab
+}
+
+fn are_figures_apart(tab: BrowserTab) -> Bool {
+  (total, count) = (tab.bounding_box(css("#mismatch")), tab.bounding_box(css("#matched")))
+  count.x >= total.x + total.width + 8.0 or count.y >= total.y + total.height
+}
+
+test "on a narrow phone, the mismatch doesn't run into the count of spots" {
+  expect are_figures_apart(open_harbor(320, 568))
+}
