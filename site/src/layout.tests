@@ -29,3 +29,20 @@ fn are_figures_apart(tab: BrowserTab) -> Bool {
 test "on a narrow phone, the mismatch doesn't run into the count of spots" {
   expect are_figures_apart(open_harbor(320, 568))
 }
+
+test "at any width, the figures stay apart, and the window keeps still as they change" {
+  set_time_limit(180s)
+  tab = open_harbor(320, 568)
+  painted = sketch_on(harbor).pieces.map(piece => piece.pose)
+  heap = painted.map(_ => Pose { place: Point {} })
+  spoiled = painted.map(pose => Pose { place: pose.place else Point {} })
+  for width in [280, 320, 330, 340, 360, 390, 600, 880] {
+    tab.resize(width, 640)
+    scene = tab.bounding_box(css("#window"))
+    for poses in [heap, spoiled, painted] {
+      save_elsewhere(tab, harbor, poses)
+      expect are_figures_apart(tab)
+      expect tab.bounding_box(css("#window")) == scene
+    }
+  }
+}
