@@ -2,7 +2,7 @@
 p { margin: 0 }
 progress { display: block; width: 100%; height: 0.3rem }
 
-.score { display: flex; flex-wrap: wrap; justify-content: space-between; align-items: baseline }
+.score { display: flex; flex-wrap: wrap; justify-content: space-between; align-items: baseline; column-gap: 0.5rem }
 .score strong { font: 600 1.6rem var(--font-heading); font-variant-numeric: lining-nums }
 
 /* Its height is steady, so that nothing shifts under a drag as the advice changes. */
@@ -15,4 +15,9 @@ progress { display: block; width: 100%; height: 0.3rem }
   .score strong { font-size: 1.2rem }
   .advice { flex-wrap: wrap; align-content: space-between; gap: 0.2rem; height: 8rem; padding-top: 0.4rem }
   .advice p { flex-basis: 100% }
+}
+
+/* Here only some figures would fit on one line, and the window would jump as they changed. */
+@media (max-width: 22rem) {
+  .score { flex-direction: column }
 }
