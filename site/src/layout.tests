@@ -46,3 +46,13 @@ test "at any width, the figures stay apart, and the window keeps still as they c
     }
   }
 }
+
+// A finger on the window drags glass, so it takes a strip beside that to scroll the page.
+fn has_room_to_scroll(tab: BrowserTab, width: Int, height: Int) -> Bool {
+  scene = tab.bounding_box(css("#window"))
+  max(F64(width) - scene.width, F64(height) - scene.height) >= 44.0
+}
+
+test "on a phone that's held sideways, the window leaves room to scroll past it" {
+  expect has_room_to_scroll(open_harbor(740, 300), 740, 300)
+}
