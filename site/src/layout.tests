@@ -56,3 +56,14 @@ fn has_room_to_scroll(tab: BrowserTab, width: Int, height: Int) -> Bool {
 test "on a phone that's held sideways, the window leaves room to scroll past it" {
   expect has_room_to_scroll(open_harbor(740, 300), 740, 300)
 }
+
+test "the window leaves room to scroll on a screen of any shape" {
+  set_time_limit(180s)
+  tab = open_harbor(320, 568)
+  for width in [320, 568, 864, 865] {
+    for height in [260, 340, 375, 700] {
+      tab.resize(width, height)
+      expect has_room_to_scroll(tab, width, height)
+    }
+  }
+}
