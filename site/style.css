@@ -87,7 +87,8 @@ h1 { flex: 1; margin: 0; font-size: 1.3rem; line-height: 1.1 }
 .spot-number.matched { background: #23804f }
 .spots tr:has(.matched) { --row-background: #e2ecd8; background: #e2ecd8 }
 
-/* On a phone, the sketch and the advice sit above the window, so that all three show at once. */
+/* On a phone, the sketch and the advice sit above the window, so that all three show at once.
+   A finger on the window can't scroll the page, so the window never fills the screen. */
 
 @media (max-width: 54rem) {
   main {
@@ -95,7 +96,7 @@ h1 { flex: 1; margin: 0; font-size: 1.3rem; line-height: 1.1 }
     grid-template:
       "header header" auto
       "sketch advice" auto
-      "scene scene" clamp(21rem, 100svh - 20.7rem, 148vw)
+      "scene scene" clamp(min(21rem, 100svh - 3rem), 100svh - 20.7rem, 148vw)
       "tools tools" auto
       "spots spots" auto
       / min(42%, 13rem) minmax(0, 1fr);
