@@ -28,7 +28,9 @@ pub type Session {
   claim if @hovered is some(index) { 0 <= index < @game.pieces.size }
   claim if @grip is some(held) { @chosen == held.index }
   // Once the glass has moved, there's no knowing what's under the pointer until that moves too.
-  claim every method { if @game != old @game { @hovered is none } }
+  claim every method {
+    if @game != old @game { @hovered is none }
+  }
   // The history never has to forget a move to make room for another.
   claim every moves: Size { moves <= @history.max_steps }
 
@@ -114,7 +116,15 @@ pub fn Session.abandon_grip(edit self) {
   @grip = none
 }
 
+spec fn only_moves_chosen(before: Session, after: Session) -> Bool {
+  after.page == before.page and every index, piece in after.game.pieces {
+    before.chosen == index or piece == before.game.pieces[index]
+  }
+}
+
 pub fn Session.turn_chosen(edit self, steps: Int) {
+  claim only_moves_chosen(old self, self)
+
   index = @chosen else return
   if edit @grip is some(held) {
     held.pose = after_turning(@game, index, held.pose, steps)
@@ -129,6 +139,8 @@ fn after_turning(game: Game, index: Int, pose: Pose, steps: Int) -> Pose {
 
 // Hangs the chosen piece in the middle of the hoop, or takes it down if it's hanging.
 pub fn Session.hang_or_take_down(edit self) {
+  claim only_moves_chosen(old self, self)
+
   index = @chosen else return
   pose = @shown().pieces[index].pose
   @set_pose(index, Pose { ..pose, place: if pose.place is none { Point {} } else { none } })
@@ -160,6 +172,8 @@ pub fn Session.follow_advice(edit self) {
 
 // A loose piece goes to the middle of the hoop, and a hung one stops at its rim.
 pub fn Session.nudge_chosen(edit self, step: Point) {
+  claim only_moves_chosen(old self, self)
+
   index = @chosen else return
   if @grip is not none { return }
   pose = copy @game.pieces[index].pose
