@@ -9,14 +9,21 @@ Layer green, brown, blue and frosted sea glass in a hoop against the window, unt
 
 It's written in Stet, whose pages are experimental. It has only been tried in Chromium.
 
+## Questions for the owner
+
+- **Should the advice ever name a piece that's in its right place?** It does when that helps strictly more than any other removal, as the spec's "help most" asks. With one piece of a finished picture misplaced, that's about 1 time in 100. It could name only misplaced pieces, and promise less.
+- **Should one unreadable hanging reset them all?** They're one saved value, so it does, and the browser keeps the old text aside. Only a save that was edited, or written by another version, can be unreadable. The page could keep the hangings that it can read.
+- **Should each tab remember its own sketch?** A reload shows the sketch that was last opened in any tab. No hanging is lost by that.
+- **Should the arrow keys slip a piece into place, as a drag does?** They bring it close enough to count, but a hint's outline stays until the piece is turned away and back, which slips it in.
+
 ## How to play
 
 - Drag a piece from the table into the hoop. Turn it by its knob, the wheel or the buttons. To put it back, drag it out. The keyboard works too, and "How to play" lists the keys.
 - Each ring has the shade that its spot asks for. The *mismatch* adds up how far each spot is from that, in red, green and blue. Any arrangement with a mismatch of 0 wins.
-- Whenever taking a piece down would help, the page names the one that would help most. Otherwise it offers a hint. Hints deal with wrongly hung glass first, and subject to that, with the chosen piece.
-- Some pieces are spare. A piece that's dragged near where the painter had it, and turned the same way, slips into place.
-- Where pieces overlap, you pick up the smallest.
-- The browser remembers each sketch's hanging. Undo goes back as far as when you opened the sketch, or another tab last changed it. If this tab slept through that change, your next move shows it instead of being made.
+- Whenever taking a piece down would help, the page names the one that would help most, and prefers a misplaced one in a tie. If none would, it offers a hint. Either button first lets go of a piece that's in hand. Hints deal with wrongly hung glass first, and subject to that, with the chosen piece.
+- Some pieces are spare. A piece slips into place when a drag or a turn leaves it near where the painter had it, and turned the same way.
+- Where pieces overlap, you pick up the smallest. A press on the bare table picks up the loose piece beside it.
+- The browser remembers each sketch's hanging, even through a crash. Undo goes back as far as when you opened the sketch, or another tab last changed it. If this tab slept through that change, your next move shows it instead of being made.
 
 ## The rules, and how they're checked
 
@@ -29,22 +36,25 @@ The proofs are about site/src/rules and site/src/session.stet. They stop where t
 
 **Advice to remove a piece really reduces the mismatch.**
 - Proved: the named piece is hanging, and taking down just that piece lowers the mismatch to the figure that's promised. No other removal does better, and there's advice whenever some removal would help.
+- Proved: it never names a piece that covers just the spots that it should, if taking down a misplaced one would help as much.
 - Proved: the "Take it down" move gives that figure even with a piece in hand, and leaves every other piece where it was shown.
 - Only tested: that the page shows that name and figure, rings the piece in red and makes that move, and that no two pieces in a handful share a name.
 
-The advice looks one move ahead. It may name a piece that belongs in the picture, even one that's in its right place under wrong glass.
+The advice looks one move ahead, so it may name a piece that belongs in the picture.
 
 **Every sketch is made from the glass that the player receives.**
 - Proved: a game always has just its sketch's glass, and each spot asks for the shade that this glass gave the painter. Hanging it as the painter did is allowed, and wins.
-- Proved: after any move, including a drag, a turn, undo, redo, starting over and taking up another tab's save, the game is on the open page's sketch and no piece hangs outside the hoop.
+- Proved: after any move, including a drag, a turn, undo, redo, starting over and taking up another tab's save, the game is on the open page's sketch and every hung piece has its middle in the hoop. Turning, nudging, hanging or putting back the chosen piece moves no other.
 - Checked on every call: that a piece that's being chosen, hovered or grasped is one of the handful. It's proved to stay so afterward.
 - Only tested, on all 371 sketches: none begins finished, taking down any piece of the picture spoils it, a piece that's slightly off its place still counts, and the arrow keys' steps come close enough.
 
 **Doing as the page says finishes the picture.**
 - Proved: there's a hint exactly when the picture is unfinished, and it's about a misplaced piece. From any hanging, and whichever pieces are chosen on the way, following hints finishes it in at most one for each piece. Taking the advice whenever there is some, and a hint otherwise, finishes it in at most three steps for each piece.
-- Those proofs put each hinted piece exactly in its place. That the page shows that place, and that a piece dropped near it slips in, are only tested.
+- Those proofs put each hinted piece exactly in its place. That the page asks about the hanging that's shown, that it shows that place, and that a piece dropped near it slips in, are only tested.
 
-Which hanging a drag, a key, undo or redo leads to, and what's saved, are only tested. moves.tests compares the page with a plain model after each of some 260 shuffled moves, and referee.tests works out the figures afresh for that and for random use. Touch and the colors on the canvases are tested by examples. No test listens to the sound.
+It's also proved that the history has no limit, and that no piece stays hovered once the hanging has changed.
+
+Which piece a press takes, where a drag or a key puts it, which hanging undo or redo leads to, and what's saved, are only tested. moves.tests compares the page with a plain model after each of some 290 shuffled moves, and referee.tests works out the figures afresh for that and for random use. Touch, small screens and the colors on the canvases are tested by examples. No test listens to the sound or kills the browser, though a save has outlasted a kill by hand.
 
 ## The code
 
@@ -58,6 +68,6 @@ Which hanging a drag, a key, undo or redo leads to, and what's saved, are only t
 | paint/ | The drawing on the canvases |
 | views/ | The markup |
 
-A save lists its poses in the order of the handful, so changing a sketch's parts or its seed scrambles or resets the saved hangings of that sketch.
+A save lists its poses in the order of the handful, so changing a sketch's parts or its seed scrambles or resets the saved hangings of that sketch, and adding a drawn sketch moves the tides' saves. A test in studio/sketchbook.tests fails if any page's glass or spots change.
 
 The page uses Stet's look, data_table, undo, dialog, shortcuts, toasts, tooltips and icons. It leaves extra/gestures, which pans and zooms a whole picture and can't turn anything, and tabs, since the sketches are chosen from thumbnails or by number.

@@ -15,7 +15,7 @@ pub type Game { pub readonly sketch: Sketch, pub readonly pieces: List<Piece> }
   // The player always has just the glass that the sketch was made from.
   claim @pieces.size == @sketch.pieces.size
   claim every i in 0..@pieces.size { @pieces[i].glass == @sketch.pieces[i].glass }
-  // No piece ever hangs outside the hoop.
+  // No piece ever hangs with its middle outside the hoop.
   claim every piece in @pieces { allowed(piece.pose) == piece.pose }
 
 // Without a pose for every piece, the game begins with all the glass on the table.
