@@ -9,21 +9,17 @@ Layer green, brown, blue and frosted sea glass in a hoop against the window, unt
 
 It's written in Stet, whose pages are experimental. It has only been tried in Chromium.
 
-## Questions for the owner
-
-- **Should the advice ever name a piece that's in its right place?** It does when that helps strictly more than any other removal, as the spec's "help most" asks. With one piece of a finished picture misplaced, that's about 1 time in 100. It could name only misplaced pieces, and promise less.
-- **Should one unreadable hanging reset them all?** They're one saved value, so it does, and the browser keeps the old text aside. Only a save that was edited, or written by another version, can be unreadable. The page could keep the hangings that it can read.
-- **Should each tab remember its own sketch?** A reload shows the sketch that was last opened in any tab. No hanging is lost by that.
-- **Should the arrow keys slip a piece into place, as a drag does?** They bring it close enough to count, but a hint's outline stays until the piece is turned away and back, which slips it in.
-
 ## How to play
 
 - Drag a piece from the table into the hoop. Turn it by its knob, the wheel or the buttons. To put it back, drag it out. The keyboard works too, and "How to play" lists the keys.
 - Each ring has the shade that its spot asks for. The *mismatch* adds up how far each spot is from that, in red, green and blue. Any arrangement with a mismatch of 0 wins.
-- Whenever taking a piece down would help, the page names the one that would help most, and prefers a misplaced one in a tie. If none would, it offers a hint. Either button first lets go of a piece that's in hand. Hints deal with wrongly hung glass first, and subject to that, with the chosen piece.
-- Some pieces are spare. A piece slips into place when a drag or a turn leaves it near where the painter had it, and turned the same way.
+- Whenever taking a piece down would help, the page names the one that would help most, even if that piece is in its right place. It prefers a misplaced one in a tie. If none would, it offers a hint. Either button first lets go of a piece that's in hand. Hints deal with wrongly hung glass first, and subject to that, with the chosen piece.
+- A piece that's turned as the painter had it slips into the painter's place when a drag or a turn leaves it near there. Some pieces are spare, and never slip.
+- An arrow key moves a piece by 10. It slips a rightly turned piece into place if that step leaves it no more than 5 away, both across and up or down. The step and the slip are one move, and the next key moves it a full 10 from there.
 - Where pieces overlap, you pick up the smallest. A press on the bare table picks up the loose piece beside it.
 - The browser remembers each sketch's hanging, even through a crash. Undo goes back as far as when you opened the sketch, or another tab last changed it. If this tab slept through that change, your next move shows it instead of being made.
+- A reload shows the sketch that was last opened in any tab.
+- If a saved hanging can't be read, only its sketch begins afresh, and one for a sketch that doesn't exist is passed over. If the note of which sketch is open can't be read, First Boat opens. Every readable hanging is kept, whichever tab or version of the page saved it. Text that isn't a save at all gives a fresh game.
 
 ## The rules, and how they're checked
 
