@@ -1,5 +1,5 @@
 import json
-import test_tabs { TabStorageArea, css, open_blank_tab, wait }
+import test_tabs { BrowserTab, TabStorageArea, css, open_blank_tab, wait }
 import ./player { at, finish, hang, hung_count, mismatch, open_game, open_sketch, title }
 import ./referee { Save, SavedHanging, expect_shown_as_saved, read_save, save_elsewhere }
 import ./rules/geometry { Point }
@@ -81,6 +81,41 @@ test "a damaged save gives a fresh game" {
   )
   tab.reload()
   expect mismatch(tab) == 158
+}
+
+// Adds a hanging to the text that the page saved.
+fn with_hanging(tab: BrowserTab, hanging: Str) -> Text {
+  text = tab.stored(:unsent, "suncatcher") else panic("there's a save")
+  text.replace(`"hangings":[`, `"hangings":[` + hanging + ",")
+}
+
+test "only the sketch whose hanging can't be read begins afresh" {
+  set_time_limit(120s)
+  tab = open_game()
+  finish(tab)
+  poses = List.filled(9, `{"place":{"x":0,"y":0},"turn":99}`).join(",")
+  tab.store(:unsent, "suncatcher", with_hanging(tab, `{"page":1,"poses":[` + poses + "]}"))
+  tab.reload()
+  expect mismatch(tab) == 0
+  open_sketch(tab, "The Lighthouse")
+  expect hung_count(tab) == 0 and mismatch(tab) == 218
+
+  tab.type("Piece", "thin brown bead")
+  tab.click("Hang")
+  tab.reload()
+  expect title(tab) == "The Lighthouse 9 pieces, 1 spare" and hung_count(tab) == 1
+  tab.click("Sketchbook")
+  expect tab.texts(css(".thumbnails small"))[0] == "✓ Finished"
+}
+
+test "a save that names a sketch that doesn't exist opens First Boat as it was left" {
+  set_time_limit(120s)
+  tab = open_game()
+  finish(tab)
+  hangings = read_save(tab).hangings + [SavedHanging { page: 400, poses: [Pose {}] }]
+  tab.store(:unsent, "suncatcher", json.encode(Save { open_page: 400, hangings }))
+  tab.reload()
+  expect title(tab) == "First Boat 6 pieces, 1 spare" and mismatch(tab) == 0
 }
 
 test "a tide opens by its number, and the sketchbook offers the one last played" {
