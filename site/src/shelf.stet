@@ -10,14 +10,40 @@ data Hanging { page: PageNumber, poses: List<Pose> }
 Hanging is Json
 
 data Shelf { open_page: PageNumber = 0, hangings: List<Hanging> = [] }
-Shelf is Json
+Shelf is Json { is_saved = true }
+
+fn read_shelf(text: Str) -> Shelf? { json.try_decode<Shelf>(text) else salvage(text) }
+
+// Reads each part of a save by itself, so that one that's damaged costs none of the others.
+fn salvage(text: Str) -> Shelf? {
+  options = json.Options { allow_duplicates: true, keep_deeper_raw: true }
+  save = json.parse_with(text, options) catch _ { return none }
+  var shelf = Shelf {}
+  for part in try save.root().as_object() {
+    if part.name == "open_page" {
+      shelf.open_page = json.try_decode<PageNumber>(part.value.json()) else continue
+    } else if part.name == "hangings" {
+      for hanging in part.value.as_list() else json.no_items {
+        shelf.hangings.push(json.try_decode<Hanging>(hanging.json()) else continue)
+      }
+    }
+  }
+
+  shelf
+}
 
 // Earlier versions of the page saved here. It stands in until the first save, and is never written.
-live earlier = storage.slot("suncatcher", Shelf {}, on.outside_change: play.catch_up())
+live earlier =
+  storage.slot("suncatcher", Shelf {}, from_text: read_shelf, on.outside_change: play.catch_up())
 
 // Of the browser's areas, only :unsent keeps its latest saves when the browser is killed.
-live saved =
-  storage.slot("suncatcher", @earlier.value, area: :unsent, on.outside_change: play.catch_up())
+live saved = storage.slot(
+  "suncatcher",
+  @earlier.value,
+  from_text: read_shelf,
+  area: :unsent,
+  on.outside_change: play.catch_up(),
+)
 
 // A tab that was frozen doesn't hear of the saves that other tabs made meanwhile.
 pub fn look_again() { @saved.read_again() }
@@ -25,7 +51,14 @@ pub fn look_again() { @saved.read_again() }
 pub fn open_page() -> PageNumber { @saved.value.open_page }
 
 pub fn poses_on(page: PageNumber) -> List<Pose> {
-  @saved.value.hangings.first_where(hanging => hanging.page == page)?.poses else []
+  var found = @saved.value.hangings.filter(hanging => hanging.page == page)
+
+  // Only a damaged save has several, and then one that doesn't fit mustn't hide one that does.
+  if found.size > 1 {
+    found.retain(hanging => hanging.poses.size == sketch_on(page).pieces.size)
+  }
+
+  found.first()?.poses else []
 }
 
 // The tide on which a piece was last moved.

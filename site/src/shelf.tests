@@ -83,6 +83,30 @@ test "a damaged save gives a fresh game" {
   expect mismatch(tab) == 158
 }
 
+test "a hanging is read, whatever JSON is around it" (
+  before: json.Sample,
+  after: json.Sample,
+  page: PageNumber,
+) {
+  good = Hanging { page, poses: [Pose { place: Point { x: 1, y: 2 }, turn: 3 }] }
+  text = json.fill(
+    `{"open_page":?,"hangings":[?,?,?],"more":?}`,
+    before.tree(),
+    before.tree(),
+    good,
+    after.tree(),
+    after.tree(),
+  )
+
+  // The last name is one that the page doesn't know, or one that the save already has.
+  renamed = text.replace(`"more"`, each(`"more"`, `"open_page"`, `"hangings"`))
+  expect read_shelf(renamed)?.hangings.has(good) == true
+}
+
+test "the open sketch is remembered, even if no hanging can be read" {
+  expect read_shelf(`{"open_page":2,"hangings":` + each("7}", "[7]}")) == Shelf { open_page: 2 }
+}
+
 // Adds a hanging to the text that the page saved.
 fn with_hanging(tab: BrowserTab, hanging: Str) -> Text {
   text = tab.stored(:unsent, "suncatcher") else panic("there's a save")
