@@ -3,6 +3,7 @@
 import json { Json }
 import test_tabs { BrowserTab, css }
 import ./player { advice, mismatch, title }
+import ./rules/geometry { Point }
 import ./rules/glass { Tint }
 import ./rules/light { Piece, Pose, Spot }
 import ./rules/sketch { Sketch }
@@ -92,6 +93,12 @@ pub fn read_save(tab: BrowserTab) -> Save {
 
 pub fn Save.poses_on(self, page: Int) -> List<Pose>? {
   @hangings.first_where(hanging => hanging.page == page)?.poses
+}
+
+// Where the save has this piece of First Boat.
+pub fn saved_place(tab: BrowserTab, name: Str) -> Point? {
+  index = sketch_on(0).pieces.find_where(it => it.glass.name() == name) else panic("no such piece")
+  (try read_save(tab).poses_on(0))[index].place
 }
 
 // Saves a hanging as another tab would.

@@ -1,5 +1,7 @@
 import test_tabs { css }
-import ../player { hung_count, open_game, turn }
+import ../player { at, hang, hung_count, mismatch, open_game, turn }
+import ../referee { saved_place }
+import ../rules/geometry { Point }
 
 with test_tabs
 
@@ -15,4 +17,36 @@ test "a piece can be chosen, turned, hung and put back without dragging" {
   expect hung_count(tab) == 1 and turn(tab) == "60°"
   tab.click("Put back")
   expect hung_count(tab) == 0
+}
+
+test "a double click puts a piece back, as one move" {
+  tab = open_game()
+  hang(tab, "thin brown pebble", at(156, -130))
+  expect mismatch(tab) == 140
+  tab.double_click("Put back")
+  expect hung_count(tab) == 0 and mismatch(tab) == 158
+  tab.click("Undo")
+  expect saved_place(tab, "thin brown pebble") == Point { x: 156, y: -130 } and mismatch(tab) == 140
+}
+
+test "a double click hangs a piece once, but turns it twice" {
+  tab = open_game()
+  tab.type("Piece", "thin brown pebble")
+  expect turn(tab) == "45°"
+  tab.double_click("Hang")
+  expect saved_place(tab, "thin brown pebble") == Point {}
+  tab.double_click("Turn left")
+  expect turn(tab) == "15°"
+}
+
+test "hanging and putting back by separate clicks are two moves" {
+  tab = open_game()
+  tab.type("Piece", "thin brown pebble")
+  tab.click("Hang")
+  tab.click("Put back")
+  expect hung_count(tab) == 0
+  tab.click("Undo")
+  expect hung_count(tab) == 1
+  tab.click("Undo")
+  expect hung_count(tab) == 0 and tab.is_disabled("Undo")
 }
