@@ -16,6 +16,7 @@ It's written in Stet, whose pages are experimental. It has only been tried in Ch
 - Whenever taking a piece down would help, the page names the one that would help most, even if that piece is in its right place. It prefers a misplaced one in a tie. If none would, it offers a hint. Either button first lets go of a piece that's in hand. Hints deal with wrongly hung glass first, and subject to that, with the chosen piece.
 - A piece that's turned as the painter had it slips into the painter's place when a drag or a turn leaves it near there. Some pieces are spare, and never slip.
 - An arrow key moves a piece by 10. It slips a rightly turned piece into place if that step leaves it no more than 5 away, both across and up or down. The step and the slip are one move, and the next key moves it a full 10 from there.
+- A double click on Hang or Put back does what one click does, as one move. It counts once on Take it down, Hint, Next sketch and the sound's button too. Every quick click on Turn left, Turn right, Undo or Redo counts.
 - Where pieces overlap, you pick up the smallest. A press on the bare table picks up the loose piece beside it.
 - The browser remembers each sketch's hanging, even through a crash. Undo goes back as far as when you opened the sketch, or another tab last changed it. If this tab slept through that change, your next move shows it instead of being made.
 - A reload shows the sketch that was last opened in any tab.

@@ -2,6 +2,9 @@
 import icons { Icon }
 import widgets/dialog
 
+// A button whose meaning changes with each click should ignore the rest of a double click.
+pub fn is_first_click(event: PointerEvent) -> Bool { event.click_count < 2 }
+
 pub view IconButton(label: Str, children: view(), ...button) {
   <button class="ghost icon" aria-label={label} data-tip={label} ...>children()</button>
 }

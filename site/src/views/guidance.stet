@@ -1,6 +1,7 @@
 // The mismatch, and what to do about it.
 import ../hint
 import ../play
+import ./controls { is_first_click }
 import ./finish { FinishButtons }
 
 pub view Guidance() {
@@ -40,11 +41,11 @@ view Advice() {
   if play.is_finished {
     <FinishButtons/>
   } else if play.advice is not none {
-    <button on.click={if event.click_count < 2 { play.follow_advice() }}>
+    <button on.click={if is_first_click(event) { play.follow_advice() }}>
       "Take it down"
     </button>
   } else {
-    <button on.click={if event.click_count < 2 { hint.give() }}>
+    <button on.click={if is_first_click(event) { hint.give() }}>
       "Hint"
     </button>
   }

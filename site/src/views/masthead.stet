@@ -1,6 +1,6 @@
 import icons { Icon }
 import ../sound
-import ./controls { IconButton }
+import ./controls { IconButton, is_first_click }
 import ./gallery { Gallery }
 import ./help { Help }
 
@@ -15,7 +15,7 @@ pub view Masthead() {
     </IconButton>
     <IconButton
       label={if sound.is_on { "Turn the sound off" } else { "Turn the sound on" }}
-      on.click={sound.toggle()}
+      on.click={if is_first_click(event) { sound.toggle() }}
     >
       <Icon name={if sound.is_on { icons.volume_2 } else { icons.volume_x }}/>
     </IconButton>

@@ -2,7 +2,7 @@
 import icons { Icon }
 import ../play
 import ../rules/geometry { turns_in_circle }
-import ./controls { IconButton }
+import ./controls { IconButton, is_first_click }
 import ./swatch { Swatch }
 
 pub view Tools() {
@@ -42,7 +42,11 @@ view PieceButtons() {
   <IconButton label="Turn right" disabled={@has_no_piece} on.click={play.turn_chosen(1)}>
     <Icon name={icons.rotate_cw}/>
   </IconButton>
-  <button class="hang" disabled={@has_no_piece} on.click={play.hang_or_take_down()}>
+  <button
+    class="hang"
+    disabled={@has_no_piece}
+    on.click={if is_first_click(event) { play.hang_or_take_down() }}
+  >
     if play.chosen_piece?.is_hung() == true { "Put back" } else { "Hang" }
   </button>
 }
