@@ -1,5 +1,9 @@
-import test_tabs { css }
-import ./player { at, carry, hang, hung_count, mismatch, open_game, turn }
+import test_tabs { BrowserTab, css }
+import ./player {
+  at, carry, color_in_room, hang, hung_count, mismatch, open_game, turn, turn_upright,
+}
+import ./referee { saved_place }
+import ./rules/geometry { Point }
 
 with test_tabs
 
@@ -43,4 +47,66 @@ test "the arrow keys can't push a piece out of the hoop" {
   tab.press("n")
   for _ in 0..30 { tab.press("down") }
   expect hung_count(tab) == 1 and mismatch(tab) == 158 - 12
+}
+
+fn press_times(tab: BrowserTab, key: Str, times: Int) {
+  for _ in 0..times { tab.press(key) }
+}
+
+fn hang_upright(tab: BrowserTab, name: Str) {
+  tab.type("Piece", name)
+  turn_upright(tab)
+  tab.click("Hang")
+}
+
+test "an arrow key slips a piece into its hint's outline, as one move" {
+  set_time_limit(120s)
+  (tab, name) = (open_game(), "thin brown pebble")
+  tab.type("Piece", name)
+  tab.click("Hint")
+  hang_upright(tab, name)
+  press_times(tab, "right", 10)
+  press_times(tab, "up", 12)
+  expect saved_place(tab, name) == Point { x: 100, y: -120 }
+
+  // The outline shades what's inside it. Each color is read from the same point of the pebble.
+  shaded = color_in_room(tab, at(105, -150))
+  tab.press("up")
+  expect saved_place(tab, name) == Point { x: 98, y: -127 } and mismatch(tab) == 122
+  expect color_in_room(tab, at(103, -157)).r > shaded.r + 8
+  tab.click("Undo")
+  expect saved_place(tab, name) == Point { x: 100, y: -120 }
+}
+
+test "an arrow key doesn't slip a piece that's turned another way" {
+  set_time_limit(120s)
+  (tab, name) = (open_game(), "thin brown pebble")
+  tab.type("Piece", name)
+  tab.click("Hang")
+  press_times(tab, "right", 10)
+  press_times(tab, "up", 13)
+  expect turn(tab) == "45°" and saved_place(tab, name) == Point { x: 100, y: -130 }
+}
+
+test "a piece slips from exactly 5 across, and the next key moves it a full 10" {
+  set_time_limit(120s)
+  (tab, name) = (open_game(), "thin blue slab")
+  hang_upright(tab, name)
+  press_times(tab, "down", 13)
+  expect saved_place(tab, name) == Point { x: 5, y: 132 }
+  tab.press("left")
+  expect saved_place(tab, name) == Point { x: -5, y: 132 }
+  tab.press("right")
+  expect saved_place(tab, name) == Point { x: 5, y: 132 }
+}
+
+test "a piece doesn't slip from 6 across" {
+  set_time_limit(120s)
+  (tab, name) = (open_game(), "thin green wedge")
+  hang_upright(tab, name)
+  press_times(tab, "left", 7)
+  press_times(tab, "up", 6)
+  expect saved_place(tab, name) == Point { x: -70, y: -60 }
+  tab.press("left")
+  expect saved_place(tab, name) == Point { x: -76, y: -61 }
 }

@@ -10,7 +10,9 @@ pub view FinishButtons() {
   <IconButton label="Save a picture" on.click={await save_picture()}>
     <Icon name={icons.download}/>
   </IconButton>
-  <button class="primary" on.click={if is_first_click(event) { play.open(page_after(play.page)) }}>"Next sketch"</button>
+  <button class="primary" on.click={if is_first_click(event) { play.open(page_after(play.page)) }}>
+    "Next sketch"
+  </button>
 }
 
 fn save_picture() {
