@@ -170,9 +170,29 @@ pub fn Session.follow_advice(edit self) {
   @move_to(next)
 }
 
+// An arrow key slips a piece that's turned as the painter had it, and is no more than 5 from the
+// painter's place both across and up or down.
+spec fn should_slip(pose: Pose, painted: Pose) -> Bool {
+  (some(place), some(home)) = (pose.place, painted.place) else return false
+  pose.turn == painted.turn and -5 <= place.x - home.x <= 5 and -5 <= place.y - home.y <= 5
+}
+
 // A loose piece goes to the middle of the hoop, and a hung one stops at its rim.
 pub fn Session.nudge_chosen(edit self, step: Point) {
   claim only_moves_chosen(old self, self)
+  claim if old @chosen is some(index) and old @grip is none {
+    (from, painted) = (old @game.pieces[index].pose, @game.sketch.pieces[index].pose)
+    place = from.place?.plus(step) else Point {}
+    stepped = Pose { ..from, place }
+    @game.pieces[index].pose
+      == if not is_in_hoop(place) {
+        from
+      } else if should_slip(stepped, painted) {
+        painted
+      } else {
+        stepped
+      }
+  }
 
   index = @chosen else return
   if @grip is not none { return }
