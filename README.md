@@ -51,7 +51,7 @@ The advice looks one move ahead, so it may name a piece that belongs in the pict
 
 It's also proved that the history has no limit, and that no piece stays hovered once the hanging has changed.
 
-Which piece a press takes, where a drag or a key puts it, which hanging undo or redo leads to, and what's saved, are only tested. moves.tests compares the page with a plain model after each of some 290 shuffled moves, and referee.tests works out the figures afresh for that and for random use. Touch, small screens and the colors on the canvases are tested by examples. No test listens to the sound or kills the browser, though a save has outlasted a kill by hand.
+Which piece a press takes, where a drag or a key puts it, which hanging undo or redo leads to, and what's saved, are only tested. moves.tests compares the page with a plain model after each of some 310 shuffled moves, and referee.tests works out the figures afresh for that and for random use. Touch, small screens and the colors on the canvases are tested by examples. No test listens to the sound or kills the browser, though a save has outlasted a kill by hand.
 
 ## The code
 

@@ -1,6 +1,7 @@
 // The keyboard. One list feeds both the keys and the help.
 import widgets/shortcuts { Command }
 import ./play
+import ./rules/game { stride }
 import ./rules/geometry { Point }
 
 pub type Action =
@@ -11,9 +12,6 @@ pub type Action =
   | drop
   | undo
   | redo
-
-// This is less than a spot's margin, so the keys can bring a piece close enough to anywhere.
-const stride = 10
 
 pub const commands: List<Command<Action>> = [
   Command { id: :choose(1), label: "Next piece", keys: "n" },

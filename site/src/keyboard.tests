@@ -2,8 +2,9 @@ import test_tabs { BrowserTab, css }
 import ./player {
   at, carry, color_in_room, hang, hung_count, mismatch, open_game, turn, turn_upright,
 }
-import ./referee { saved_place }
+import ./referee { save_elsewhere, saved_place }
 import ./rules/geometry { Point }
+import ./studio/sketchbook { sketch_on }
 
 with test_tabs
 
@@ -109,4 +110,24 @@ test "a piece doesn't slip from 6 across" {
   expect saved_place(tab, name) == Point { x: -70, y: -60 }
   tab.press("left")
   expect saved_place(tab, name) == Point { x: -76, y: -61 }
+}
+
+test "a piece that finishes the picture can be chosen again by key, steered home and moved away" {
+  set_time_limit(120s)
+  (tab, name) = (open_game(), "thin blue slab")
+  var poses = sketch_on(0).pieces.map(piece => piece.pose)
+  poses[0].place = none
+  save_elsewhere(tab, 0, poses)
+
+  // The button that has the focus is disabled when the picture is finished.
+  tab.press("n")
+  tab.press_in("Hang", "enter")
+  for _ in 0..13 {
+    tab.press("down")
+    if tab.value("Piece") == "-1" { tab.press("n") }
+  }
+
+  expect mismatch(tab) == 0 and saved_place(tab, name) == Point { x: 5, y: 132 }
+  tab.press("up")
+  expect saved_place(tab, name) == Point { x: 5, y: 122 }
 }

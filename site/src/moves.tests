@@ -17,6 +17,7 @@ type Move =
   | let_go
   | turn
   | hang
+  | arrow
   | take_advice
   | ask_for_hint
   | undo
@@ -58,6 +59,24 @@ fn Model.move_to(edit self, take poses: List<Pose>) {
   if poses == @poses { return }
   @past.push(replace(edit @poses, poses))
   @future.clear()
+}
+
+const arrows: List<(Text, Int, Int)> = [
+  ("left", -10, 0), ("right", 10, 0), ("up", 0, -10), ("down", 0, 10),
+]
+
+fn Model.step(edit self, x: Int, y: Int) {
+  (some(index), none) = (@chosen, @held) else return
+  var poses = @poses
+  place = poses[index].place.map(it => Point { x: it.x + x, y: it.y + y }) else Point {}
+  if place.x * place.x + place.y * place.y > 270 * 270 { return }
+  poses[index].place = place
+  painted = @sketch.pieces[index].pose
+  if painted.place is some(home) and poses[index].turn == painted.turn {
+    if (place.x - home.x).abs() <= 5 and (place.y - home.y).abs() <= 5 { poses[index] = painted }
+  }
+
+  @move_to(poses)
 }
 
 const off_the_hoop = Point { x: 280, y: -200 }
@@ -115,6 +134,11 @@ fn Run.make(edit self, move: Move, edit rng: Rng) {
       var poses = @model.shown()
       poses[index].place = if poses[index].place is none { Point {} } else { none }
       @model.move_to(poses)
+    }
+    :arrow => {
+      (key, x, y) = arrows[rng.below(arrows.size)]
+      @tab.press(key)
+      @model.step(x, y)
     }
     :take_advice => {
       var poses = @model.shown()

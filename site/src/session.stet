@@ -198,7 +198,9 @@ pub fn Session.nudge_chosen(edit self, step: Point) {
   if @grip is not none { return }
   pose = copy @game.pieces[index].pose
   place = pose.place?.plus(step) else Point {}
-  if is_in_hoop(place) { @set_pose(index, Pose { ..pose, place }) }
+  if is_in_hoop(place) {
+    @set_pose(index, @game.settled_after_key(index, Pose { ..pose, place }))
+  }
 }
 
 pub fn Session.start_over(edit self) {

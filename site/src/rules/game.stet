@@ -11,6 +11,9 @@ const first_turns: List<Turn> = [2, 21, 4, 22, 3, 19, 1, 20]
 // place.
 const settling_distance = 20
 
+// How far an arrow key moves a piece.
+pub const stride = 10
+
 pub type Game { pub readonly sketch: Sketch, pub readonly pieces: List<Piece> }
   // The player always has just the glass that the sketch was made from.
   claim @pieces.size == @sketch.pieces.size
@@ -110,6 +113,16 @@ pub fn Game.settled(self, index: Int, pose: Pose) -> Pose {
   } else {
     pose
   }
+}
+
+// Where a piece comes to rest if an arrow key leaves it in this pose. The keys can always come within
+// half a stride of a place, and a whole stride always takes a piece out of reach again.
+pub fn Game.settled_after_key(self, index: Int, pose: Pose) -> Pose {
+  painted = @sketch.pieces[index].pose
+  (some(place), some(home)) = (pose.place, painted.place) else return pose
+  gap = place.minus(home)
+  is_near = max(gap.x.abs(), gap.y.abs()) <= stride / 2
+  if pose.turn == painted.turn and is_near { painted } else { pose }
 }
 
 // Whether a piece covers any different spots than it did for the painter.
