@@ -49,9 +49,17 @@ The advice looks one move ahead, so it may name a piece that belongs in the pict
 - Proved: there's a hint exactly when the picture is unfinished, and it's about a misplaced piece. From any hanging, and whichever pieces are chosen on the way, following hints finishes it in at most one for each piece. Taking the advice whenever there is some, and a hint otherwise, finishes it in at most three steps for each piece.
 - Those proofs put each hinted piece exactly in its place. That the page asks about the hanging that's shown, that it shows that place, and that a piece dropped near it slips in, are only tested.
 
+**From any hanging, the keys alone can bring any piece of the picture exactly to its place, and move it away again.**
+- Proved: where an arrow's step leaves the chosen piece, if none is in hand. It slips just as "How to play" above says, and a step that would leave the hoop isn't made.
+- Proved: choosing, turning and the arrows' steps bring a piece exactly to its place, and from there each arrow moves it by a full step. Finishing the picture leaves no piece chosen, so the player may have to choose it again on the way.
+- Only tested: that every place on all 371 sketches is more than a step from the rim, which that proof takes as given, and that each key makes its move.
+
+**A hanging that can be read is never lost because some other part of the save can't be.**
+- Only tested: with generated JSON around a good hanging, and on the page with some 60 damaged hangings among the good ones, saved by this tab, another tab or the earlier version. Text that isn't a JSON object, such as a save that was cut short, counts as no save at all.
+
 It's also proved that the history has no limit, and that no piece stays hovered once the hanging has changed.
 
-Which piece a press takes, where a drag or a key puts it, which hanging undo or redo leads to, and what's saved, are only tested. moves.tests compares the page with a plain model after each of some 310 shuffled moves, and referee.tests works out the figures afresh for that and for random use. Touch, small screens and the colors on the canvases are tested by examples. No test listens to the sound or kills the browser, though a save has outlasted a kill by hand.
+Which piece a press takes, where a drag puts it, which hanging undo or redo leads to, and what's saved, are only tested. moves.tests compares the page with a plain model after each of some 310 shuffled moves, and referee.tests works out the figures afresh for that and for random use. Touch, small screens and the colors on the canvases are tested by examples. No test listens to the sound or kills the browser, though a save has outlasted a kill by hand.
 
 ## The code
 
@@ -60,6 +68,7 @@ Which piece a press takes, where a drag or a key puts it, which hanging undo or 
 | rules/ | Glass, light, sketches, games, advice and hints, with their claims |
 | studio/ | Turns drawings into pebbles, and chooses their spots |
 | session.stet | The open game and every move in it, with their claims |
+| steering.stet | The proof that the keys reach every place |
 | play.stet | Holds the session. pointer.stet and keyboard.stet make its moves, and shelf.stet saves them |
 | stage.stet, scene.stet | Where things are in the room, and how they glide |
 | paint/ | The drawing on the canvases |

@@ -115,8 +115,8 @@ pub fn Game.settled(self, index: Int, pose: Pose) -> Pose {
   }
 }
 
-// Where a piece comes to rest if an arrow key leaves it in this pose. The keys can always come within
-// half a stride of a place, and a whole stride always takes a piece out of reach again.
+// Where a piece comes to rest if an arrow key leaves it in this pose. The keys can always come
+// within half a stride of a place, and a whole stride always takes a piece out of reach again.
 pub fn Game.settled_after_key(self, index: Int, pose: Pose) -> Pose {
   painted = @sketch.pieces[index].pose
   (some(place), some(home)) = (pose.place, painted.place) else return pose

@@ -3,11 +3,15 @@ import ../rules/game { Game }
 import ../rules/geometry { Point }
 import ../rules/sketch { Sketch }
 import ../rules/light
+import ../steering { is_clear_of_rim }
 
 pub fn expect_fair(sketch: Sketch) {
   // The advice names a piece, so no two may share a name.
   expect Set.of(sketch.pieces.map(piece => piece.glass.name())).size == sketch.pieces.size
   expect not Game(sketch).is_finished()
+
+  // The proof that the keys reach every place takes this as given.
+  expect sketch.pieces.filter_map(piece => piece.pose.place).all(is_clear_of_rim)
 
   solved = Game(sketch, poses: sketch.pieces.map(piece => piece.pose))
   expect solved.is_finished()
