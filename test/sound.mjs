@@ -26,41 +26,68 @@ async function middleOf(tab, selector) {
   return { x: box.x + box.width / 2, y: box.y + box.height / 2 };
 }
 
-const mouse = (tab, type, event) => tab.send("Input.dispatchMouseEvent", { type, ...event });
 const left = { button: "left", clickCount: 1 };
+const mouse = (tab, type, event) => tab.send("Input.dispatchMouseEvent", { type, ...event });
+const touch = (tab, type, ...touchPoints) =>
+  tab.send("Input.dispatchTouchEvent", { type, touchPoints });
 
-// The wheel turns the slab, which earns a chime. The rest take it down, which earns a clink.
-const moves = {
-  async wheel(tab, slab) {
-    await mouse(tab, "mouseMoved", slab);
-    await tab.until(`document.querySelector(".can-grab")`);
-    await mouse(tab, "mouseWheel", { ...slab, deltaX: 0, deltaY: -120 });
-  },
+async function press(tab, key) {
+  await tab.send("Input.dispatchKeyEvent", { type: "keyDown", key, text: key });
+  await tab.send("Input.dispatchKeyEvent", { type: "keyUp", key });
+}
+
+async function earnChime(tab, slab) {
+  await mouse(tab, "mouseMoved", slab);
+  await tab.until(`document.querySelector(".can-grab")`);
+  await mouse(tab, "mouseWheel", { ...slab, deltaX: 0, deltaY: -120 });
+  await tab.until(`document.querySelector("#matched").textContent === "1 of 7 spots"`);
+}
+
+// Each of these takes the slab down, which earns a clink.
+const gestures = {
   async click(tab) {
-    const button = await middleOf(tab, ".hang");
+    const button = await middleOf(tab, "[aria-label='Start over']");
     await mouse(tab, "mousePressed", { ...button, ...left });
     await mouse(tab, "mouseReleased", { ...button, ...left });
   },
+  async key(tab) {
+    if (await tab.read(`document.querySelector(".hang").disabled`)) await press(tab, "n");
+    await press(tab, "h");
+  },
+  async drag(tab, slab) {
+    await mouse(tab, "mousePressed", { ...slab, ...left });
+    await mouse(tab, "mouseMoved", { ...slab, x: 20, ...left });
+    await mouse(tab, "mouseReleased", { ...slab, x: 20, ...left });
+  },
+  async finger(tab, slab) {
+    await touch(tab, "touchStart", slab);
+    await touch(tab, "touchMove", { ...slab, x: 20 });
+    await touch(tab, "touchEnd");
+  },
 };
 
-async function expectSounds(openTab, names, expected) {
+async function expectSounds(openTab, title, steps, expected) {
   const tab = await openTab(`(${prelude})()`);
   const slab = await middleOf(tab, "#window");
-  for (const name of names) {
-    await moves[name](tab, slab);
-    await tab.until(
-      name === "wheel"
-        ? `document.querySelector("#matched").textContent === "1 of 7 spots"`
-        : `document.querySelector("#window").ariaLabel.includes("holding 0 of")`,
-    );
-  }
-
+  for (const step of steps) await step(tab, slab);
+  await tab.until(`document.querySelector("#window").ariaLabel.includes("holding 0 of")`);
   await tab.until("notes.played.length === notes.started");
   const played = (await tab.read("notes.played")).sort((a, b) => a - b);
-  assert.deepEqual({ names, played }, { names, played: expected });
+  assert.deepEqual(played, expected, `${title}: played [${played}], and not [${expected}]`);
   await tab.close();
 }
 
 await withChromium(["--autoplay-policy=document-user-activation-required"], async (openTab) => {
-  await expectSounds(openTab, ["wheel", "click"], clink);
+  for (const [name, gesture] of Object.entries(gestures)) {
+    await expectSounds(openTab, `a first ${name}`, [gesture], clink);
+    await expectSounds(openTab, `the wheel, and then a ${name}`, [earnChime, gesture], clink);
+  }
+
+  const steps = [(tab) => press(tab, "n"), earnChime, gestures.key];
+  await expectSounds(openTab, "the wheel after a key", steps, [...chime, ...clink]);
+});
+
+await withChromium(["--autoplay-policy=no-user-gesture-required"], async (openTab) => {
+  const steps = [earnChime, (tab) => tab.until("notes.played.length"), gestures.click];
+  await expectSounds(openTab, "the wheel, with sound allowed at once", steps, [...chime, ...clink]);
 });
