@@ -2,8 +2,8 @@
 
 Layer green, brown, blue and frosted sea glass in a hoop against the window, until it matches a small watercolor. Then the sun comes out, and throws your picture across the table. There are six sketches that were drawn by hand, and 365 "tides" that the page makes up.
 
-    stet run --watch    # serves it at http://127.0.0.1:8080
-    stet test           # needs Node 22.15 or later, and Chromium
+    stet run --watch       # serves it at http://127.0.0.1:8080
+    stet test --scripts    # needs Node 22.15 or later, and Chromium
     stet prove
     stet release        # writes the site to site/dist
 
@@ -18,6 +18,7 @@ It's written in Stet, whose pages are experimental. It has only been tried in Ch
 - An arrow key moves a piece by 10. It slips a rightly turned piece into place if that step leaves it no more than 5 away, both across and up or down. The step and the slip are one move, and the next key moves it a full 10 from there.
 - A double click on Hang or Put back does what one click does, as one move. It counts once on Take it down, Hint, Next sketch and the sound's button too. Every quick click on Turn left, Turn right, Undo or Redo counts.
 - Where pieces overlap, you pick up the smallest. A press on the bare table picks up the loose piece beside it.
+- A sound that the browser won't allow when it's earned is dropped. That's usually one that the wheel earns before any click or key press.
 - The browser remembers each sketch's hanging, even through a crash. Undo goes back as far as when you opened the sketch, or another tab last changed it. If this tab slept through that change, your next move shows it instead of being made.
 - A reload shows the sketch that was last opened in any tab.
 - If a saved hanging can't be read, only its sketch begins afresh, and one for a sketch that doesn't exist is passed over. If the note of which sketch is open can't be read, First Boat opens. Every readable hanging is kept, whichever tab or version of the page saved it. Text that isn't a save at all gives a fresh game.
@@ -59,7 +60,7 @@ The advice looks one move ahead, so it may name a piece that belongs in the pict
 
 It's also proved that the history has no limit, and that no piece stays hovered once the hanging has changed.
 
-Which piece a press takes, where a drag puts it, which hanging undo or redo leads to, and what's saved, are only tested. moves.tests compares the page with a plain model after each of some 310 shuffled moves, and referee.tests works out the figures afresh for that and for random use. Touch, small screens and the colors on the canvases are tested by examples. No test listens to the sound or kills the browser, though a save has outlasted a kill by hand.
+Which piece a press takes, where a drag puts it, which hanging undo or redo leads to, and what's saved, are only tested. moves.tests compares the page with a plain model after each of some 310 shuffled moves, and referee.tests works out the figures afresh for that and for random use. Touch, small screens and the colors on the canvases are tested by examples. clicks.tests compares double clicks with separate ones. test/sound.mjs checks which notes a real Chromium plays for a first click, key, drag or touch, and for the wheel before and after one. No test hears what comes out of the speakers or kills the browser, though a save has outlasted a kill by hand.
 
 ## The code
 

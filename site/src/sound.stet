@@ -25,10 +25,21 @@ pub fn announce_move(before: Game, after: Game) {
   }
 }
 
+// After the first click or key press, a context that's still suspended wakes for its next note. A
+// browser that can't say whether there's been one is taken to allow the note.
+fn may_sound(context: AudioContext) -> Bool {
+  context.state == :running
+    or not navigator.supports("userActivation")
+    or navigator.user_activation.has_been_active
+}
+
 // An overtone that's out of tune with the note is what makes it sound like glass.
 fn strike(frequency: F64, seconds: F64, delay: F64 = 0.0) {
   if @audio is none and window.supports("AudioContext") { @audio = AudioContext() }
   context = @audio else return
+
+  // A note that the browser won't play now would wait, and seem to praise some later move.
+  if not may_sound(context) { return }
   start = context.current_time + delay
   for (ratio, loudness) in [(1.0, 0.07), (2.76, 0.02)] {
     tone = OscillatorNode(context, frequency: frequency * ratio)

@@ -82,8 +82,7 @@ export async function withChromium(flags, steps) {
       "--mute-audio",
       "--window-size=1280,900",
       `--user-data-dir=${profile}`,
-      // Chromium's sandbox doesn't start for root.
-      ...(process.getuid() === 0 ? ["--no-sandbox"] : []),
+      ...(process.env.STET_NO_BROWSER_SANDBOX === "1" ? ["--no-sandbox"] : []),
       ...flags,
     ],
     { stdio: ["ignore", "ignore", "ignore", "pipe", "pipe"], timeout: 300_000 },
