@@ -21,7 +21,7 @@ It's written in Stet, whose pages are experimental. It has only been tried in Ch
 - A sound that the browser won't allow when it's earned is dropped. That's usually one that the wheel earns before any click or key press.
 - The browser remembers each sketch's hanging, even through a crash. Undo goes back as far as when you opened the sketch, or another tab last changed it. If this tab slept through that change, your next move shows it instead of being made.
 - A reload shows the sketch that was last opened in any tab.
-- If a saved hanging can't be read, only its sketch begins afresh, and one for a sketch that doesn't exist is passed over. If the note of which sketch is open can't be read, First Boat opens. Every readable hanging is kept, whichever tab or version of the page saved it. Text that isn't a save at all gives a fresh game.
+- If a saved hanging can't be read, only its sketch begins afresh, and one for a sketch that doesn't exist is passed over. If the note of which sketch is open can't be read, First Boat opens. Every readable hanging is kept, whichever tab or version of the page saved it. Text that isn't a save at all gives a fresh game, unless the earlier version's save is still there to stand in for it.
 
 ## The rules, and how they're checked
 

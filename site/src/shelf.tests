@@ -193,3 +193,12 @@ test "the hangings that an earlier version saved are kept, and don't come back o
   open_sketch(tab, "First Boat")
   expect mismatch(tab) == 0
 }
+
+test "an earlier version's save stands in for text that isn't a save at all" {
+  tab = open_game()
+  finished = SavedHanging { page: 0, poses: sketch_on(0).pieces.map(it => it.pose) }
+  tab.store(:local, "suncatcher", json.encode(Save { hangings: [finished] }))
+  tab.store(:unsent, "suncatcher", each("?", "[]"))
+  tab.reload()
+  expect mismatch(tab) == 0
+}
