@@ -22,6 +22,27 @@ It's written in Stet, whose pages are experimental. It has only been tried in Ch
 - The browser remembers each sketch's hanging, even through a crash. Undo goes back as far as when you opened the sketch, or another tab last changed it. If this tab slept through that change, your next move shows it instead of being made.
 - A reload shows the sketch that was last opened in any tab.
 - If a saved hanging can't be read, only its sketch begins afresh, and one for a sketch that doesn't exist is passed over. If the note of which sketch is open can't be read, First Boat opens. Every readable hanging is kept, whichever tab or version of the page saved it. Text that isn't a save at all gives a fresh game, unless the earlier version's save is still there to stand in for it.
+- On a phone that's held sideways, the sketch, the hoop, the table and the buttons all fit on the screen, and a hint's message covers no button.
+
+## Making your own
+
+- "Make your own" in the sketchbook opens the draft for the open sketch's handful, spares included. It begins as a bare hoop. It has no spots, mismatch, advice or hints, and nothing slips. The browser remembers one draft for each of the 371 handfuls, with its title, and a reload stays in it. Typing a title moves no glass.
+- "Paint it" turns the draft, as shown, into a sketch, and the draft stays. It refuses for the first of these that applies, and names the handful's first piece at fault:
+  1. The title, once trimmed, isn't 1 to 40 characters. Those are Unicode's code points, so a flag counts as two.
+  2. Fewer than three pieces hang.
+  3. A piece's middle is more than 250 from the hoop's middle.
+  4. It finds no room for a spot on some hung piece. If each has room by itself, it names the first that can't have a spot along with those before it.
+- It marks 15 spots at most, always the same for the same hanging. Each is under glass, inside the hoop, at least 10 from every hung piece's edge, and at least 50 from the others. Every hung piece covers one. Then each different overlap gets one where there's room, and a piece by itself counts as an overlap. A spot is named for the form of the smallest piece on it. Pieces on the table become spares.
+- The new sketch opens finished, and plays by every rule above. The sketchbook lists it under "Your own", newest first. Next sketch goes down that list, and then to First Boat.
+- A painted sketch never changes. The same title, handful and hung pieces, at the same places and turns, are the same sketch. Painting it again only opens it, with its progress, and leaves it where it is in the list.
+- "Remove" asks first, and then forgets the sketch and its hanging. Any tab that has it open goes to First Boat, by its next move at the latest, and doesn't bring it back.
+- "Copy link" gives an address that holds the sketch, and shows it if the browser won't copy. Following it adds the sketch with all its glass on the table, or opens it with its progress if it's there already. A link acts once. If it's cut short, can't be read, or holds a picture that "Paint it" would refuse, the page says "That link doesn't hold a sketch.", adds nothing, and shows what was last open.
+- A saved sketch or draft that can't be read costs only itself.
+
+These must always hold:
+- Every sketch that opens, whatever a link or a save holds, can be finished with the glass that it gives, by the keys alone too.
+- A link gives the friend exactly the painter's glass, title, spots and shades.
+- Drafting, painting, following a link or removing a sketch never changes another sketch or its hanging.
 
 ## The rules, and how they're checked
 
