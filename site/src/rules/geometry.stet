@@ -49,6 +49,16 @@ pub fn Outline.encloses(self, offset: Point, turn: Turn) -> Bool {
   is_inside
 }
 
+// The outline's points once it's turned, and its middle is at `place`. They're in fine units.
+pub fn Outline.placed(self, place: Point, turn: Turn) -> List<Point> {
+  sine = sines[turn]
+  cosine = sines[turned(turn, turns_in_circle / 4)]
+  @points.map(point => Point {
+    x: place.x * fine + (point.x * cosine - point.y * sine) / fine,
+    y: place.y * fine + (point.y * cosine + point.x * sine) / fine,
+  })
+}
+
 // The area in square units of the hoop, rounded down.
 pub fn Outline.area(self) -> Int {
   var doubled = 0

@@ -81,7 +81,5 @@ table mistaken_for(tint: Tint) -> Tint {
 
 // A spot is named for the smallest thing that it's on, such as the hull and not the sea behind it.
 fn Design.mark_for(self, site: Site, pieces: [Piece]) -> Mark {
-  smallest = site.layers.min_by(index => pieces[index].glass.outline.area())
-    else panic("a site is under glass")
-  Mark { name: @parts[smallest].subject, at: site.at }
+  Mark { name: @parts[site.smallest(pieces)].subject, at: site.at }
 }

@@ -8,10 +8,15 @@ const margin = 13
 const cells_each_way = hoop_radius / margin
 
 // Spots are at least this far apart, which leaves room for their numbers.
-const spacing = 50
+pub const spacing = 50
 
 // A point, and the indexes of the pieces that cover it.
 pub data Site { at: Point, layers: List<Int> }
+
+// The index of the smallest piece that covers it.
+pub fn Site.smallest(self, pieces: [Piece]) -> Int {
+  @layers.min_by(index => pieces[index].glass.outline.area()) else panic("a site is under glass")
+}
 
 // Returns at most `count` sites, from the top of the picture down.
 pub fn choose_sites(pieces: [Piece], count: Int) -> List<Site> {
