@@ -2,6 +2,7 @@ import widgets/toasts
 import widgets/tooltips
 import ./keyboard
 import ./play
+import ./views/drafting { Drafting }
 import ./views/guidance { Guidance }
 import ./views/masthead { Masthead }
 import ./views/painting { PinnedSketch }
@@ -12,11 +13,15 @@ import ./views/window_scene { WindowScene }
 view Page() {
   <main class="light" on.keydown={keyboard.press(event)}>
     <Masthead/>
-    <PinnedSketch sketch={play.game.sketch}/>
-    <Guidance/>
+    if play.sheet is :draft(_) {
+      <Drafting/>
+    } else {
+      <PinnedSketch sketch={play.game.sketch}/>
+      <Guidance/>
+    }
     <div class="scene"><WindowScene/></div>
     <Tools/>
-    <SpotTable/>
+    if play.sheet is not :draft(_) { <SpotTable/> }
     <toasts.ToastList/>
     <tooltips.Tooltips/>
   </main>

@@ -38,7 +38,7 @@ pub fn Grip.follow(edit self, at: Vector) {
 // which would otherwise be out of reach wherever a larger one overlaps it. Where there's no glass,
 // it's the loose piece whose slot this is.
 pub fn piece_at(game: Game, stage: Stage, at: Vector) -> Int? {
-  is_cleared = game.is_finished()
+  is_cleared = game.is_sunny()
   var under = List<Int>(), near = List<Int>()
   for index, piece in game.pieces {
     slot = stage.slot_for(game.pieces, index, is_cleared)

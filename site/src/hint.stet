@@ -3,8 +3,9 @@ import widgets/toasts
 import ./play
 import ./rules/hints { hinted_piece }
 import ./rules/light { Piece }
+import ./sheet { Sheet }
 
-data Hint { page: Int, index: Int }
+data Hint { sheet: Sheet, index: Int }
 
 var latest: Hint? = none
 
@@ -12,8 +13,8 @@ var latest: Hint? = none
 pub live ghost = ghost_for(@latest)
 
 fn ghost_for(given: Hint?) -> Piece? {
-  Hint { page, index } = try given
-  if page != play.page or play.is_finished { return none }
+  Hint { sheet, index } = try given
+  if sheet != play.sheet or play.is_finished { return none }
   painted = play.game.sketch.pieces[index]
   if painted.is_hung() and painted != play.game.pieces[index] { painted } else { none }
 }
@@ -30,7 +31,7 @@ pub fn give() {
   play.let_go()
   index = hinted_piece(play.game, play.chosen) else return
   play.choose(index)
-  @latest = Hint { page: play.page, index }
+  @latest = Hint { sheet: play.sheet, index }
 
   piece = play.game.sketch.pieces[index]
   verdict = if piece.is_hung() { "fits the dotted outline" } else { "isn't in the sketch" }

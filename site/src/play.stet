@@ -2,14 +2,14 @@
 import ./grip { Grip }
 import ./rules/geometry { Point }
 import ./session { Session }
+import ./sheet { Sheet }
 import ./shelf
 import ./sound
-import ./studio/sketchbook { PageNumber }
 import ./vector { Vector }
 
-var current = session_on(shelf.open_page())
+var current = session_on(shelf.open_sheet())
 
-pub live page = @current.page
+pub live sheet = @current.sheet
 pub live game = @current.game
 pub live history = @current.history
 pub live grip = @current.grip
@@ -21,17 +21,16 @@ pub live advice = @shown.advice()
 pub live chosen_piece = @chosen.map(index => @shown.pieces[index])
 
 // The sun doesn't come out for a piece that's only passing through the right place.
-pub live is_finished = @game.is_finished() and @shown.is_finished()
+pub live is_finished = @game.is_sunny() and @shown.is_sunny()
 
-fn session_on(number: PageNumber) -> Session { Session(number, poses: shelf.poses_on(number)) }
+fn session_on(opened: Sheet) -> Session { Session(opened, poses: shelf.poses_on(opened)) }
 
-pub fn open(number: PageNumber) {
-  if number == @page { return }
-  @current = session_on(number)
-  shelf.bookmark(number)
+pub fn open(opened: Sheet) {
+  if opened != @sheet { @current = session_on(opened) }
+  shelf.bookmark(opened)
 }
 
-pub fn catch_up() { @current.catch_up(shelf.poses_on(@page)) }
+pub fn catch_up() { @current.catch_up(shelf.poses_on(@sheet)) }
 
 // These leave the hanging as it is, so there's nothing to save.
 pub fn hover(index: Int?) { @current.hover(index) }
@@ -59,6 +58,6 @@ fn make_move(change: fn(edit Session), is_silent: Bool = false) {
 
   change(edit @current)
   if @game == before { return }
-  shelf.keep(@page, @game.poses())
+  shelf.keep(@sheet, @game.poses())
   if not is_silent { sound.announce_move(before, @game) }
 }

@@ -2,7 +2,7 @@
 // `covers`, so keep it apart from the rest.
 import json { Json }
 import test_tabs { BrowserTab, css }
-import ./player { advice, mismatch, title }
+import ./player { advice, hung_count, mismatch, title }
 import ./rules/geometry { Point }
 import ./rules/glass { Tint }
 import ./rules/light { Piece, Pose, Spot }
@@ -83,7 +83,10 @@ pub fn expect_shown(tab: BrowserTab, sketch: Sketch, poses: [Pose]) {
 pub data SavedHanging { page: Int, poses: List<Pose> }
 pub SavedHanging is Json
 
-pub data Save { open_page: Int = 0, hangings: List<SavedHanging> = [] }
+pub type SavedBookmark = draft(Int)
+pub SavedBookmark is Json
+
+pub data Save { open_page: Int = 0, hangings: List<SavedHanging> = [], open_instead: SavedBookmark? = none }
 pub Save is Json
 
 pub fn read_save(tab: BrowserTab) -> Save {
@@ -93,6 +96,15 @@ pub fn read_save(tab: BrowserTab) -> Save {
 
 pub fn Save.poses_on(self, page: Int) -> List<Pose>? {
   @hangings.first_where(hanging => hanging.page == page)?.poses
+}
+
+pub data SavedDraft { handful: Int, title: Text = "", poses: List<Pose> }
+pub SavedDraft is Json
+
+pub fn saved_draft(tab: BrowserTab, handful: Int) -> List<Pose> {
+  text = tab.stored(:unsent, "suncatcher-drafts") else return []
+  drafts = json.try_decode<List<SavedDraft>>(text) else panic("the drafts can be read")
+  drafts.first_where(draft => draft.handful == handful)?.poses else []
 }
 
 // Where the save has this piece of First Boat.
@@ -110,6 +122,12 @@ pub fn save_elsewhere(tab: BrowserTab, page: Int, poses: [Pose], is_heard: Bool 
 
 pub fn expect_shown_as_saved(tab: BrowserTab) {
   save = read_save(tab)
+  if save.open_instead is some(:draft(handful)) {
+    expect title(tab).starts_with("Your draft {sketch_on(handful).pieces.size} pieces")
+    expect hung_count(tab) == saved_draft(tab, handful).count(pose => pose.place is not none)
+    return
+  }
+
   sketch = sketch_on(save.open_page)
   bare = List.filled(sketch.pieces.size, Pose {})
   expect_shown(tab, sketch, save.poses_on(save.open_page) else bare)

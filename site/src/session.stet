@@ -6,11 +6,11 @@ import ./rules/game { Game }
 import ./rules/geometry { Point, turned }
 import ./rules/light { Pose }
 import ./rules/sketch { allowed, is_in_hoop }
-import ./studio/sketchbook { PageNumber, sketch_on }
+import ./sheet { Sheet }
 import ./vector { Vector }
 
 pub type Session {
-  pub readonly page: PageNumber,
+  pub readonly sheet: Sheet,
   pub readonly game: Game,
   pub readonly history: undo.History<List<Pose>>,
   pub readonly grip: Grip? = none,
@@ -21,8 +21,8 @@ pub type Session {
   // The piece that a press would pick up.
   pub readonly hovered: Int? = none,
 }
-  // The game is always on the open page's sketch, and so has that sketch's glass.
-  claim @game.sketch == sketch_on(@page)
+  // The game is always on the open sheet's sketch, and so has that sketch's glass.
+  claim @game.sketch == @sheet.sketch()
   // Only a piece of this handful is ever chosen or hovered, and a piece in hand is the chosen one.
   claim if @chosen is some(index) { 0 <= index < @game.pieces.size }
   claim if @hovered is some(index) { 0 <= index < @game.pieces.size }
@@ -34,11 +34,11 @@ pub type Session {
   // The history never has to forget a move to make room for another.
   claim every moves: Size { moves <= @history.max_steps }
 
-pub fn Session.new(page: PageNumber, poses: [Pose] = []) -> Session {
-  claim result.page == page and result.game == Game(sketch_on(page), poses: poses)
+pub fn Session.new(sheet: Sheet, poses: [Pose] = []) -> Session {
+  claim result.sheet == sheet and result.game == Game(sheet.sketch(), poses: poses)
 
   history = undo.History<List<Pose>>.new(max_steps: Size.largest())
-  Session { page, game: Game(sketch_on(page), poses: poses), history }
+  Session { sheet, game: Game(sheet.sketch(), poses: poses), history }
 }
 
 // The game as it would be if the piece in hand were let go now.
@@ -117,7 +117,7 @@ pub fn Session.abandon_grip(edit self) {
 }
 
 spec fn only_moves_chosen(before: Session, after: Session) -> Bool {
-  after.page == before.page and every index, piece in after.game.pieces {
+  after.sheet == before.sheet and every index, piece in after.game.pieces {
     before.chosen == index or piece == before.game.pieces[index]
   }
 }

@@ -1,8 +1,9 @@
 import random
+import ./studio/sketchbook { sketch_on }
 
 test "Undo goes all the way back to how the sketch was opened, however many moves there were" {
   set_time_limit(120s)
-  var session = Session(0, poses: sketch_on(0).pieces.map(piece => piece.pose))
+  var session = Session(:page(0), poses: sketch_on(0).pieces.map(piece => piece.pose))
   opened = copy session.game
   session.start_over()
   session.choose(0)
@@ -32,7 +33,7 @@ test "the keys alone bring each piece of every picture to its place, and move it
   set_time_limit(120s)
   page = each(0..371)
   var rng = random.new(page)
-  bare = Session(page)
+  bare = Session(:page(page))
   for index, painted in bare.game.sketch.pieces {
     home = painted.pose.place else continue
 

@@ -1,27 +1,40 @@
-// What this browser remembers: which page of the sketchbook is open, and each page's hanging.
+// What this browser remembers: which sheet is open, and each one's hanging.
 import json { Json }
 import storage
+import ./drafts
 import ./play
 import ./rules/game { Game }
 import ./rules/light { Pose }
+import ./saved_list { parse_leniently }
+import ./sheet { Sheet }
 import ./studio/sketchbook { PageNumber, TideNumber, sketch_on, tide_on }
 
 data Hanging { page: PageNumber, poses: List<Pose> }
 Hanging is Json
 
-data Shelf { open_page: PageNumber = 0, hangings: List<Hanging> = [] }
+// An open sheet that isn't a page. `open_page` is then First Boat, in case this can't be read.
+type Bookmark = draft(PageNumber)
+Bookmark is Json
+
+data Shelf {
+  open_page: PageNumber = 0,
+  hangings: List<Hanging> = [],
+  open_instead: Bookmark? = none,
+}
+
 Shelf is Json { is_saved = true }
 
 fn read_shelf(text: Str) -> Shelf? { json.try_decode<Shelf>(text) else salvage(text) }
 
 // Reads each part of a save by itself, so that one that's damaged costs none of the others.
 fn salvage(text: Str) -> Shelf? {
-  options = json.Options { allow_duplicates: true, keep_deeper_raw: true }
-  save = json.parse_with(text, options) catch _ { return none }
+  save = try parse_leniently(text)
   var shelf = Shelf {}
   for part in try save.root().as_object() {
     if part.name == "open_page" {
       shelf.open_page = json.try_decode<PageNumber>(part.value.json()) else continue
+    } else if part.name == "open_instead" {
+      shelf.open_instead = json.try_decode<Bookmark>(part.value.json())
     } else if part.name == "hangings" {
       for hanging in part.value.as_list() else json.no_items {
         shelf.hangings.push(json.try_decode<Hanging>(hanging.json()) else continue)
@@ -46,11 +59,26 @@ live saved = storage.slot(
 )
 
 // A tab that was frozen doesn't hear of the saves that other tabs made meanwhile.
-pub fn look_again() { @saved.read_again() }
+pub fn look_again() {
+  @saved.read_again()
+  drafts.look_again()
+}
 
-pub fn open_page() -> PageNumber { @saved.value.open_page }
+pub fn open_sheet() -> Sheet {
+  match @saved.value.open_instead {
+    some(:draft(handful)) => :draft(handful)
+    none => :page(@saved.value.open_page)
+  }
+}
 
-pub fn poses_on(page: PageNumber) -> List<Pose> {
+pub fn poses_on(sheet: Sheet) -> List<Pose> {
+  match sheet {
+    :page(page) => poses_on_page(page)
+    :draft(handful) => drafts.with_handful(handful).poses
+  }
+}
+
+fn poses_on_page(page: PageNumber) -> List<Pose> {
   var found = @saved.value.hangings.filter(hanging => hanging.page == page)
 
   // Only a damaged save has several, and then one that doesn't fit mustn't hide one that does.
@@ -66,12 +94,28 @@ pub fn latest_tide() -> TideNumber {
   @saved.value.hangings.filter_map(hanging => tide_on(hanging.page)).last() else 1
 }
 
-pub fn game_on(page: PageNumber) -> Game { Game(sketch_on(page), poses: poses_on(page)) }
-pub fn bookmark(page: PageNumber) { @saved.change(it => it.open_page = page) }
+pub fn game_on(sheet: Sheet) -> Game { Game(sheet.sketch(), poses: poses_on(sheet)) }
 
-pub fn keep(page: PageNumber, poses: [Pose]) {
+pub fn bookmark(sheet: Sheet) {
+  match sheet {
+    :page(page) => set_bookmark(page, none)
+    :draft(handful) => set_bookmark(0, :draft(handful))
+  }
+}
+
+fn set_bookmark(page: PageNumber, instead: Bookmark?) {
   @saved.change(it => {
-    it.hangings.retain(hanging => hanging.page != page)
-    it.hangings.push(Hanging { page, poses })
+    it.open_page = page
+    it.open_instead = instead
   })
+}
+
+pub fn keep(sheet: Sheet, poses: [Pose]) {
+  match sheet {
+    :page(page) => @saved.change(it => {
+      it.hangings.retain(hanging => hanging.page != page)
+      it.hangings.push(Hanging { page, poses })
+    })
+    :draft(handful) => drafts.keep(handful, poses)
+  }
 }

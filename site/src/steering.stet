@@ -28,7 +28,7 @@ pub fn steer_home(edit session: Session, index: Int, home: Point) {
   goal = painted(session, index)
   if pose_of(session, index).place is none { press_arrow(edit session, index, Point { x: stride }) }
   for turns in 0..turns_in_circle {
-    invariant session.page == old session.page and pose_of(session, index).place is not none
+    invariant session.sheet == old session.sheet and pose_of(session, index).place is not none
     invariant (goal.turn - pose_of(session, index).turn).floor_mod(turns_in_circle) + turns
       < turns_in_circle
 
@@ -38,7 +38,7 @@ pub fn steer_home(edit session: Session, index: Int, home: Point) {
   }
 
   for presses in 0..longest_way {
-    invariant session.page == old session.page and pose_of(session, index).turn == goal.turn
+    invariant session.sheet == old session.sheet and pose_of(session, index).turn == goal.turn
     invariant pose_of(session, index).place is some(at)
       and way_left(at, home) + presses <= longest_way
 

@@ -58,6 +58,9 @@ pub fn Game.is_finished(self) -> Bool {
   @mismatch() == 0
 }
 
+// A draft has no spots to match, and the sun doesn't come out for that.
+pub fn Game.is_sunny(self) -> Bool { not @sketch.spots.is_empty() and @is_finished() }
+
 pub fn Game.advice(self) -> Advice? {
   // No removal beats the advice, or helps at all if there's none.
   claim every index in 0..@pieces.size {

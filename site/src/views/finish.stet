@@ -10,7 +10,10 @@ pub view FinishButtons() {
   <IconButton label="Save a picture" on.click={await save_picture()}>
     <Icon name={icons.download}/>
   </IconButton>
-  <button class="primary" on.click={if is_first_click(event) { play.open(page_after(play.page)) }}>
+  <button
+    class="primary"
+    on.click={if is_first_click(event) { play.open(:page(page_after(play.sheet.handful()))) }}
+  >
     "Next sketch"
   </button>
 }

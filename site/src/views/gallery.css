@@ -16,8 +16,8 @@
 .thumbnails strong { font: italic 1rem/1.1 var(--font-heading) }
 .finished { color: #1d6e43; font-weight: 600 }
 
-.tides { display: flex; flex-flow: row wrap; align-items: center; gap: 0.6rem }
-.tides p { flex: 1 1 13rem; margin: 0 }
+.tides, .invitation { display: flex; flex-flow: row wrap; align-items: center; gap: 0.6rem }
+.tides p, .invitation p { flex: 1 1 13rem; margin: 0 }
 .tides label { display: flex; align-items: center; gap: 0.5rem }
 .tides button { align-self: center }
 .tides input { width: 4.2rem }

@@ -1,30 +1,35 @@
 // The sketchbook, from which the player picks a sketch.
 import ../play
+import ../sheet { Sheet }
 import ../shelf
-import ../studio/sketchbook {
-  PageNumber, TideNumber, drawn_count, page_of_tide, tide_count, tide_on,
-}
+import ../studio/sketchbook { TideNumber, drawn_count, page_of_tide, tide_count, tide_on }
 import ./controls { Popup }
 import ./painting { Painting }
 
 pub view Gallery(on.close) {
-  fn open(page: PageNumber) {
-    play.open(page)
+  fn open(sheet: Sheet) {
+    play.open(sheet)
     on.close()
   }
 
   <Popup title="Sketchbook" on.close={on.close()}>
     <div class="thumbnails">
-      for page in 0..drawn_count { <Thumbnail page={page} on.pick={open(page)}/> }
+      for page in 0..drawn_count {
+        <Thumbnail sheet={:page(page)} on.pick={open(:page(page))}/>
+      }
     </div>
-    <TidePicker on.pick={open(page_of_tide(value))}/>
+    <TidePicker on.pick={open(:page(page_of_tide(value)))}/>
+    <div class="invitation">
+      <p>"Hang a picture with the glass that's on your table, and paint it for a friend."</p>
+      <button on.click={open(:draft(play.sheet.handful()))}>"Make your own"</button>
+    </div>
   </Popup>
 }
 
-view Thumbnail(page: PageNumber, on.pick) {
-  live game = shelf.game_on(page)
+view Thumbnail(sheet: Sheet, on.pick) {
+  live game = shelf.game_on(sheet)
 
-  <button class="plain" aria-current={page == play.page} on.click={on.pick()}>
+  <button class="plain" aria-current={sheet == play.sheet} on.click={on.pick()}>
     <Painting sketch={@game.sketch}/>
     <strong>{@game.sketch.title}</strong>
     if @game.is_finished() {
@@ -38,7 +43,7 @@ view Thumbnail(page: PageNumber, on.pick) {
 }
 
 view TidePicker(on.pick: TideNumber) {
-  var number: TideNumber? = tide_on(play.page) else shelf.latest_tide()
+  var number: TideNumber? = tide_on(play.sheet.handful()) else shelf.latest_tide()
 
   <form class="tides" on.submit={if @number is some(picked) { on.pick(picked) }}>
     <p>"Each of {tide_count} tides brings new glass, and another harbor."</p>

@@ -14,7 +14,7 @@ pub view PinnedSketch(sketch: Sketch) {
 
 pub view Painting(sketch: Sketch, shows_spots: Bool = false) {
   <canvas
-    key={sketch.title}
+    key={sketch}
     class="painting"
     width="590"
     height="590"

@@ -19,7 +19,7 @@ live current = Scene {
 
 pub view WindowScene() {
   <canvas
-    key={play.page}
+    key={play.sheet}
     id="window"
     role="img"
     aria-label="A hoop in a window, holding {play.game.hung_count()} of {play.game.pieces.size} pieces"
