@@ -3,6 +3,7 @@ import test_tabs { BrowserTab, css, role }
 import ./player { at, drag, slot_of, turn }
 import ./rules/geometry { Point }
 import ./rules/light { Pose }
+import ./studio/picture { Picture }
 
 pub fn make_your_own(tab: BrowserTab) {
   tab.click(role(:button, "Sketchbook"))
@@ -19,6 +20,12 @@ pub fn place(tab: BrowserTab, name: Str, x: Int, y: Int, degrees: Int = 0, page:
 }
 
 pub fn hung_at(x: Int, y: Int, turn: Int = 0) -> Pose { Pose { place: Point { x, y }, turn } }
+
+// The ticket's example, which hangs First Boat's thin blue slab, thin brown pebble and thin blue wedge.
+pub fn buoy(title: Str = "Buoy") -> Picture {
+  poses: List<Pose> = [hung_at(0, 100), Pose {}, Pose {}, Pose {}, hung_at(0, 50, turn: 3), hung_at(0, -150, turn: 6)]
+  Picture { title, handful: 0, poses }
+}
 
 pub fn shows_figures(tab: BrowserTab) -> Bool {
   tab.count(css("#mismatch, #advice, .spots")) > 0 or tab.is_visible("Hint")
