@@ -62,7 +62,7 @@ h1 { flex: 1; margin: 0; font-size: 1.3rem; line-height: 1.1 }
 }
 
 .sketch figcaption { display: flex; flex-wrap: wrap; justify-content: space-around; align-items: baseline; gap: 0 0.5rem; margin: 0 }
-.sketch h2 { margin: 0; font: italic 1.15rem var(--font-heading) }
+.sketch h2 { margin: 0; font: italic 1.15rem var(--font-heading); white-space: pre-wrap; overflow-wrap: anywhere }
 .painting { display: block; width: 100%; height: auto }
 
 /* The spots */

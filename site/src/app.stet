@@ -13,8 +13,8 @@ import ./views/window_scene { WindowScene }
 view Page() {
   <main class="light" on.keydown={keyboard.press(event)}>
     <Masthead/>
-    if play.sheet is :draft(_) {
-      <Drafting/>
+    if play.sheet is :draft(handful) {
+      <Drafting key={handful} handful={handful}/>
     } else {
       <PinnedSketch sketch={play.game.sketch}/>
       <Guidance/>

@@ -30,6 +30,10 @@ pub fn keep(handful: PageNumber, poses: [Pose]) {
   @saved.change(all => put(edit all, Draft { ..found_in(all, handful), poses }))
 }
 
+pub fn retitle(handful: PageNumber, title: Str) {
+  @saved.change(all => put(edit all, Draft { ..found_in(all, handful), title }))
+}
+
 fn found_in(all: [Draft], handful: PageNumber) -> Draft {
   all.first_where(draft => draft.handful == handful) else Draft { handful }
 }

@@ -1,6 +1,8 @@
 // What the page tests do to make a picture of their own.
+import json
 import test_tabs { BrowserTab, css, role }
-import ./player { at, drag, slot_of, turn }
+import ./player { at, drag, open_game, slot_of, turn }
+import ./referee { SavedDraft }
 import ./rules/geometry { Point }
 import ./rules/light { Pose }
 import ./studio/picture { Picture }
@@ -21,12 +23,53 @@ pub fn place(tab: BrowserTab, name: Str, x: Int, y: Int, degrees: Int = 0, page:
 
 pub fn hung_at(x: Int, y: Int, turn: Int = 0) -> Pose { Pose { place: Point { x, y }, turn } }
 
-// The ticket's example, which hangs First Boat's thin blue slab, thin brown pebble and thin blue wedge.
+// The ticket's example, which hangs First Boat's thin blue slab, thin brown pebble and thin blue
+// wedge.
 pub fn buoy(title: Str = "Buoy") -> Picture {
-  poses: List<Pose> = [hung_at(0, 100), Pose {}, Pose {}, Pose {}, hung_at(0, 50, turn: 3), hung_at(0, -150, turn: 6)]
+  poses: List<Pose> = [
+    hung_at(0, 100),
+    Pose {},
+    Pose {},
+    Pose {},
+    hung_at(0, 50, turn: 3),
+    hung_at(0, -150, turn: 6),
+  ]
   Picture { title, handful: 0, poses }
 }
 
 pub fn shows_figures(tab: BrowserTab) -> Bool {
   tab.count(css("#mismatch, #advice, .spots")) > 0 or tab.is_visible("Hint")
 }
+
+// Saves a draft as another tab would, which is much quicker than hanging it.
+pub fn save_draft(tab: BrowserTab, picture: Picture) {
+  draft = SavedDraft { handful: picture.handful, poses: picture.poses }
+  tab.store(:unsent, "suncatcher-drafts", "[{json.encode(draft)}]")
+}
+
+pub fn paint_as(tab: BrowserTab, title: Str) {
+  tab.type("Title", title)
+  tab.click("Paint it")
+}
+
+// A tab in which Buoy's hanging has been painted with each of these titles in turn.
+pub fn tab_with_painted(titles: [Str]) -> BrowserTab {
+  tab = open_game()
+  save_draft(tab, buoy())
+  for title in titles {
+    make_your_own(tab)
+    paint_as(tab, title)
+  }
+
+  tab
+}
+
+// The titles under "Your own", each with its progress.
+pub fn your_own(tab: BrowserTab) -> List<Text> {
+  tab.click(role(:button, "Sketchbook"))
+  listed = tab.texts(css(".own .plain"))
+  tab.click("Close")
+  listed
+}
+
+pub fn asked_shades(tab: BrowserTab) -> List<Text> { tab.texts(css(".spots td:nth-child(2)")) }

@@ -1,10 +1,13 @@
 // Holds the page's one session, and saves its moves and sounds them.
 import ./grip { Grip }
+import ./own
 import ./rules/geometry { Point }
+import ./rules/light { Pose }
 import ./session { Session }
 import ./sheet { Sheet }
 import ./shelf
 import ./sound
+import ./studio/picture { Painted }
 import ./vector { Vector }
 
 var current = session_on(shelf.open_sheet())
@@ -28,6 +31,12 @@ fn session_on(opened: Sheet) -> Session { Session(opened, poses: shelf.poses_on(
 pub fn open(opened: Sheet) {
   if opened != @sheet { @current = session_on(opened) }
   shelf.bookmark(opened)
+}
+
+// The poses are its first hanging, if it's new to this browser.
+pub fn open_own(painted: Painted, poses: [Pose] = []) {
+  own.add(painted, poses)
+  open(:own(painted))
 }
 
 pub fn catch_up() { @current.catch_up(shelf.poses_on(@sheet)) }

@@ -7,6 +7,7 @@ import ./rules/geometry { Point }
 import ./rules/glass { Tint }
 import ./rules/light { Piece, Pose, Spot }
 import ./rules/sketch { Sketch }
+import ./studio/picture { Picture, paint }
 import ./studio/sketchbook { sketch_on }
 
 table amounts(tint: Tint) -> List<Int> {
@@ -83,10 +84,15 @@ pub fn expect_shown(tab: BrowserTab, sketch: Sketch, poses: [Pose]) {
 pub data SavedHanging { page: Int, poses: List<Pose> }
 pub SavedHanging is Json
 
-pub type SavedBookmark = draft(Int)
+pub type SavedBookmark = draft(Int) | own(Picture)
 pub SavedBookmark is Json
 
-pub data Save { open_page: Int = 0, hangings: List<SavedHanging> = [], open_instead: SavedBookmark? = none }
+pub data Save {
+  open_page: Int = 0,
+  hangings: List<SavedHanging> = [],
+  open_instead: SavedBookmark? = none,
+}
+
 pub Save is Json
 
 pub fn read_save(tab: BrowserTab) -> Save {
@@ -107,6 +113,14 @@ pub fn saved_draft(tab: BrowserTab, handful: Int) -> List<Pose> {
   drafts.first_where(draft => draft.handful == handful)?.poses else []
 }
 
+pub data SavedSketch { picture: Picture, poses: List<Pose> = [] }
+pub SavedSketch is Json
+
+pub fn saved_sketches(tab: BrowserTab) -> List<SavedSketch> {
+  text = tab.stored(:unsent, "suncatcher-own") else return []
+  json.try_decode<List<SavedSketch>>(text) else panic("the sketches can be read")
+}
+
 // Where the save has this piece of First Boat.
 pub fn saved_place(tab: BrowserTab, name: Str) -> Point? {
   index = sketch_on(0).pieces.find_where(it => it.glass.name() == name) else panic("no such piece")
@@ -125,6 +139,12 @@ pub fn expect_shown_as_saved(tab: BrowserTab) {
   if save.open_instead is some(:draft(handful)) {
     expect title(tab).starts_with("Your draft {sketch_on(handful).pieces.size} pieces")
     expect hung_count(tab) == saved_draft(tab, handful).count(pose => pose.place is not none)
+    return
+  }
+
+  if save.open_instead is some(:own(picture)) {
+    kept = saved_sketches(tab).first_where(it => it.picture == picture) else panic("it's saved")
+    expect_shown(tab, paint(picture).sketch, kept.poses)
     return
   }
 

@@ -1,15 +1,20 @@
 // What can be open in the window.
 import ./rules/light { Piece, Pose }
 import ./rules/sketch { Sketch }
+import ./studio/picture { Painted }
 import ./studio/sketchbook { PageNumber, sketch_on }
 
-// A page of the sketchbook, or the player's draft with that page's glass.
-pub type Sheet = page(PageNumber) | draft(PageNumber)
+// A page of the sketchbook, the player's draft with that page's glass, or one of their own
+// sketches.
+pub type Sheet = page(PageNumber) | draft(PageNumber) | own(Painted)
+
+pub const first_page = Sheet.page(0)
 
 // The page whose glass it has.
 pub fn Sheet.handful(self) -> PageNumber {
   match self {
     :page(number) | :draft(number) => number
+    :own(painted) => painted.picture.handful
   }
 }
 
@@ -17,6 +22,7 @@ pub fn Sheet.sketch(self) -> Sketch {
   match self {
     :page(number) => sketch_on(number)
     :draft(number) => blank(sketch_on(number))
+    :own(painted) => painted.sketch
   }
 }
 

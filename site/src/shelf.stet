@@ -2,18 +2,20 @@
 import json { Json }
 import storage
 import ./drafts
+import ./own
 import ./play
 import ./rules/game { Game }
 import ./rules/light { Pose }
 import ./saved_list { parse_leniently }
-import ./sheet { Sheet }
-import ./studio/sketchbook { PageNumber, TideNumber, sketch_on, tide_on }
+import ./sheet { Sheet, first_page }
+import ./studio/picture { Painted, Picture }
+import ./studio/sketchbook { PageNumber, TideNumber, page_after, sketch_on, tide_on }
 
 data Hanging { page: PageNumber, poses: List<Pose> }
 Hanging is Json
 
 // An open sheet that isn't a page. `open_page` is then First Boat, in case this can't be read.
-type Bookmark = draft(PageNumber)
+type Bookmark = draft(PageNumber) | own(Picture)
 Bookmark is Json
 
 data Shelf {
@@ -62,19 +64,31 @@ live saved = storage.slot(
 pub fn look_again() {
   @saved.read_again()
   drafts.look_again()
+  own.look_again()
 }
 
 pub fn open_sheet() -> Sheet {
   match @saved.value.open_instead {
     some(:draft(handful)) => :draft(handful)
+    some(:own(picture)) if own.has(picture) => own_or_first(Painted.of(picture))
+    some(:own(_)) => first_page
     none => :page(@saved.value.open_page)
   }
 }
+
+// Where Next sketch goes.
+pub fn sheet_after(sheet: Sheet) -> Sheet {
+  if sheet is :own(painted) { return own_or_first(own.after(painted.picture)) }
+  :page(page_after(sheet.handful()))
+}
+
+fn own_or_first(painted: Painted?) -> Sheet { painted.map(it => Sheet.own(it)) else first_page }
 
 pub fn poses_on(sheet: Sheet) -> List<Pose> {
   match sheet {
     :page(page) => poses_on_page(page)
     :draft(handful) => drafts.with_handful(handful).poses
+    :own(painted) => own.poses_on(painted.picture)
   }
 }
 
@@ -100,6 +114,7 @@ pub fn bookmark(sheet: Sheet) {
   match sheet {
     :page(page) => set_bookmark(page, none)
     :draft(handful) => set_bookmark(0, :draft(handful))
+    :own(painted) => set_bookmark(0, :own(painted.picture))
   }
 }
 
@@ -117,5 +132,6 @@ pub fn keep(sheet: Sheet, poses: [Pose]) {
       it.hangings.push(Hanging { page, poses })
     })
     :draft(handful) => drafts.keep(handful, poses)
+    :own(painted) => own.keep(painted.picture, poses)
   }
 }

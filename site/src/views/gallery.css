@@ -13,7 +13,7 @@
 
 .thumbnails button:hover { box-shadow: 0 3px 10px rgb(60 45 20 / 0.35) }
 .thumbnails button[aria-current="true"] { box-shadow: 0 0 0 2px var(--primary) }
-.thumbnails strong { font: italic 1rem/1.1 var(--font-heading) }
+.thumbnails strong { font: italic 1rem/1.1 var(--font-heading); white-space: pre-wrap; overflow-wrap: anywhere }
 .finished { color: #1d6e43; font-weight: 600 }
 
 .tides, .invitation { display: flex; flex-flow: row wrap; align-items: center; gap: 0.6rem }
@@ -21,3 +21,5 @@
 .tides label { display: flex; align-items: center; gap: 0.5rem }
 .tides button { align-self: center }
 .tides input { width: 4.2rem }
+
+h3 { margin: 0; font: 600 1.15rem var(--font-heading) }

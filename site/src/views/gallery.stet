@@ -1,7 +1,9 @@
 // The sketchbook, from which the player picks a sketch.
+import ../own
 import ../play
 import ../sheet { Sheet }
 import ../shelf
+import ../studio/picture { Painted, Picture }
 import ../studio/sketchbook { TideNumber, drawn_count, page_of_tide, tide_count, tide_on }
 import ./controls { Popup }
 import ./painting { Painting }
@@ -19,11 +21,25 @@ pub view Gallery(on.close) {
       }
     </div>
     <TidePicker on.pick={open(:page(page_of_tide(value)))}/>
+    <h3>"Your own"</h3>
     <div class="invitation">
       <p>"Hang a picture with the glass that's on your table, and paint it for a friend."</p>
       <button on.click={open(:draft(play.sheet.handful()))}>"Make your own"</button>
     </div>
+    <div class="thumbnails own">
+      for picture in own.pictures key picture {
+        <OwnSketch picture={picture} on.pick={open(:own(value))}/>
+      }
+    </div>
   </Popup>
+}
+
+view OwnSketch(picture: Picture, on.pick: Painted) {
+  live painted = Painted.of(picture)
+
+  if @painted is some(painted) {
+    <Thumbnail sheet={:own(painted)} on.pick={on.pick(painted)}/>
+  }
 }
 
 view Thumbnail(sheet: Sheet, on.pick) {

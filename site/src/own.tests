@@ -1,0 +1,104 @@
+import test_tabs { BrowserTab, wait }
+import ./painter { buoy, hung_at, make_your_own, paint_as, tab_with_painted, your_own }
+import ./player { at, hang, hung_count, mismatch, open_game, open_sketch, title }
+import ./referee { save_elsewhere, saved_draft, saved_sketches }
+
+with test_tabs
+
+test "painting a sketch again only opens it, and Next sketch goes down the list" {
+  set_time_limit(120s)
+  tab = tab_with_painted(["Buoy"])
+  tab.click("Start over")
+  make_your_own(tab)
+  tab.type("Piece", "thin green wedge")
+  tab.click("Turn right")
+  paint_as(tab, " Buoy ")
+  expect title(tab) == "Buoy 6 pieces, 3 spare" and hung_count(tab) == 0
+  expect your_own(tab) == ["Buoy 6 pieces"]
+
+  make_your_own(tab)
+  paint_as(tab, "Bell")
+  expect your_own(tab) == ["Bell ✓ Finished", "Buoy 6 pieces"]
+  tab.click("Next sketch")
+  hang(tab, "thin blue slab", at(0, 100))
+  tab.reload()
+  expect title(tab) == "Buoy 6 pieces, 3 spare" and hung_count(tab) == 1
+  expect your_own(tab) == ["Bell ✓ Finished", "Buoy 1 of 4 spots"]
+}
+
+// Changes the first of this text in the save, which is in the newest sketch.
+fn damage(tab: BrowserTab, good: Str, bad: Str) {
+  text = tab.stored(:unsent, "suncatcher-own") else panic("there's a save")
+  (before, some(after)) = text.cut_text(good) else panic("the save has that")
+  tab.store(:unsent, "suncatcher-own", before + bad + after, is_heard: false)
+}
+
+test "a damaged sketch costs only itself" {
+  set_time_limit(120s)
+  tab = tab_with_painted(["Buoy"])
+  tab.click("Start over")
+  hang(tab, "thin blue slab", at(0, 100))
+  make_your_own(tab)
+  paint_as(tab, "Bell")
+  (good, bad) = each([(`"Bell"`, "7"), (`"Bell"`, `"Be`), (`"y":-150`, `"y":-260`)])
+  damage(tab, good, bad)
+  tab.reload()
+  expect title(tab) == "First Boat 6 pieces, 1 spare" and your_own(tab) == ["Buoy 1 of 4 spots"]
+  make_your_own(tab)
+  expect hung_count(tab) == 3
+}
+
+test "a sketch is read, whatever is around it, and whatever has become of its hanging" (
+  junk: json.Sample,
+) {
+  (bell, good) =
+    (Kept { picture: buoy(title: "Bell") }, Kept { picture: buoy(), poses: [hung_at(1, 2)] })
+  text = json.fill(
+    `[?,{"picture":?,"poses":[7,?]},?,?,{"picture":?}]`,
+    junk.tree(),
+    bell.picture,
+    junk.tree(),
+    good,
+    junk.tree(),
+    buoy(title: " Buoy"),
+  )
+  expect read_all(text) == [bell, good]
+}
+
+test "a save that's cut short anywhere keeps the sketches before the cut" {
+  all = ["Bell", "Buoy"].map(title => Kept { picture: buoy(title: title), poses: buoy().poses })
+  text = write_list(all)
+  for size in 0..text.size {
+    expect read_all(text[..size]) == all.filter(kept => text[..size].contains(json.encode(kept)))
+  }
+}
+
+test "Next sketch passes over a saved picture that can't be painted" {
+  set_time_limit(120s)
+  tab = tab_with_painted(["Buoy", "Bell", "Boom"])
+  damage(tab, `"Bell"`, `""`)
+  tab.reload()
+  tab.click("Next sketch")
+  expect title(tab) == "Buoy 6 pieces, 3 spare"
+}
+
+test "a tab of an earlier version, which saves only the pages, erases no sketch or draft" {
+  set_time_limit(120s)
+  tab = tab_with_painted(["Buoy"])
+  save_elsewhere(tab, 1, [])
+  tab.reload()
+  expect title(tab) == "The Lighthouse 9 pieces, 1 spare" and your_own(tab) == ["Buoy ✓ Finished"]
+  expect saved_draft(tab, 0) == buoy().poses
+}
+
+test "a sketch can be painted and played when nothing can be saved" {
+  set_time_limit(120s)
+  tab = tab_with_painted(["Buoy"])
+  tab.set_storage_full(true)
+  make_your_own(tab)
+  paint_as(tab, "Bell")
+  tab.click("Start over")
+  hang(tab, "thin blue slab", at(0, 100))
+  wait(1s)
+  expect title(tab) == "Bell 6 pieces, 3 spare" and hung_count(tab) == 1
+}
