@@ -45,7 +45,12 @@ pub fn Stage.slot_for(self, pieces: [Piece], index: Int, is_cleared: Bool) -> Sl
   if not is_cleared { return @slot(index, pieces.size) }
   rank = pieces[..index].count(piece => not piece.is_hung())
   side = if rank % 2 == 0 { 1.0 } else { -1.0 }
-  Slot { middle: Vector { x: side * (260.0 - 80.0 * F64(rank / 2)), y: sill_top }, width: 76.0 }
+
+  // A player's sketch can leave a dozen over, and those lie closer so that the two sides don't
+  // meet.
+  each_side = pieces.count(piece => not piece.is_hung()).ceil_div(2)
+  gap = min(80.0, 260.0 / (F64(max(each_side, 1)) - 0.5))
+  Slot { middle: Vector { x: side * (260.0 - gap * F64(rank / 2)), y: sill_top }, width: gap - 4.0 }
 }
 
 // The table's slots are in two rows, which spread out as far as the screen allows.
