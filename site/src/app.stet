@@ -1,3 +1,4 @@
+import widgets/dialog
 import widgets/toasts
 import widgets/tooltips
 import ./keyboard
@@ -22,6 +23,7 @@ view Page() {
     <div class="scene"><WindowScene/></div>
     <Tools/>
     if play.sheet is not :draft(_) { <SpotTable/> }
+    <dialog.ConfirmDialog/>
     <toasts.ToastList/>
     <tooltips.Tooltips/>
   </main>

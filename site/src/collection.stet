@@ -19,3 +19,5 @@ pub fn rehang(edit all: List<Kept>, picture: Picture, poses: [Pose]) {
     if kept.picture == picture { kept.poses = poses }
   }
 }
+
+pub fn remove(edit all: List<Kept>, picture: Picture) { all.retain(kept => kept.picture != picture) }

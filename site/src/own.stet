@@ -64,3 +64,5 @@ pub fn add(painted: Painted, poses: [Pose]) {
 pub fn keep(picture: Picture, poses: [Pose]) {
   @saved.change(all => collection.rehang(edit all, picture, poses))
 }
+
+pub fn remove(picture: Picture) { @saved.change(all => collection.remove(edit all, picture)) }

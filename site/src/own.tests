@@ -1,7 +1,9 @@
 import test_tabs { BrowserTab, wait }
-import ./painter { buoy, hung_at, make_your_own, paint_as, tab_with_painted, your_own }
+import ./painter {
+  buoy, hung_at, make_your_own, paint_as, remove_sketch, tab_with_painted, your_own,
+}
 import ./player { at, hang, hung_count, mismatch, open_game, open_sketch, title }
-import ./referee { save_elsewhere, saved_draft, saved_sketches }
+import ./referee { read_save, save_elsewhere, saved_draft, saved_sketches }
 
 with test_tabs
 
@@ -101,4 +103,40 @@ test "a sketch can be painted and played when nothing can be saved" {
   hang(tab, "thin blue slab", at(0, 100))
   wait(1s)
   expect title(tab) == "Bell 6 pieces, 3 spare" and hung_count(tab) == 1
+}
+
+test "Remove asks first, and forgets only that sketch" {
+  set_time_limit(120s)
+  tab = tab_with_painted(["Buoy", "Bell"])
+  remove_sketch(tab, "Buoy", answer: "Cancel")
+  expect saved_sketches(tab).size == 2
+  remove_sketch(tab, "Buoy")
+  expect title(tab) == "Bell 6 pieces, 3 spare" and your_own(tab) == ["Bell ✓ Finished"]
+  remove_sketch(tab, "Bell")
+  expect title(tab) == "First Boat 6 pieces, 1 spare" and saved_sketches(tab).is_empty()
+  expect saved_draft(tab, 0) == buoy().poses
+}
+
+test "a sketch that's removed in one tab goes from another, which doesn't bring it back" {
+  set_time_limit(120s)
+  first = tab_with_painted(["Buoy", "Bell"])
+  open_sketch(first, "Buoy")
+  second = open_game()
+  expect title(second) == "Buoy 6 pieces, 3 spare"
+  remove_sketch(first, "Buoy")
+  expect title(first) == "First Boat 6 pieces, 1 spare"
+  second.press("h")
+  expect title(second) == "First Boat 6 pieces, 1 spare" and mismatch(second) == 158
+  second.reload()
+  expect your_own(second) == ["Bell ✓ Finished"]
+}
+
+test "a tab that slept through a removal goes to First Boat, and its move is made on neither" {
+  set_time_limit(120s)
+  tab = tab_with_painted(["Buoy"])
+  tab.click("Start over")
+  tab.store(:unsent, "suncatcher-own", "[]", is_heard: false)
+  hang(tab, "thin brown pebble", at(156, -130))
+  expect title(tab) == "First Boat 6 pieces, 1 spare" and mismatch(tab) == 158
+  expect saved_sketches(tab).is_empty() and read_save(tab).hangings.is_empty()
 }

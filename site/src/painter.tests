@@ -72,4 +72,12 @@ pub fn your_own(tab: BrowserTab) -> List<Text> {
   listed
 }
 
+// Leaves the sketchbook closed.
+pub fn remove_sketch(tab: BrowserTab, title: Str, answer: Str = "Remove") {
+  tab.click(role(:button, "Sketchbook"))
+  tab.click("Remove {title}")
+  tab.click(css(".confirm-buttons button", text: answer))
+  tab.click("Close")
+}
+
 pub fn asked_shades(tab: BrowserTab) -> List<Text> { tab.texts(css(".spots td:nth-child(2)")) }

@@ -4,10 +4,10 @@ import ./own
 import ./rules/geometry { Point }
 import ./rules/light { Pose }
 import ./session { Session }
-import ./sheet { Sheet }
+import ./sheet { Sheet, first_page }
 import ./shelf
 import ./sound
-import ./studio/picture { Painted }
+import ./studio/picture { Painted, Picture }
 import ./vector { Vector }
 
 var current = session_on(shelf.open_sheet())
@@ -39,7 +39,20 @@ pub fn open_own(painted: Painted, poses: [Pose] = []) {
   open(:own(painted))
 }
 
-pub fn catch_up() { @current.catch_up(shelf.poses_on(@sheet)) }
+pub fn remove_own(picture: Picture) {
+  own.remove(picture)
+  if is_removed() { open(first_page) }
+}
+
+fn is_removed() -> Bool { @sheet is :own(painted) and not own.has(painted.picture) }
+
+pub fn catch_up() {
+  if is_removed() {
+    @current = session_on(first_page)
+  } else {
+    @current.catch_up(shelf.poses_on(@sheet))
+  }
+}
 
 // These leave the hanging as it is, so there's nothing to save.
 pub fn hover(index: Int?) { @current.hover(index) }
@@ -61,7 +74,8 @@ pub fn redo_move() { make_move(it => it.redo_move(), is_silent: true) }
 fn make_move(change: fn(edit Session), is_silent: Bool = false) {
   before = copy @game
 
-  // If another tab turns out to have changed this hanging, the move was meant for the old one.
+  // If another tab turns out to have changed this hanging or removed its sketch, the move was meant
+  // for the old one.
   shelf.look_again()
   if @game != before { return }
 

@@ -66,7 +66,7 @@ pub fn turn_upright(tab: BrowserTab) {
 
 pub fn open_sketch(tab: BrowserTab, name: Str) {
   tab.click(role(:button, "Sketchbook"))
-  tab.click(css(".thumbnails button", showing: name))
+  tab.click(css(".thumbnails .plain", showing: name))
 }
 
 pub fn title(tab: BrowserTab) -> Text { tab.texts(css("figcaption"))[0] }

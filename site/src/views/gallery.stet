@@ -1,4 +1,5 @@
 // The sketchbook, from which the player picks a sketch.
+import widgets/dialog
 import ../own
 import ../play
 import ../sheet { Sheet }
@@ -26,7 +27,7 @@ pub view Gallery(on.close) {
       <p>"Hang a picture with the glass that's on your table, and paint it for a friend."</p>
       <button on.click={open(:draft(play.sheet.handful()))}>"Make your own"</button>
     </div>
-    <div class="thumbnails own">
+    <div class="thumbnails own" tabindex="-1">
       for picture in own.pictures key picture {
         <OwnSketch picture={picture} on.pick={open(:own(value))}/>
       }
@@ -37,8 +38,24 @@ pub view Gallery(on.close) {
 view OwnSketch(picture: Picture, on.pick: Painted) {
   live painted = Painted.of(picture)
 
+  fn ask_to_remove() {
+    is_sure = await dialog.confirm(
+      "Remove “{picture.title}”?",
+      detail: "This browser will forget the sketch and its hanging.",
+      accept: "Remove",
+      is_destructive: true,
+    )
+
+    if is_sure { play.remove_own(picture) }
+  }
+
   if @painted is some(painted) {
-    <Thumbnail sheet={:own(painted)} on.pick={on.pick(painted)}/>
+    <div class="own-sketch">
+      <Thumbnail sheet={:own(painted)} on.pick={on.pick(painted)}/>
+      <button class="ghost small" aria-label="Remove {picture.title}" on.click={await ask_to_remove()}>
+        "Remove"
+      </button>
+    </div>
   }
 }
 
