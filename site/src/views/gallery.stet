@@ -8,6 +8,7 @@ import ../studio/picture { Painted, Picture }
 import ../studio/sketchbook { TideNumber, drawn_count, page_of_tide, tide_count, tide_on }
 import ./controls { Popup }
 import ./painting { Painting }
+import ./sharing { CopyLink }
 
 pub view Gallery(on.close) {
   fn open(sheet: Sheet) {
@@ -52,6 +53,7 @@ view OwnSketch(picture: Picture, on.pick: Painted) {
   if @painted is some(painted) {
     <div class="own-sketch">
       <Thumbnail sheet={:own(painted)} on.pick={on.pick(painted)}/>
+      <CopyLink picture={picture}/>
       <button class="ghost small" aria-label="Remove {picture.title}" on.click={await ask_to_remove()}>
         "Remove"
       </button>

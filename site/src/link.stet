@@ -1,0 +1,18 @@
+// A link holds a picture after its "#", which a browser sends to no server.
+import codec { base64_url_safe }
+import json
+import ./studio/picture { Painted, Picture }
+
+const prefix = "sketch="
+
+pub fn fragment_for(picture: Picture) -> Text {
+  prefix + codec.base64_with(json.encode(picture), base64_url_safe)
+}
+
+// A link that's cut short has lost its JSON's closing brace, so it's never taken for another.
+fn picture_in(fragment: Str) -> Picture? {
+  bytes = try codec.from_base64_exact(try fragment.strip_prefix(prefix), base64_url_safe)
+  json.try_decode<Picture>(try bytes.utf8())
+}
+
+pub fn sketch_in(fragment: Str) -> Painted? { Painted.of(try picture_in(fragment)) }
