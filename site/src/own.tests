@@ -1,4 +1,4 @@
-import test_tabs { BrowserTab, wait }
+import test_tabs { BrowserTab, becomes_true, css, wait }
 import ./painter {
   buoy, hung_at, make_your_own, paint_as, remove_sketch, tab_with_painted, your_own,
 }
@@ -139,4 +139,16 @@ test "a tab that slept through a removal goes to First Boat, and its move is mad
   hang(tab, "thin brown pebble", at(156, -130))
   expect title(tab) == "First Boat 6 pieces, 1 spare" and mismatch(tab) == 158
   expect saved_sketches(tab).is_empty() and read_save(tab).hangings.is_empty()
+}
+
+test "a long list is all there in a moment, newest first" {
+  set_time_limit(120s)
+  tab = open_game()
+  titles = List.filled_by(9, i => "No. {i}")
+  tab.store(:unsent, "suncatcher-own", write_list(titles.map(it => Kept {
+    picture: buoy(title: it),
+  })))
+
+  tab.click("Sketchbook")
+  expect becomes_true(5s, () => tab.texts(css(".own strong")) == titles)
 }

@@ -28,12 +28,28 @@ pub view Gallery(on.close) {
       <p>"Hang a picture with the glass that's on your table, and paint it for a friend."</p>
       <button on.click={open(:draft(play.sheet.handful()))}>"Make your own"</button>
     </div>
-    <div class="thumbnails own" tabindex="-1">
-      for picture in own.pictures key picture {
-        <OwnSketch picture={picture} on.pick={open(:own(value))}/>
-      }
-    </div>
+    <OwnSketches on.pick={open(:own(value))}/>
   </Popup>
+}
+
+view OwnSketches(on.pick: Painted) {
+  var listed = 6
+
+  // Each takes a moment to paint, so a long list fills in while the sketchbook is in use.
+  task list_the_rest {
+    run while @listed < own.pictures.size
+
+    loop {
+      _ = await Window.next_frame()
+      @listed += 1
+    }
+  }
+
+  <div class="thumbnails own" tabindex="-1">
+    for picture in own.pictures[..min(@listed, own.pictures.size)] key picture {
+      <OwnSketch picture={picture} on.pick={on.pick(value)}/>
+    }
+  </div>
 }
 
 view OwnSketch(picture: Picture, on.pick: Painted) {
