@@ -93,12 +93,13 @@ h1 { flex: 1; margin: 0; font-size: 1.3rem; line-height: 1.1 }
 @media (max-width: 54rem) {
   main {
     height: auto;
+    min-height: 100dvh;
     grid-template:
       "header header" auto
       "sketch advice" auto
       "scene scene" clamp(min(21rem, 100svh - 3rem), 100svh - 20.7rem, 148vw)
       "tools tools" auto
-      "spots spots" auto
+      "spots spots" 1fr
       / min(42%, 13rem) minmax(0, 1fr);
   }
 
@@ -109,4 +110,31 @@ h1 { flex: 1; margin: 0; font-size: 1.3rem; line-height: 1.1 }
   .sketch h2 { font-size: 0.9rem }
   .spots { padding: 0.5rem 0.75rem }
   .toasts { --toasts-inset: 0.5rem 0.5rem auto auto }
+}
+
+/* On a phone that's held sideways, the window stands between the sketch and the buttons. Messages
+   go below the sketch, where there's no button to cover. */
+
+@media (max-height: 32rem) and (min-width: 35rem) {
+  main {
+    --sketch-width: calc((100vw - 17rem) * 0.42);
+    height: auto;
+    min-height: 0;
+    grid-template:
+      "sketch scene header" auto
+      "sketch scene advice" 1fr
+      "sketch scene tools" auto
+      "spots spots spots" auto
+      / var(--sketch-width) minmax(0, 1fr) 17rem;
+  }
+
+  main > header { padding: 0.2rem 0.2rem 0.2rem 0.75rem }
+  h1 { font-size: 0.95rem }
+  .scene { height: 100svh }
+  .sketch { width: min(100% - 1rem, 100svh - 7.5rem); align-self: start; margin: 0.5rem 0 0; padding: 0.1rem }
+  .sketch::before { display: none }
+  .sketch small { display: inline }
+  .sketch h2 { font-size: 0.9rem }
+  .spots { padding: 0.5rem 0.75rem }
+  .toasts { --toasts-inset: auto auto 0 0; width: var(--sketch-width); padding: 0.4rem; font-size: 0.8rem }
 }

@@ -1,5 +1,6 @@
 // The page on small screens.
 import test_tabs { BrowserTab, css, open_blank_tab, wait }
+import ./painter { make_your_own }
 import ./referee { save_elsewhere }
 import ./rules/geometry { Point }
 import ./rules/light { Pose }
@@ -66,4 +67,37 @@ test "the window leaves room to scroll on a screen of any shape" {
       expect has_room_to_scroll(tab, width, height)
     }
   }
+}
+
+fn fits(tab: BrowserTab, target: Str, width: Int, height: Int) -> Bool {
+  box = tab.bounding_box(target)
+  box.x >= 0.0
+    and box.x + box.width <= F64(width)
+    and box.y >= 0.0
+    and box.y + box.height <= F64(height)
+}
+
+test "on a phone that's held sideways, all that's played with fits, and hints cover no button" {
+  set_time_limit(120s)
+  (width, height) = each((844, 390), (932, 430), (667, 375))
+  tab = open_harbor(width, height)
+  for _ in 0..3 {
+    tab.click("Hint")
+    wait(1s)
+  }
+
+  // The window always draws the whole hoop and the table.
+  for target in [".sketch", "#window", ".tools", ".guidance", "header"] {
+    expect fits(tab, css(target), width, height)
+  }
+
+  expect tab.bounding_box(css("#window")).height == F64(height)
+  messages = tab.bounding_boxes(css(".toast"))
+  expect not messages.is_empty() and not tab.overflows_horizontally(css("html"))
+  for box in tab.bounding_boxes(css("button:not(.toast *), select, #window")) {
+    expect not messages.any(message => message.overlaps(box))
+  }
+
+  make_your_own(tab)
+  for target in ["#window", ".tools", ".drafting"] { expect fits(tab, css(target), width, height) }
 }

@@ -18,3 +18,8 @@ strong { color: #b23a22 }
   .drafting button { justify-self: start }
   p { font-size: 0.8rem }
 }
+
+@media (max-height: 32rem) and (min-width: 35rem) {
+  .drafting { grid-template-columns: minmax(0, 1fr) auto; padding-inline: 0.75rem }
+  p { font-size: 0.8rem }
+}

@@ -21,3 +21,10 @@ progress { display: block; width: 100%; height: 0.3rem }
 @media (max-width: 22rem) {
   .score { flex-direction: column }
 }
+
+@media (max-height: 32rem) and (min-width: 35rem) {
+  .guidance { padding: 0 0.75rem; font-size: 0.8rem }
+  .score strong { font-size: 1.2rem }
+  .advice { flex-wrap: wrap; align-content: space-between; gap: 0.2rem; height: 7rem; padding-block: 0.4rem 0.2rem }
+  .advice p { flex-basis: 100% }
+}

@@ -18,3 +18,10 @@ select { width: 12.5rem; min-width: 0 }
   .tools > .picker { flex-basis: 100%; order: 1 }
   .hang { width: 4.8rem }
 }
+
+@media (max-height: 32rem) and (min-width: 35rem) {
+  .wide-only { display: none }
+  .tools { flex-wrap: wrap; justify-content: space-between; column-gap: 0; padding: 0.25rem 0.4rem; font-size: 0.875rem }
+  .tools > .picker { flex-basis: 100%; order: 1 }
+  .hang { width: 4.8rem }
+}
