@@ -25,7 +25,7 @@ main {
 
 main button:not(.ghost, .primary, .plain, th *) { background: #fffdf7; box-shadow: inset 0 0 0 1px #bdb29b }
 
-main dialog { width: min(38rem, 100vw - 1.5rem); max-width: none; background: var(--paper); color: var(--ink) }
+main dialog { width: min(38rem, 100vw - 1.5rem); max-width: none; background: var(--paper); color: var(--ink); overflow-wrap: break-word }
 main dialog h2 { font: 600 1.4rem var(--font-heading) }
 
 main > header { grid-area: header; display: flex; align-items: center; padding: 0.6rem 0.75rem 0.6rem 1.25rem }

@@ -1,12 +1,13 @@
 // Compares a double click on each button with the separate clicks that it should count as.
 import test_tabs { BrowserTab, open_tab }
+import ./painter { buoy, make_your_own, save_draft }
 import ./referee { Save, read_save, save_elsewhere }
 import ./rules/geometry { Point }
 import ./studio/sketchbook { sketch_on }
 
 with test_tabs
 
-type Situation = fresh | piece_chosen | partly_undone | one_too_many | two_finished
+type Situation = fresh | piece_chosen | partly_undone | one_too_many | two_finished | drafted
 
 // Each button, when it's pressed, and how many clicks a double click on it stands for.
 const buttons: List<(Text, Situation, Int)> = [
@@ -20,6 +21,7 @@ const buttons: List<(Text, Situation, Int)> = [
   ("Hint", :fresh, 1),
   ("Take it down", :one_too_many, 1),
   ("Next sketch", :two_finished, 1),
+  ("Paint it", :drafted, 1),
   ("Turn the sound off", :fresh, 1),
   ("Sketchbook", :fresh, 1),
   ("How to play", :fresh, 1),
@@ -36,6 +38,11 @@ fn tab_in(situation: Situation, browser: Str) -> BrowserTab {
       var poses = sketch_on(0).pieces.map(it => it.pose)
       for edit pose in poses { pose.place = pose.place else Point { x: -130, y: -13 } }
       save_elsewhere(tab, 0, poses)
+    }
+    :drafted => {
+      save_draft(tab, buoy())
+      make_your_own(tab)
+      tab.type("Title", "Buoy")
     }
     :two_finished => for page in [1, 0] {
       save_elsewhere(tab, page, sketch_on(page).pieces.map(it => it.pose))

@@ -1,4 +1,5 @@
 import test_tabs { TestColor, wait }
+import ../painter { tab_with_painted }
 import ../player { advice, at, carry, color_in_room, drag, finish, mismatch, open_game }
 
 with test_tabs
@@ -44,4 +45,12 @@ test "the sun waits until the last piece is let go" {
   expect advice(tab) == "That's it. Let go!" and not tab.is_visible("Next sketch")
   tab.pointer_up()
   expect tab.is_visible("Next sketch")
+}
+
+test "a picture can be saved, whatever its title" {
+  set_time_limit(120s)
+  tab = tab_with_painted([`../a\b: "c"?`])
+  tab.click("Save a picture")
+  wait(1s)
+  expect tab.downloads().size == 1 and tab.downloads()[0].name.ends_with(".png")
 }

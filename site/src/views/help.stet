@@ -21,6 +21,16 @@ pub view Help(on.close) {
       "The mismatch is the total of how far each number is from what its spot asks for. "
       "Every sketch was painted from the glass on your table, but some pieces are spare."
     </p>
+    <p>
+      "To paint a sketch yourself, choose " <strong>"Make your own"</strong>
+      " in the sketchbook. Hang three pieces or more, away from the rim and with room for a spot on each. "
+      "Give it a title, and choose " <strong>"Paint it"</strong>". Then Start over lets you try it."
+    </p>
+    <p>
+      "The sketchbook keeps it under “Your own”, where " <strong>"Copy link"</strong>
+      " gives an address to send to a friend, and " <strong>"Remove"</strong>" forgets it. "
+      "With the keys, Tab reaches every button, and leaves the title so that you can move glass again."
+    </p>
     <details>
       <summary>"Keys"</summary>
       <shortcuts.Sheet commands={keyboard.commands}/>

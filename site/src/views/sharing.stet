@@ -38,11 +38,11 @@ pub view CopyLink(picture: Picture) {
     on.click={await copy_link()}
     on.blur={@is_copied = false}
   >
-    "Copy link"
+    if @is_copied { "✓ Copied" } else { "Copy link" }
   </button>
-  <small role="status">
+  <span class="sr-only" role="status">
     if @is_copied { "Link copied." }
-  </small>
+  </span>
   if @uncopied is some(address) {
     <Popup title="Copy this address" on.close={@uncopied = none}>
       <p>"This browser wouldn't copy the link to “{picture.title}” for you."</p>

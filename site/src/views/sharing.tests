@@ -11,7 +11,7 @@ const complaint = "That link doesn't hold a sketch."
 fn copy_link(tab: BrowserTab, title: Str) -> Text {
   tab.click("Sketchbook")
   tab.click("Copy link to {title}")
-  expect tab.is_visible("Link copied.")
+  expect tab.texts(css(".own [role=status]")).has("Link copied.")
   tab.click("Close")
   (site, some(fragment)) = (tab.copied() else "").cut('#') else panic("a link was copied")
   expect site.starts_with("http") and site.ends_with("/")
