@@ -9,15 +9,30 @@ pub Kept is Json { is_saved = true }
 
 pub fn holds(all: [Kept], picture: Picture) -> Bool { all.any(kept => kept.picture == picture) }
 
-// One that's there already keeps its hanging, and its place in the list.
 pub fn add(edit all: List<Kept>, take new: Kept) {
+  // One that's there already keeps its hanging, and its place in the list.
+  claim all
+    == if any kept in old all { kept.picture == new.picture } { old all } else { [new] + old all }
+
   if not holds(all, new.picture) { all.insert(0, new) }
 }
 
 pub fn rehang(edit all: List<Kept>, picture: Picture, poses: [Pose]) {
+  // A move changes no picture and no other hanging, and never brings back a sketch that has gone.
+  claim all.size == old all.size
+  claim every i, was in old all {
+    all[i].picture == was.picture
+      and all[i].poses == if was.picture == picture { poses } else { was.poses }
+  }
+
   for edit kept in all {
     if kept.picture == picture { kept.poses = poses }
   }
 }
 
-pub fn remove(edit all: List<Kept>, picture: Picture) { all.retain(kept => kept.picture != picture) }
+pub fn remove(edit all: List<Kept>, picture: Picture) {
+  // The others stay as they were, in their order.
+  claim all == (old all).filter(kept => kept.picture != picture)
+
+  all.retain(kept => kept.picture != picture)
+}

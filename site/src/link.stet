@@ -1,7 +1,7 @@
 // A link holds a picture after its "#", which a browser sends to no server.
 import codec { base64_url_safe }
 import json
-import ./studio/picture { Painted, Picture }
+import ./studio/picture { Painted, Picture, tidying_once_is_enough }
 
 const prefix = "sketch="
 
@@ -16,3 +16,19 @@ fn picture_in(fragment: Str) -> Picture? {
 }
 
 pub fn sketch_in(fragment: Str) -> Painted? { Painted.of(try picture_in(fragment)) }
+
+pub proof fn a_link_holds_its_picture(picture: Picture) {
+  claim picture_in(fragment_for(picture)) == picture
+
+  codec.base64_round_trip(json.encode(picture), base64_url_safe)
+}
+
+// Whatever draft was painted, its link gives just the same glass, title, spots and shades.
+pub proof fn a_friend_gets_the_same_sketch(draft: Picture) {
+  claim if Painted.of(draft) returns some(painted) {
+    if sketch_in(fragment_for(painted.picture)) returns received { received == painted }
+  }
+
+  a_link_holds_its_picture(draft.tidied())
+  tidying_once_is_enough(draft)
+}

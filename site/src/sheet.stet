@@ -19,6 +19,14 @@ pub fn Sheet.handful(self) -> PageNumber {
 }
 
 pub fn Sheet.sketch(self) -> Sketch {
+  // Whatever is open has just its handful's glass.
+  spec given = sketch_on(@handful()).pieces
+  claim result.pieces.size == given.size
+  claim every i, piece in result.pieces { piece.glass == given[i].glass }
+  claim if self is :draft(_) {
+    result.spots.is_empty() and every piece in result.pieces { not piece.is_hung() }
+  }
+
   match self {
     :page(number) => sketch_on(number)
     :draft(number) => blank(sketch_on(number))
@@ -28,9 +36,5 @@ pub fn Sheet.sketch(self) -> Sketch {
 
 // A draft is played on a blank sketch, which has no spots to match and no places to slip into.
 fn blank(sketch: Sketch) -> Sketch {
-  claim result.spots.is_empty() and every piece in result.pieces { not piece.is_hung() }
-  claim result.pieces.size == sketch.pieces.size
-  claim every i, piece in sketch.pieces { result.pieces[i].glass == piece.glass }
-
   Sketch("Your draft", sketch.pieces.map(piece => Piece { glass: piece.glass, pose: Pose {} }), [])
 }

@@ -1,9 +1,11 @@
 // A player who has only the keys. The page doesn't call this, and it's here for its claims.
 import ./rules/game { stride }
 import ./rules/geometry { Point, turns_in_circle }
+import ./rules/hints { hinted_piece }
 import ./rules/light { Pose }
 import ./rules/sketch { hoop_radius, is_in_hoop }
 import ./session { Session }
+import ./studio/picture { is_too_far }
 
 // No two places in the hoop are further apart than this, going across and then up or down.
 const longest_way = 4 * hoop_radius
@@ -18,17 +20,60 @@ fn outer_corner(place: Point) -> Point {
 fn pose_of(session: Session, index: Int) -> Pose { session.game.pieces[index].pose }
 fn painted(session: Session, index: Int) -> Pose { session.game.sketch.pieces[index].pose }
 
+spec fn only_moves(before: Session, after: Session, index: Int) -> Bool {
+  after.sheet == before.sheet and every other in 0..before.game.pieces.size {
+    other == index or after.game.pieces[other] == before.game.pieces[other]
+  }
+}
+
+// Steers each piece of the picture home, and puts back each spare that's hanging.
+pub fn finish_by_keys(edit session: Session) {
+  require session.sheet is :own(_)
+
+  // From any hanging, whatever link or save the sketch came from.
+  claim session.sheet == old session.sheet and session.game.is_finished()
+
+  for index in 0..session.game.pieces.size {
+    invariant session.sheet == old session.sheet
+    invariant every done in 0..index { is_home(session, done) }
+
+    if painted(session, index).place is some(home) {
+      proof painted_places_are_clear(home)
+      steer_home(edit session, index, home)
+    } else if pose_of(session, index).place is not none {
+      session.choose(index)
+      session.hang_or_take_down()
+    }
+  }
+
+  // No piece is misplaced now, so there's no hint, and that's only so of a finished picture.
+  hinted = hinted_piece(session.game, none)
+  prove if hinted is some(index) { is_home(session, index) }
+  prove hinted is none
+}
+
+spec fn is_home(session: Session, index: Int) -> Bool {
+  pose_of(session, index) == painted(session, index)
+    or (pose_of(session, index).place is none and painted(session, index).place is none)
+}
+
+proof fn painted_places_are_clear(place: Point) {
+  require not is_too_far(Pose { place })
+  claim is_clear_of_rim(place)
+}
+
 pub fn steer_home(edit session: Session, index: Int, home: Point) {
   require 0 <= index < session.game.pieces.size
   require painted(session, index).place == home and is_clear_of_rim(home)
 
   // From any hanging, the piece ends up exactly as the painter had it.
   claim pose_of(session, index) == painted(old session, index)
+  claim only_moves(old session, session, index)
 
   goal = painted(session, index)
   if pose_of(session, index).place is none { press_arrow(edit session, index, Point { x: stride }) }
   for turns in 0..turns_in_circle {
-    invariant session.sheet == old session.sheet and pose_of(session, index).place is not none
+    invariant only_moves(old session, session, index) and pose_of(session, index).place is not none
     invariant (goal.turn - pose_of(session, index).turn).floor_mod(turns_in_circle) + turns
       < turns_in_circle
 
@@ -38,7 +83,7 @@ pub fn steer_home(edit session: Session, index: Int, home: Point) {
   }
 
   for presses in 0..longest_way {
-    invariant session.sheet == old session.sheet and pose_of(session, index).turn == goal.turn
+    invariant only_moves(old session, session, index) and pose_of(session, index).turn == goal.turn
     invariant pose_of(session, index).place is some(at)
       and way_left(at, home) + presses <= longest_way
 

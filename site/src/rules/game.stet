@@ -108,6 +108,7 @@ pub fn Game.settled(self, index: Int, pose: Pose) -> Pose {
   // Settling never turns a piece, hangs a loose one, or takes down a hung one.
   claim result.turn == pose.turn and (result.place is none) == (pose.place is none)
   claim result == pose or result == @sketch.pieces[index].pose
+  claim if not @sketch.pieces[index].is_hung() { result == pose }
 
   painted = @sketch.pieces[index].pose
   (some(place), some(home)) = (pose.place, painted.place) else return pose

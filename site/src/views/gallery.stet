@@ -70,7 +70,11 @@ view OwnSketch(picture: Picture, on.pick: Painted) {
     <div class="own-sketch">
       <Thumbnail sheet={:own(painted)} on.pick={on.pick(painted)}/>
       <CopyLink picture={picture}/>
-      <button class="ghost small" aria-label="Remove {picture.title}" on.click={await ask_to_remove()}>
+      <button
+        class="ghost small"
+        aria-label="Remove {picture.title}"
+        on.click={await ask_to_remove()}
+      >
         "Remove"
       </button>
     </div>
