@@ -1,5 +1,5 @@
 import test_tabs { BrowserTab, wait }
-import ./painter { hung_at, make_your_own, place, shows_figures }
+import ./painter { buoy, hung_at, make_your_own, place, shows_figures }
 import ./player {
   at, color_in_room, hang, hung_count, is_about, mismatch, open_game, open_sketch, title,
   turn_upright,
@@ -82,4 +82,15 @@ test "a draft that can't be read costs only itself, even if the save is no longe
   damage = each(`"handful":371`, `"handful":"1"`, `"handful":1,"handful":1`, `"handful`, "}]", "\n")
   expect read_drafts(text.replace(`"handful":1`, damage)) == good
   expect read_drafts(text.replace("\n", "").replace(`"handful":1`, `"handful":-1`)) == good
+}
+
+test "a tab that slept through a change of its draft doesn't erase that by typing a title" {
+  set_time_limit(120s)
+  tab = open_game()
+  make_your_own(tab)
+  text = write_list([Draft { handful: 0, poses: buoy().poses }])
+  tab.store(:unsent, "suncatcher-drafts", text, is_heard: false)
+  tab.type("Title", "Buoy")
+  hang(tab, "thin green wedge", at(-150, -40))
+  expect hung_count(tab) == 4 and tab.value("Title") == "Buoy"
 }

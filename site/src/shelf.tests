@@ -107,6 +107,14 @@ test "the open sketch is remembered, even if no hanging can be read" {
   expect read_shelf(`{"open_page":2,"hangings":` + each("7}", "[7]}")) == Shelf { open_page: 2 }
 }
 
+test "an open draft is remembered among damage, and a damaged note of it costs no hanging" {
+  expect read_shelf(`{"hangings":7,"open_instead":{"draft":2}}`)
+    == Shelf { open_instead: :draft(2) }
+  note = each("7", `{"draft":371}`, `{"own":{"title":7}}`)
+  expect read_shelf(`{"open_instead":` + note + `,"hangings":[{"page":1,"poses":[]}]}`)
+    == Shelf { hangings: [Hanging { page: 1, poses: [] }] }
+}
+
 // Adds a hanging to the text that the page saved.
 fn with_hanging(tab: BrowserTab, hanging: Str) -> Text {
   text = tab.stored(:unsent, "suncatcher") else panic("there's a save")
