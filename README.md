@@ -1,6 +1,6 @@
 # Sea Glass Suncatcher
 
-Layer green, brown, blue and frosted sea glass in a hoop against the window, until it matches a small watercolor. Then the sun comes out, and throws your picture across the table. There are six sketches that were drawn by hand, and 365 "tides" that the page makes up.
+Layer green, brown, blue and frosted sea glass in a hoop against the window, until it matches a small watercolor. Then the sun comes out, and throws your picture across the table. There are six sketches that were drawn by hand, and 365 "tides" that the page makes up. You can also paint your own, and send it to a friend as a link.
 
     stet run --watch       # serves it at http://127.0.0.1:8080
     stet test --scripts    # needs Node 22.15 or later, and Chromium
@@ -16,11 +16,11 @@ It's written in Stet, whose pages are experimental. It has only been tried in Ch
 - Whenever taking a piece down would help, the page names the one that would help most, even if that piece is in its right place. It prefers a misplaced one in a tie. If none would, it offers a hint. Either button first lets go of a piece that's in hand. Hints deal with wrongly hung glass first, and subject to that, with the chosen piece.
 - A piece that's turned as the painter had it slips into the painter's place when a drag or a turn leaves it near there. Some pieces are spare, and never slip.
 - An arrow key moves a piece by 10. It slips a rightly turned piece into place if that step leaves it no more than 5 away, both across and up or down. The step and the slip are one move, and the next key moves it a full 10 from there.
-- A double click on Hang or Put back does what one click does, as one move. It counts once on Take it down, Hint, Next sketch and the sound's button too. Every quick click on Turn left, Turn right, Undo or Redo counts.
+- A double click on Hang or Put back does what one click does, as one move. It counts once on Take it down, Hint, Next sketch, Paint it and the sound's button too. Every quick click on Turn left, Turn right, Undo or Redo counts.
 - Where pieces overlap, you pick up the smallest. A press on the bare table picks up the loose piece beside it.
 - A sound that the browser won't allow when it's earned is dropped. That's usually one that the wheel earns before any click or key press.
 - The browser remembers each sketch's hanging, even through a crash. Undo goes back as far as when you opened the sketch, or another tab last changed it. If this tab slept through that change, your next move shows it instead of being made.
-- A reload shows the sketch that was last opened in any tab.
+- A reload shows the sketch or draft that was last opened in any tab.
 - If a saved hanging can't be read, only its sketch begins afresh, and one for a sketch that doesn't exist is passed over. If the note of which sketch is open can't be read, First Boat opens. Every readable hanging is kept, whichever tab or version of the page saved it. Text that isn't a save at all gives a fresh game, unless the earlier version's save is still there to stand in for it.
 - On a phone that's held sideways, the sketch, the hoop, the table and the buttons all fit on the screen, and a hint's message covers no button.
 
@@ -31,13 +31,14 @@ It's written in Stet, whose pages are experimental. It has only been tried in Ch
   1. The title, once trimmed, isn't 1 to 40 characters. Those are Unicode's code points, so a flag counts as two.
   2. Fewer than three pieces hang.
   3. A piece's middle is more than 250 from the hoop's middle.
-  4. It finds no room for a spot on some hung piece. If each has room by itself, it names the first that can't have a spot along with those before it.
+  4. It finds no room for a spot on some hung piece. It tries every second point, so it may miss room that's less than 12 from an edge. If each has room by itself, it names the first that can't have a spot along with those before it.
+- A piece that it names becomes the chosen one.
 - It marks 15 spots at most, always the same for the same hanging. Each is under glass, inside the hoop, at least 10 from every hung piece's edge, and at least 50 from the others. Every hung piece covers one. Then each different overlap gets one where there's room, and a piece by itself counts as an overlap. A spot is named for the form of the smallest piece on it. Pieces on the table become spares.
 - The new sketch opens finished, and plays by every rule above. The sketchbook lists it under "Your own", newest first. Next sketch goes down that list, and then to First Boat.
 - A painted sketch never changes. The same title, handful and hung pieces, at the same places and turns, are the same sketch. Painting it again only opens it, with its progress, and leaves it where it is in the list.
 - "Remove" asks first, and then forgets the sketch and its hanging. Any tab that has it open goes to First Boat, by its next move at the latest, and doesn't bring it back.
 - "Copy link" gives an address that holds the sketch, and shows it if the browser won't copy. Following it adds the sketch with all its glass on the table, or opens it with its progress if it's there already. A link acts once. If it's cut short, can't be read, or holds a picture that "Paint it" would refuse, the page says "That link doesn't hold a sketch.", adds nothing, and shows what was last open.
-- A saved sketch or draft that can't be read costs only itself.
+- A saved sketch or draft that can't be read costs only itself. If just a sketch's hanging can't be read, that sketch begins afresh.
 
 These must always hold:
 - Every sketch that opens, whatever a link or a save holds, can be finished with the glass that it gives, by the keys alone too.
@@ -46,7 +47,7 @@ These must always hold:
 
 ## The rules, and how they're checked
 
-The proofs are about site/src/rules and site/src/session.stet. They stop where the page begins: which move a button or a gesture makes, and what's drawn or saved, are only tested. They cover calls that return, so they say nothing about numbers that are large enough to overflow.
+The proofs are about site/src/rules, and about session.stet, sheet.stet, studio/picture.stet, collection.stet and link.stet in site/src. They stop where the page begins: which move a button or a gesture makes, and what's drawn or saved, are only tested. They cover calls that return, so they say nothing about numbers that are large enough to overflow.
 
 **Each piece absorbs whole amounts of red, green and blue, and stacking order never matters.**
 - Proved: every piece absorbs a positive whole amount of each, and a thick one twice what a thin one does. A point's shade is the sum of what the pieces over it absorb. Any reordering of the pieces gives the same shade at every point, and the same mismatch.
@@ -63,7 +64,7 @@ The advice looks one move ahead, so it may name a piece that belongs in the pict
 
 **Every sketch is made from the glass that the player receives.**
 - Proved: a game always has just its sketch's glass, and each spot asks for the shade that this glass gave the painter. Hanging it as the painter did is allowed, and wins.
-- Proved: after any move, including a drag, a turn, undo, redo, starting over and taking up another tab's save, the game is on the open page's sketch and every hung piece has its middle in the hoop. Turning, nudging, hanging or putting back the chosen piece moves no other.
+- Proved: after any move, including a drag, a turn, undo, redo, starting over and taking up another tab's save, the game is on the open sketch and every hung piece has its middle in the hoop. Turning, nudging, hanging or putting back the chosen piece moves no other.
 - Checked on every call: that a piece that's being chosen, hovered or grasped is one of the handful. It's proved to stay so afterward.
 - Only tested, on all 371 sketches: none begins finished, taking down any piece of the picture spoils it, a piece that's slightly off its place still counts, and the arrow keys' steps come close enough.
 
@@ -76,26 +77,45 @@ The advice looks one move ahead, so it may name a piece that belongs in the pict
 - Proved: choosing, turning and the arrows' steps bring a piece exactly to its place, and from there each arrow moves it by a full step. Finishing the picture leaves no piece chosen, so the player may have to choose it again on the way.
 - Only tested: that every place on all 371 sketches is more than a step from the rim, which that proof takes as given, and that each key makes its move.
 
+**Every sketch of your own can be finished, whatever link or save it came from.**
+- Proved: it has just its handful's glass, hung as its picture says, with no middle more than 250 out. From any hanging, the keys' moves alone finish it. The proofs above hold for it too, at any turns.
+- Proved: a draft has its handful's glass, no spots and no places to slip into.
+- Proved: just when "Paint it" refuses for the title, for too few pieces or for the rim, in that order, and that it names the first piece that's too near the rim.
+- Only tested: when it finds room, and every rule about where the spots go and what they're called. Those are measured against the drawn edges, for the six drawn sketches and 60 random hangings. All 371 of our pictures have room. On some 340 random pictures, none begins finished, every piece is needed, and one that's slightly off its place still counts.
+
+**A link gives the friend exactly the painter's sketch.**
+- Proved: reading the text that's written for a painted sketch gives just that sketch, with its glass, title, spots and shades.
+- Only tested: that the page puts that text in the address and follows it once, and that a link that's cut short anywhere holds no sketch. A link has no checksum, so one that's been altered may hold another sketch that could have been painted.
+- The spots are worked out again in whole numbers. A tide's glass is made with floats and then rounded, and no second browser's has been compared with Chromium's.
+
+**Drafting, painting, following a link or removing a sketch never changes another sketch or its hanging.**
+- Proved: adding a sketch to the list of your own, moving its glass or removing it leaves the others as they were, in their order. Adding one that's there changes nothing, and a move never brings back one that has gone.
+- Only tested: that the page saves just those changes, with one tab or two. Drafts, your own sketches and our sketches' hangings are three separate saves.
+
 **A hanging that can be read is never lost because some other part of the save can't be.**
 - Only tested: with generated JSON around a good hanging, and on the page with some 60 damaged hangings among the good ones, saved by this tab, another tab or the earlier version. Text that isn't a JSON object, such as a save that was cut short, counts as no save at all.
+- Only tested: that a damaged draft or sketch of your own costs only itself. That holds even if its save is no longer JSON.
 
 It's also proved that the history has no limit, and that no piece stays hovered once the hanging has changed.
 
-Which piece a press takes, where a drag puts it, which hanging undo or redo leads to, and what's saved, are only tested. moves.tests compares the page with a plain model after each of some 310 shuffled moves, and referee.tests works out the figures afresh for that and for random use. Touch, small screens and the colors on the canvases are tested by examples. clicks.tests compares double clicks with separate ones. test/sound.mjs checks which notes a real Chromium plays for a first click, key, drag or touch, and for the wheel before and after one. No test hears what comes out of the speakers or kills the browser, though a save has outlasted a kill by hand.
+Which piece a press takes, where a drag puts it, which hanging undo or redo leads to, and what's saved, are only tested. moves.tests compares the page with a plain model after each of some 310 shuffled moves, and referee.tests works out the figures afresh for that and for random use. Touch, small screens and the colors on the canvases are tested by examples. clicks.tests compares double clicks with separate ones. test/sound.mjs checks which notes a real Chromium plays for a first click, key, drag or touch, and for the wheel before and after one. test/links.mjs follows a link with fifteen pieces and the longest title, in a Chromium that won't copy. No test hears what comes out of the speakers or kills the browser, though a save has outlasted a kill by hand.
 
 ## The code
 
 | In site/src | |
 |-|-|
 | rules/ | Glass, light, sketches, games, advice and hints, with their claims |
-| studio/ | Turns drawings into pebbles, and chooses their spots |
+| studio/ | Turns drawings into pebbles, chooses their spots, and paints a player's picture |
+| sheet.stet | What can be open: a page, a draft or a sketch of your own |
 | session.stet | The open game and every move in it, with their claims |
 | steering.stet | The proof that the keys reach every place |
 | play.stet | Holds the session. pointer.stet and keyboard.stet make its moves, and shelf.stet saves them |
+| drafts.stet, own.stet | Save the drafts and your own sketches. collection.stet has the changes to that list, with their claims |
+| link.stet | A picture as the text of a link |
 | stage.stet, scene.stet | Where things are in the room, and how they glide |
 | paint/ | The drawing on the canvases |
 | views/ | The markup |
 
-A save lists its poses in the order of the handful, so changing a sketch's parts or its seed scrambles or resets the saved hangings of that sketch, and adding a drawn sketch moves the tides' saves. A test in studio/sketchbook.tests fails if any page's glass or spots change.
+A save lists its poses in the order of the handful, so changing a sketch's parts or its seed scrambles or resets the saved hangings of that sketch, and adding a drawn sketch moves the tides' saves. A test in studio/sketchbook.tests fails if any page's glass or spots change. A sketch of your own is saved and sent as just its title, handful and poses, so a change to how spots are chosen would change sketches that are already painted. A test in studio/picture.tests fails if that happens.
 
 The page uses Stet's look, data_table, undo, dialog, shortcuts, toasts, tooltips and icons. It leaves extra/gestures, which pans and zooms a whole picture and can't turn anything, and tabs, since the sketches are chosen from thumbnails or by number.

@@ -93,7 +93,11 @@ fn take_step(edit game: Game, chosen: Int?) -> Bool {
   if game.advice() is some(given) {
     game.take_down(given.index)
     proof only_wrong_glass_brings_advice(before, game, given.index)
+
+    // So this step is in the first stage, where taking down a hung piece is progress.
     prove has_wrong_glass(before)
+
+    // The advice only names a piece that's hanging.
     prove before.pieces[given.index].is_hung()
     proof one_piece_moves(before, game, given.index)
   } else {
