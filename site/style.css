@@ -23,7 +23,7 @@ main {
     / minmax(0, 1fr) clamp(23rem, 31vw, 30rem);
 }
 
-main button:not(.ghost, .primary, .plain, th *) { background: #fffdf7; box-shadow: inset 0 0 0 1px #bdb29b }
+main button:not(.ghost, .primary, .danger, .plain, th *) { background: #fffdf7; box-shadow: inset 0 0 0 1px #bdb29b }
 
 main dialog { width: min(38rem, 100vw - 1.5rem); max-width: none; background: var(--paper); color: var(--ink); overflow-wrap: break-word }
 main dialog h2 { font: 600 1.4rem var(--font-heading) }
@@ -113,7 +113,7 @@ h1 { flex: 1; margin: 0; font-size: 1.3rem; line-height: 1.1 }
 }
 
 /* On a phone that's held sideways, the window stands between the sketch and the buttons. Messages
-   go below the sketch, where there's no button to cover. */
+   go below the sketch, where there's no button to cover, even in a dialog. */
 
 @media (max-height: 32rem) and (min-width: 35rem) {
   main {
@@ -129,6 +129,7 @@ h1 { flex: 1; margin: 0; font-size: 1.3rem; line-height: 1.1 }
   }
 
   main > header { padding: 0.2rem 0.2rem 0.2rem 0.75rem }
+  main dialog { width: min(38rem, 100vw - var(--sketch-width) - 0.5rem); margin-right: 0.5rem }
   h1 { font-size: 0.95rem }
   .scene { height: 100svh }
   .sketch { width: min(100% - 1rem, 100svh - 7.5rem); align-self: start; margin: 0.5rem 0 0; padding: 0.1rem }

@@ -1,6 +1,5 @@
 // The page on small screens.
 import test_tabs { BrowserTab, css, open_blank_tab, wait }
-import ./painter { make_your_own }
 import ./referee { save_elsewhere }
 import ./rules/geometry { Point }
 import ./rules/light { Pose }
@@ -98,6 +97,8 @@ test "on a phone that's held sideways, all that's played with fits, and hints co
     expect not messages.any(message => message.overlaps(box))
   }
 
-  make_your_own(tab)
+  tab.click("Sketchbook")
+  expect not messages.any(message => message.overlaps(tab.bounding_box(css("dialog"))))
+  tab.click("Make your own")
   for target in ["#window", ".tools", ".drafting"] { expect fits(tab, css(target), width, height) }
 }
