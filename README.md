@@ -14,19 +14,22 @@ It's written in Stet, whose pages are experimental. It has only been tried in Ch
 - Drag a piece from the table into the hoop. Turn it by its knob, the wheel or the buttons. To put it back, drag it out. The keyboard works too, and "How to play" lists the keys.
 - Each ring has the shade that its spot asks for. The *mismatch* adds up how far each spot is from that, in red, green and blue. Any arrangement with a mismatch of 0 wins.
 - Whenever taking a piece down would help, the page names the one that would help most, even if that piece is in its right place. It prefers a misplaced one in a tie. If none would, it offers a hint. Either button first lets go of a piece that's in hand. Hints deal with wrongly hung glass first, and subject to that, with the chosen piece.
+- If another piece would be better taken down once the named one is, the page also offers to take down several at once. They're all ringed in red, the named one most boldly. "Take them down" first lets go of a piece that's in hand, and then puts just the ringed pieces on the table, with their turns, as one move. One Undo brings back the hanging that showed when it was pressed.
+- The offer is what pressing "Take it down" again and again would take down. But a piece stays up if the mismatch would be no higher for leaving it, once the others are down, and the advice is then followed on from there. The named piece always goes. So no advice is left afterward, though some other choice of pieces may do better still.
 - A piece that's turned as the painter had it slips into the painter's place when a drag or a turn leaves it near there. Some pieces are spare, and never slip.
 - An arrow key moves a piece by 10. It slips a rightly turned piece into place if that step leaves it no more than 5 away, both across and up or down. The step and the slip are one move, and the next key moves it a full 10 from there.
-- A double click on Hang or Put back does what one click does, as one move. It counts once on Take it down, Hint, Next sketch, Paint it and the sound's button too. Every quick click on Turn left, Turn right, Undo or Redo counts.
+- A double click on Hang or Put back does what one click does, as one move. It counts once on Take it down, Take them down, Hint, Next sketch, Paint it and the sound's button too. Every quick click on Turn left, Turn right, Undo or Redo counts.
 - Where pieces overlap, you pick up the smallest. A press on the bare table picks up the loose piece beside it.
 - A sound that the browser won't allow when it's earned is dropped. That's usually one that the wheel earns before any click or key press.
 - The browser remembers each sketch's hanging, even through a crash. Undo goes back as far as when you opened the sketch, or another tab last changed it. If this tab slept through that change, your next move shows it instead of being made.
 - A reload shows the sketch or draft that was last opened in any tab.
 - If a saved hanging can't be read, only its sketch begins afresh, and one for a sketch that doesn't exist is passed over. If the note of which sketch is open can't be read, First Boat opens. Every readable hanging is kept, whichever tab or version of the page saved it. Text that isn't a save at all gives a fresh game, unless the earlier version's save is still there to stand in for it.
-- On a phone that's held sideways, the sketch, the hoop, the table and the buttons all fit on the screen, and a hint's message covers no button.
+- On a phone that's held sideways, the sketch, the hoop, the table and the buttons all fit on the screen.
+- On a phone, upright or sideways, the advice, the offer and both their buttons fit on the screen, and the hoop keeps still as they come and go. A hint's message covers no button. On an upright phone it lies over the sketch, and is hidden while a dialog is open.
 
 ## Making your own
 
-- "Make your own" in the sketchbook opens the draft for the open sketch's handful, spares included. It begins as a bare hoop. It has no spots, mismatch, advice or hints, and nothing slips. The browser remembers one draft for each of the 371 handfuls, with its title, and a reload stays in it. Typing a title moves no glass.
+- "Make your own" in the sketchbook opens the draft for the open sketch's handful, spares included. It begins as a bare hoop. It has no spots, mismatch, advice, offer or hints, and nothing slips. The browser remembers one draft for each of the 371 handfuls, with its title, and a reload stays in it. Typing a title moves no glass.
 - "Paint it" turns the draft, as shown, into a sketch, and the draft stays. It refuses for the first of these that applies, and names the handful's first piece at fault:
   1. The title, once trimmed, isn't 1 to 40 characters. Those are Unicode's code points, so a flag counts as two.
   2. Fewer than three pieces hang.
