@@ -15,7 +15,7 @@ It's written in Stet, whose pages are experimental. It has only been tried in Ch
 - Each ring has the shade that its spot asks for. The *mismatch* adds up how far each spot is from that, in red, green and blue. Any arrangement with a mismatch of 0 wins.
 - Whenever taking a piece down would help, the page names the one that would help most, even if that piece is in its right place. It prefers a misplaced one in a tie. If none would, it offers a hint. Either button first lets go of a piece that's in hand. Hints deal with wrongly hung glass first, and subject to that, with the chosen piece.
 - If another piece would be better taken down once the named one is, the page also offers to take down several at once. They're all ringed in red, the named one most boldly. "Take them down" first lets go of a piece that's in hand, and then puts just the ringed pieces on the table, with their turns, as one move. One Undo brings back the hanging that showed when it was pressed.
-- The offer is what pressing "Take it down" again and again would take down. But a piece stays up if the mismatch would be no higher for leaving it, once the others are down, and the advice is then followed on from there. The named piece always goes. So no advice is left afterward, though some other choice of pieces may do better still.
+- Of all the choices of pieces that include the named one, the offer is the one that leaves the lowest mismatch. A tie spares glass that's in its place, and then takes fewer pieces. So a piece that does no harm stays up, and the offer may do better than pressing "Take it down" again and again would.
 - A piece that's turned as the painter had it slips into the painter's place when a drag or a turn leaves it near there. Some pieces are spare, and never slip.
 - An arrow key moves a piece by 10. It slips a rightly turned piece into place if that step leaves it no more than 5 away, both across and up or down. The step and the slip are one move, and the next key moves it a full 10 from there.
 - A double click on Hang or Put back does what one click does, as one move. It counts once on Take it down, Take them down, Hint, Next sketch, Paint it and the sound's button too. Every quick click on Turn left, Turn right, Undo or Redo counts.

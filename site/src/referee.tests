@@ -52,6 +52,45 @@ pub fn worst_piece(sketch: Sketch, poses: [Pose]) -> Int? {
     .min_by(index => (total_without(sketch, poses, index), not is_misplaced(sketch, poses, index)))
 }
 
+pub fn without(take poses: List<Pose>, indexes: [Int]) -> List<Pose> {
+  for index in indexes { poses[index].place = none }
+  poses
+}
+
+// How much darker than it asks for each spot is, in each color.
+fn excess(sketch: Sketch, poses: [Pose]) -> List<Int> {
+  sketch.spots.flat_map(spot => {
+    wanted = absorbed(sketch, sketch.pieces.map(piece => piece.pose), spot)
+    actual = absorbed(sketch, poses, spot)
+    [0, 1, 2].map(color => actual[color] - wanted[color])
+  })
+}
+
+data Choice { taken: List<Int> = [], well_placed: Int = 0, excess: List<Int> }
+
+// The pieces that "Take them down" should take, found by trying every choice of hung pieces. It's
+// empty if there should be no offer.
+pub fn offered_pieces(sketch: Sketch, poses: [Pose]) -> List<Int> {
+  named = worst_piece(sketch, poses) else return []
+  now = excess(sketch, poses)
+  var choices: List<Choice> = [Choice { excess: now }]
+  for index in reverse 0..poses.size {
+    if poses[index].place is none { continue }
+    after = excess(sketch, without(poses, [index]))
+    is_well_placed = not is_misplaced(sketch, poses, index)
+    with_it = choices.map(it => Choice {
+      taken: [index] + it.taken,
+      well_placed: it.well_placed + if is_well_placed { 1 } else { 0 },
+      excess: List.filled_by(now.size, i => it.excess[i] + after[i] - now[i]),
+    })
+
+    if index == named { choices = with_it } else { choices.append(with_it) }
+  }
+
+  best = choices.min_by(it => (it.excess.sum(gap => gap.abs()), it.well_placed, it.taken.size))
+  if best is some(choice) and choice.taken.size >= 2 { choice.taken } else { [] }
+}
+
 pub fn is_misplaced(sketch: Sketch, poses: [Pose], index: Int) -> Bool {
   painted = sketch.pieces[index]
   ours = Piece { ..painted, pose: poses[index] }

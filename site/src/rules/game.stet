@@ -2,6 +2,7 @@
 import ./advice { Advice, best_removal, taken_down }
 import ./geometry { Turn }
 import ./light { Piece, Pose, is_over, same_glass_gives_same_shade, shade_at }
+import ./offer { Offer, best_offer }
 import ./sketch { Sketch, allowed }
 
 // The glass arrives askew, but never so far that its shape is hard to recognize.
@@ -79,6 +80,12 @@ pub fn Game.advice(self) -> Advice? {
 
   is_misplaced = List.filled_by(@pieces.size, index => @is_misplaced(index))
   best_removal(@pieces, @sketch.spots, is_misplaced: is_misplaced)
+}
+
+// What's offered beside this advice.
+pub fn Game.offer(self, given: Advice) -> Offer? {
+  is_misplaced = List.filled_by(@pieces.size, index => @is_misplaced(index))
+  best_offer(@pieces, @sketch.spots, given.index, is_misplaced)
 }
 
 pub fn Game.set_pose(edit self, index: Int, pose: Pose) {
