@@ -1,13 +1,20 @@
 // Compares a double click on each button with the separate clicks that it should count as.
 import test_tabs { BrowserTab, open_tab }
-import ./painter { buoy, make_your_own, save_draft }
+import ./painter { buoy, make_your_own, muddle, save_draft }
 import ./referee { Save, read_save, save_elsewhere }
 import ./rules/geometry { Point }
 import ./studio/sketchbook { sketch_on }
 
 with test_tabs
 
-type Situation = fresh | piece_chosen | partly_undone | one_too_many | two_finished | drafted
+type Situation =
+  | fresh
+  | piece_chosen
+  | partly_undone
+  | one_too_many
+  | muddled
+  | two_finished
+  | drafted
 
 // Each button, when it's pressed, and how many clicks a double click on it stands for.
 const buttons: List<(Text, Situation, Int)> = [
@@ -20,6 +27,7 @@ const buttons: List<(Text, Situation, Int)> = [
   ("Start over", :partly_undone, 1),
   ("Hint", :fresh, 1),
   ("Take it down", :one_too_many, 1),
+  ("Take them down", :muddled, 1),
   ("Next sketch", :two_finished, 1),
   ("Paint it", :drafted, 1),
   ("Turn the sound off", :fresh, 1),
@@ -39,6 +47,7 @@ fn tab_in(situation: Situation, browser: Str) -> BrowserTab {
       for edit pose in poses { pose.place = pose.place else Point { x: -130, y: -13 } }
       save_elsewhere(tab, 0, poses)
     }
+    :muddled => save_elsewhere(tab, 0, muddle())
     :drafted => {
       save_draft(tab, buoy())
       make_your_own(tab)

@@ -2,7 +2,9 @@
 import random { Rng }
 import test_tabs { BrowserTab }
 import ./player { carry, open_game, open_sketch, point, slot_of }
-import ./referee { expect_shown, is_misplaced, read_save, save_elsewhere, worst_piece }
+import ./referee {
+  expect_shown, is_misplaced, offered_pieces, read_save, save_elsewhere, without, worst_piece,
+}
 import ./rules/game { Game }
 import ./rules/geometry { Point }
 import ./rules/light { Pose }
@@ -19,6 +21,7 @@ type Move =
   | hang
   | arrow
   | take_advice
+  | take_offer
   | ask_for_hint
   | undo
   | redo
@@ -148,6 +151,14 @@ fn Run.make(edit self, move: Move, edit rng: Rng) {
       poses[index].place = none
       @model.move_to(poses)
     }
+    :take_offer => {
+      poses = @model.shown()
+      taken = offered_pieces(@model.sketch, poses)
+      if taken.is_empty() { return }
+      @tab.press_in("Take them down", "enter")
+      @model.move_to(poses)
+      @model.move_to(without(poses, taken))
+    }
     :ask_for_hint => {
       if worst_piece(@model.sketch, @model.shown()) is not none { return }
       @tab.press_in("Hint", "enter")
@@ -222,6 +233,8 @@ test "the page and its save agree with a plain model, whatever is done with a pi
     phrases.push([move])
   }
 
+  // An offer needs several strays, which another tab's scattered hanging usually has.
+  phrases.push([:other_tab_here, :take_offer, :undo, :pick_up, :take_offer, :undo, :redo])
   rng.shuffle(edit phrases)
   for move in phrases.flat_map(phrase => phrase) {
     run.make(move, edit rng)

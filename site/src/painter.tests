@@ -37,8 +37,14 @@ pub fn buoy(title: Str = "Buoy") -> Picture {
   Picture { title, handful: 0, poses }
 }
 
+// First Boat with its thin blue slab in place, and its thick brown shard, thin green wedge and thin
+// brown pebble astray.
+pub fn muddle() -> List<Pose> {
+  [hung_at(5, 132), Pose {}, hung_at(-130, -20), hung_at(0, -200), hung_at(-70, 200), Pose {}]
+}
+
 pub fn shows_figures(tab: BrowserTab) -> Bool {
-  tab.count(css("#mismatch, #advice, .spots")) > 0 or tab.is_visible("Hint")
+  tab.count(css("#mismatch, #advice, #offer, .spots")) > 0 or tab.is_visible("Hint")
 }
 
 // Saves a draft as another tab would, which is much quicker than hanging it.

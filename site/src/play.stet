@@ -21,6 +21,7 @@ pub live hovered = @current.hovered
 
 pub live shown = @current.shown()
 pub live advice = @shown.advice()
+pub live offer = @shown.offer(@advice)
 pub live chosen_piece = @chosen.map(index => @shown.pieces[index])
 
 // The sun doesn't come out for a piece that's only passing through the right place.
@@ -66,6 +67,7 @@ pub fn let_go() { make_move(it => it.let_go()) }
 pub fn turn_chosen(steps: Int) { make_move(it => it.turn_chosen(steps)) }
 pub fn hang_or_take_down() { make_move(it => it.hang_or_take_down()) }
 pub fn follow_advice() { make_move(it => it.follow_advice()) }
+pub fn take_offer() { make_move(it => it.take_offer()) }
 pub fn nudge_chosen(step: Point) { make_move(it => it.nudge_chosen(step)) }
 pub fn start_over() { make_move(it => it.start_over()) }
 pub fn undo_move() { make_move(it => it.undo_move(), is_silent: true) }

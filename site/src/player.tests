@@ -73,6 +73,7 @@ pub fn title(tab: BrowserTab) -> Text { tab.texts(css("figcaption"))[0] }
 pub fn mismatch(tab: BrowserTab) -> Int? { tab.texts(css("#mismatch"))[0].to_int() }
 pub fn turn(tab: BrowserTab) -> Text { tab.texts(css("#turn"))[0] }
 pub fn advice(tab: BrowserTab) -> Text { tab.texts(css("#advice"))[0] }
+pub fn offer(tab: BrowserTab) -> Text { tab.texts(css("#offer"))[0] }
 
 pub fn hung_count(tab: BrowserTab) -> Int? {
   tab.name_of(css("#window")).split(' ').list().filter_map(word => word.to_int()).first()

@@ -2,7 +2,7 @@
 // `covers`, so keep it apart from the rest.
 import json { Json }
 import test_tabs { BrowserTab, css }
-import ./player { advice, hung_count, mismatch, title }
+import ./player { advice, hung_count, mismatch, offer, title }
 import ./rules/geometry { Point }
 import ./rules/glass { Tint }
 import ./rules/light { Piece, Pose, Spot }
@@ -117,6 +117,15 @@ pub fn expect_shown(tab: BrowserTab, sketch: Sketch, poses: [Pose]) {
     expect advice(tab) == "Take down the {names[index]}, and the mismatch falls to {promised}."
   } else {
     expect not advice(tab).starts_with("Take down")
+  }
+
+  taken = offered_pieces(sketch, poses)
+  expect tab.is_visible("Take them down") == not taken.is_empty()
+  if taken.is_empty() {
+    expect offer(tab) == ""
+  } else {
+    promised = total_off(sketch, without(poses, taken))
+    expect offer(tab) == "Or take down {taken.size} pieces, for a mismatch of {promised}."
   }
 }
 

@@ -170,6 +170,15 @@ pub fn Session.follow_advice(edit self) {
   @move_to(next)
 }
 
+// Letting go is a move of its own, so Undo comes back to what was shown.
+pub fn Session.take_offer(edit self) {
+  @let_go()
+  offer = @game.offer(@game.advice()) else return
+  var next = @game
+  next.take_down_all(offer.is_offered)
+  @move_to(next)
+}
+
 // An arrow key slips a piece that's turned as the painter had it, and is no more than 5 from the
 // painter's place both across and up or down.
 spec fn should_slip(pose: Pose, painted: Pose) -> Bool {

@@ -2,7 +2,7 @@
 import ./advice { Advice, best_removal, taken_down }
 import ./geometry { Turn }
 import ./light { Piece, Pose, is_over, same_glass_gives_same_shade, shade_at }
-import ./offer { Offer, best_offer }
+import ./offer { Offer, all_taken_down, best_offer }
 import ./sketch { Sketch, allowed }
 
 // The glass arrives askew, but never so far that its shape is hard to recognize.
@@ -82,10 +82,11 @@ pub fn Game.advice(self) -> Advice? {
   best_removal(@pieces, @sketch.spots, is_misplaced: is_misplaced)
 }
 
-// What's offered beside this advice.
-pub fn Game.offer(self, given: Advice) -> Offer? {
+// What's offered beside the advice. The caller has that already, and it's slow to work out again.
+pub fn Game.offer(self, given: Advice?) -> Offer? {
+  named = try given?.index
   is_misplaced = List.filled_by(@pieces.size, index => @is_misplaced(index))
-  best_offer(@pieces, @sketch.spots, given.index, is_misplaced)
+  best_offer(@pieces, @sketch.spots, named, is_misplaced)
 }
 
 pub fn Game.set_pose(edit self, index: Int, pose: Pose) {
@@ -108,6 +109,12 @@ pub fn Game.take_down(edit self, index: Int) {
   }
 
   @pieces = taken_down(@pieces, index)
+}
+
+pub fn Game.take_down_all(edit self, is_down: [Bool]) {
+  require is_down.size == @pieces.size
+
+  @pieces = all_taken_down(@pieces, is_down)
 }
 
 // Where a piece comes to rest if it's let go in this pose.

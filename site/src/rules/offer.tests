@@ -8,7 +8,7 @@ import ./light { Pose }
 import ./samples { square }
 import ./sketch { Mark, Sketch }
 
-fn offer_in(game: Game) -> Offer? { game.offer(try game.advice()) }
+fn offer_in(game: Game) -> Offer? { game.offer(game.advice()) }
 
 fn indexes_of(offer: Offer?) -> List<Int> {
   found = offer else return []

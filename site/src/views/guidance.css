@@ -6,8 +6,9 @@ progress { display: block; width: 100%; height: 0.3rem }
 .score strong { font: 600 1.6rem var(--font-heading); font-variant-numeric: lining-nums }
 
 /* Its height is steady, so that nothing shifts under a drag as the advice changes. */
-.advice { display: flex; align-items: center; gap: 0.6rem; height: 5rem; outline: none }
-.advice p { flex: 1; line-height: 1.35 }
+.advice { display: flex; flex-wrap: wrap; align-items: center; align-content: start; gap: 0 0.6rem; height: 7rem; outline: none }
+.advice p { flex: 1 1 51%; line-height: 1.35 }
+#advice { align-content: center; min-height: 4rem }
 .advice strong { color: #b23a22 }
 
 @media (max-width: 54rem) {

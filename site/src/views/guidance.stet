@@ -17,7 +17,7 @@ pub view Guidance() {
       max={@spot_count}
       value={play.shown.matched_count()}
     ></progress>
-    <div class="advice" tabindex="-1"><Advice/></div>
+    <div class="advice" tabindex="-1"><Advice/><Offer/></div>
   </section>
 }
 
@@ -47,6 +47,20 @@ view Advice() {
   } else {
     <button on.click={if is_first_click(event) { hint.give() }}>
       "Hint"
+    </button>
+  }
+}
+
+view Offer() {
+  <p id="offer" role="status">
+    if play.offer is some(offer) {
+      "Or take down " <strong>"{offer.count()} pieces"</strong>
+      ", for a mismatch of {offer.mismatch_after}."
+    }
+  </p>
+  if play.offer is not none {
+    <button on.click={if is_first_click(event) { play.take_offer() }}>
+      "Take them down"
     </button>
   }
 }
