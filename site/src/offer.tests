@@ -1,7 +1,9 @@
 // The offer to take down several pieces at once.
 import test_tabs { BrowserTab, css, wait }
 import ./painter { buoy, hung_at, make_your_own, muddle, place, save_draft, tab_with_painted }
-import ./player { advice, at, carry, drag, hung_count, mismatch, offer, open_game, turn_upright }
+import ./player {
+  Ring, advice, at, carry, drag, hung_count, mismatch, offer, open_game, ring_on, turn_upright,
+}
 import ./referee { read_save, save_elsewhere, saved_place, saved_sketches, without }
 import ./rules/geometry { Point }
 import ./rules/light { Pose }
@@ -17,12 +19,23 @@ fn open_muddle() -> BrowserTab {
 
 fn saved_poses(tab: BrowserTab) -> List<Pose>? { read_save(tab).poses_on(0) }
 
+// The rings on the hung pieces, in the handful's order.
+fn rings(tab: BrowserTab, poses: [Pose]) -> List<Ring> {
+  var found = List<Ring>()
+  for index, pose in poses {
+    if pose.place is not none { found.push(ring_on(tab, index, pose)) }
+  }
+
+  found
+}
+
 test "the strays go in one move, and the good glass stays" {
   set_time_limit(120s)
   tab = open_muddle()
   expect mismatch(tab) == 168
   expect advice(tab) == "Take down the thin brown pebble, and the mismatch falls to 150."
   expect offer(tab) == "Or take down 3 pieces, for a mismatch of 134."
+  expect rings(tab, muddle()) == [:no_ring, :thin_ring, :thin_ring, :bold_ring]
 
   tab.click("Take them down")
   expect mismatch(tab) == 134 and tab.is_visible("Hint") and offer(tab) == ""
@@ -55,6 +68,7 @@ test "a spare that does no harm stays up, and a double click counts once" {
   expect mismatch(tab) == 168 and offer(tab) == "Or take down 3 pieces, for a mismatch of 134."
   drag(tab, at(-220, 110), at(180, 140))
   expect mismatch(tab) == 164 and offer(tab) == "Or take down 3 pieces, for a mismatch of 130."
+  expect ring_on(tab, 5, hung_at(180, 140)) == :no_ring
 
   tab.double_click("Take them down")
   expect saved_poses(tab) == [hung_at(5, 132)] + List.filled(4, Pose {}) + [hung_at(180, 140)]
@@ -70,6 +84,8 @@ test "the offer follows a piece in hand, and lets go of it first" {
   expect mismatch(tab) == 132
   expect advice(tab) == "Take down the thick brown shard, and the mismatch falls to 118."
   expect offer(tab) == "Or take down 2 pieces, for a mismatch of 116."
+  expect rings(tab, muddle()[..4] + [hung_at(156, -130)])
+    == [:no_ring, :bold_ring, :thin_ring, :no_ring]
 
   tab.press_in("Take them down", each("enter", "space"))
   tab.pointer_up()
@@ -104,6 +120,13 @@ test "an offer that another tab has overtaken takes nothing down" {
   expect mismatch(tab) == 150 and saved_poses(tab) == newer
 }
 
+fn cluttered_buoy() -> Picture {
+  var picture = buoy()
+  picture.poses[1] = hung_at(0, -180)
+  picture.poses[3] = hung_at(-60, 160)
+  picture
+}
+
 test "on a sketch of your own, the offer can bring the sun out" {
   set_time_limit(120s)
   tab = tab_with_painted(["Buoy"])
@@ -116,6 +139,8 @@ test "on a sketch of your own, the offer can bring the sun out" {
   expect mismatch(tab) == 20
   expect advice(tab) == "Take down the thin green wedge, and the mismatch falls to 6."
   expect offer(tab) == "Or take down 2 pieces, for a mismatch of 0."
+  expect rings(tab, cluttered_buoy().poses)
+    == [:no_ring, :thin_ring, :bold_ring, :no_ring, :no_ring]
   if each(false, true) { tab.double_click("Take them down") } else { tab.click("Take them down") }
   wait(1s)
   expect tab.downloads().is_empty()
@@ -123,18 +148,12 @@ test "on a sketch of your own, the offer can bring the sun out" {
   expect saved_sketches(tab)[0].poses == buoy().poses
 }
 
-fn open_cluttered_draft() -> BrowserTab {
+test "a draft has no offer, and no red ring" {
+  set_time_limit(120s)
   tab = open_game()
-  var picture = buoy()
-  picture.poses[1] = hung_at(0, -180)
-  picture.poses[3] = hung_at(-60, 160)
-  save_draft(tab, picture)
+  save_draft(tab, cluttered_buoy())
   make_your_own(tab)
-  tab
-}
-
-test "a draft has no offer" {
-  tab = open_cluttered_draft()
   expect hung_count(tab) == 5
   expect tab.count(css("#offer")) == 0 and not tab.is_visible("Take them down")
+  expect rings(tab, cluttered_buoy().poses).all(ring => ring == :no_ring)
 }

@@ -1,6 +1,8 @@
 // What the page tests do and look at, in the hoop's own coordinates.
+import math { tau }
 import test_tabs { BrowserTab, TestColor, css, open_tab, role, wait }
-import ./stage { Stage }
+import ./rules/light { Piece, Pose }
+import ./stage { Stage, edge_of }
 import ./studio/sketchbook { sketch_on }
 import ./vector { Vector }
 
@@ -94,4 +96,28 @@ pub fn color_in_sketch(tab: BrowserTab, x: F64, y: F64) -> TestColor {
 // The tolerance allows for the grain of the paper or the glass.
 pub fn is_about(color: TestColor, red: Int, green: Int, blue: Int, tolerance: Int) -> Bool {
   [color.r - red, color.g - green, color.b - blue].all(gap => gap.abs() <= tolerance)
+}
+
+pub type Ring = no_ring | thin_ring | bold_ring
+
+// The red ring on the piece of First Boat's handful at this index, which hangs in this pose. Only a
+// bold one reaches 2 beyond the edge.
+pub fn ring_on(tab: BrowserTab, index: Int, pose: Pose) -> Ring {
+  edge = edge_of(Piece { ..sketch_on(0).pieces[index], pose })
+  beyond = List.filled_by(
+    12,
+    i => edge[i + 1] + Vector.polar(2.0, (edge[i + 2] - edge[i]).angle() - tau / 4.0),
+  )
+  wait(1s)
+  if has_red(tab, beyond) {
+    :bold_ring
+  } else if has_red(tab, edge[..12]) {
+    :thin_ring
+  } else {
+    :no_ring
+  }
+}
+
+fn has_red(tab: BrowserTab, points: [Vector]) -> Bool {
+  pixels(tab, points).any(it => is_about(tab.color_at(css("#window"), it.x, it.y), 216, 67, 42, 20))
 }

@@ -1,6 +1,7 @@
 // All that the main canvas shows in one frame. It's only painted again when this changes.
 import ./rules/game { Game }
 import ./rules/light { Piece }
+import ./rules/offer { Offer }
 import ./sprite { Sprite }
 import ./grip { Grip }
 import ./stage { Stage }
@@ -12,6 +13,7 @@ pub data Scene {
   chosen: Int?,
   hovered: Int?,
   advised: Int?,
+  offer: Offer?,
   ghost: Piece?,
   is_finished: Bool,
 }

@@ -59,17 +59,35 @@ fn paint_halos(pen: Pen, scene: Scene, sprites: [Sprite]) {
   pieces = scene.game.pieces
   if scene.hovered is some(i) { paint_halo(pen, pieces[i], sprites[i], "#9cc5c9") }
   if scene.chosen is some(i) { paint_halo(pen, pieces[i], sprites[i], teal) }
+  if scene.offer is some(offer) {
+    for i, is_offered in offer.is_offered {
+      if is_offered and scene.advised != i { paint_red_ring(pen, pieces[i], sprites[i], 2.5) }
+    }
+  }
+
+  // Among other rings, the named piece's is the boldest, and lies on top.
   if scene.advised is some(i) {
-    paint_halo(pen, pieces[i], sprites[i], "#d8432a", dashes: [7.0, 8.0])
+    paint_red_ring(pen, pieces[i], sprites[i], if scene.offer is none { 2.5 } else { 6.0 })
   }
 }
 
-fn paint_halo(pen: Pen, piece: Piece, sprite: Sprite, color: Str, dashes: [F64] = []) {
+fn paint_red_ring(pen: Pen, piece: Piece, sprite: Sprite, width: F64) {
+  paint_halo(pen, piece, sprite, "#d8432a", dashes: [7.0, 5.5 + width], width: width)
+}
+
+fn paint_halo(
+  pen: Pen,
+  piece: Piece,
+  sprite: Sprite,
+  color: Str,
+  dashes: [F64] = [],
+  width: F64 = 2.5,
+) {
   at_sprite(pen, sprite, () => trace_outline(pen, piece.glass.outline))
   apart(pen, () => {
-    stroke(pen, "rgb(255 255 255 / 0.85)", 5.0)
+    stroke(pen, "rgb(255 255 255 / 0.85)", width + 2.5)
     pen.set_line_dash(dashes)
-    stroke(pen, color, 2.5)
+    stroke(pen, color, width)
   })
 }
 

@@ -1,14 +1,13 @@
-import test_tabs { BrowserTab, css }
+import test_tabs { css }
+import ../painter { hung_at }
 import ../player {
-  advice, at, carry, color_in_room, hang, hung_count, is_about, mismatch, open_game, slot_of,
+  advice, at, carry, color_in_room, drag, hang, hung_count, is_about, mismatch, open_game, ring_on,
+  slot_of,
 }
 import ../referee { save_elsewhere }
-import ../rules/game { Game }
 import ../rules/geometry { Point }
 import ../rules/light { Pose }
-import ../stage { edge_of }
 import ../studio/sketchbook { sketch_on }
-import ../vector { Vector }
 
 with test_tabs
 
@@ -105,19 +104,16 @@ test "a double click takes down one piece, and doesn't ask for a hint" {
   expect tab.count(css(".toast")) == 1
 }
 
-// Whether any of the edge of a piece that's hung here is drawn in red.
-fn is_ringed(tab: BrowserTab, name: Str, place: Vector) -> Bool {
-  var piece = copy Game(sketch_on(0)).pieces.first_where(it => it.glass.name() == name)
-    else panic("no such piece")
-  piece.pose.place = place.rounded()
-  edge_of(piece)[..12].any(point => is_about(color_in_room(tab, point), 216, 67, 42, 20))
-}
-
-test "the piece that's named is the one that's ringed in red" {
+test "the piece that's named is the one that's ringed in red, or most boldly if there's an offer" {
   set_time_limit(120s)
   tab = open_game()
+  (shard, pebble) = (hung_at(-130, -13, turn: 4), hung_at(0, -210, turn: 3))
   hang(tab, "thick brown shard", at(-130, -13))
   hang(tab, "thin brown pebble", at(0, -210))
-  expect is_ringed(tab, "thick brown shard", at(-130, -13))
-  expect not is_ringed(tab, "thin brown pebble", at(0, -210))
+  expect (ring_on(tab, 2, shard), ring_on(tab, 4, pebble)) == (:bold_ring, :thin_ring)
+
+  // There the pebble helps.
+  drag(tab, at(0, -210), at(170, -130))
+  expect ring_on(tab, 2, shard) == :thin_ring
+  expect ring_on(tab, 4, hung_at(170, -130, turn: 3)) == :no_ring
 }

@@ -13,6 +13,7 @@ live current = Scene {
   chosen: play.chosen,
   hovered: play.hovered,
   advised: play.advice?.index,
+  offer: play.offer,
   ghost: hint.ghost,
   is_finished: play.is_finished,
 }
