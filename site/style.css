@@ -44,7 +44,7 @@ h1 { flex: 1; margin: 0; font-size: 1.3rem; line-height: 1.1 }
   grid-area: sketch;
   justify-self: center;
   position: relative;
-  width: clamp(14.5rem, 100dvh - 34.75rem, 84%);
+  width: clamp(14.5rem, 100dvh - 36.75rem, 84%);
   margin: 0.4rem 0 0.8rem;
   padding: 0.5rem;
   background: #fffefb;

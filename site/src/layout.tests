@@ -1,5 +1,7 @@
 // The page on small screens.
 import test_tabs { BrowserTab, css, open_blank_tab, wait }
+import ./painter { muddle }
+import ./player { mismatch, offer }
 import ./referee { save_elsewhere }
 import ./rules/geometry { Point }
 import ./rules/light { Pose }
@@ -101,4 +103,46 @@ test "on a phone that's held sideways, all that's played with fits, and hints co
   expect not messages.any(message => message.overlaps(tab.bounding_box(css("dialog"))))
   tab.click("Make your own")
   for target in ["#window", ".tools", ".drafting"] { expect fits(tab, css(target), width, height) }
+}
+
+// Both lines and both buttons are on the screen, inside the room that's kept for them, and apart.
+fn expect_offer_fits(tab: BrowserTab, width: Int, height: Int) {
+  room = tab.bounding_box(css(".advice"))
+  boxes = tab.bounding_boxes(css(".advice > *"))
+  expect boxes.size == 4 and offer(tab) != "" and fits(tab, css(".advice"), width, height)
+  for i, box in boxes {
+    expect box.x + box.width <= room.x + room.width + 0.5
+    expect box.y >= room.y and box.y + box.height <= room.y + room.height
+    expect not boxes[..i].any(other => other.overlaps(box))
+  }
+}
+
+test "on a phone, the offer fits, and the hoop keeps still when a tap takes it" {
+  set_time_limit(120s)
+  (width, height) = each((390, 800), (844, 390))
+  tab = open_harbor(width, height)
+  save_elsewhere(tab, 0, muddle())
+  tab.reload()
+  expect_offer_fits(tab, width, height)
+  expect fits(tab, css(".tools"), width, height)
+
+  scene = tab.bounding_box(css("#window"))
+  tab.tap("Take them down")
+  expect mismatch(tab) == 134 and tab.bounding_box(css("#window")) == scene
+}
+
+test "a long offer fits on a screen of any size, and the window keeps still as it goes" {
+  set_time_limit(180s)
+  tab = open_harbor(320, 568)
+  heap = sketch_on(harbor).pieces.map(_ => Pose { place: Point {} })
+  for (width, height) in [
+    (280, 653), (320, 568), (360, 640), (375, 667), (568, 320), (667, 375), (880, 700),
+  ] {
+    tab.resize(width, height)
+    save_elsewhere(tab, harbor, heap)
+    expect_offer_fits(tab, width, height)
+    scene = tab.bounding_box(css("#window"))
+    save_elsewhere(tab, harbor, [])
+    expect offer(tab) == "" and tab.bounding_box(css("#window")) == scene
+  }
 }

@@ -5,27 +5,29 @@ progress { display: block; width: 100%; height: 0.3rem }
 .score { display: flex; flex-wrap: wrap; justify-content: space-between; align-items: baseline; column-gap: 0.5rem }
 .score strong { font: 600 1.6rem var(--font-heading); font-variant-numeric: lining-nums }
 
-/* Its height is steady, so that nothing shifts under a drag as the advice changes. */
-.advice { display: flex; flex-wrap: wrap; align-items: center; align-content: start; gap: 0 0.6rem; height: 7rem; outline: none }
+/* Its height is steady, so that nothing shifts under a drag as the advice or the offer changes. */
+.advice { display: flex; flex-wrap: wrap; align-items: center; align-content: start; gap: 0 0.6rem; height: 8em; outline: none }
 .advice p { flex: 1 1 51%; line-height: 1.35 }
-#advice { align-content: center; min-height: 4rem }
 .advice strong { color: #b23a22 }
+#advice { align-content: center; min-height: 4.8em }
 
-@media (max-width: 54rem) {
+/* On a phone, both lines come first, and their buttons share a row below. */
+@media (max-width: 54rem), (max-height: 32rem) and (min-width: 35rem) {
   .guidance { padding: 0 0.75rem; font-size: 0.8rem }
   .score strong { font-size: 1.2rem }
-  .advice { flex-wrap: wrap; align-content: space-between; gap: 0.2rem; height: 8rem; padding-top: 0.4rem }
+  .advice { align-content: space-between; column-gap: 0.3rem; height: 9rem; padding-block: 0.3rem 0.2rem }
   .advice p { flex-basis: 100% }
+  .advice button { order: 1 }
+  .advice button:not(.icon, .primary) { flex: 1; min-width: 2.8rem; max-width: max-content; padding: 0 0.4rem; white-space: normal; line-height: 1.1 }
+  #advice { min-height: 0 }
 }
 
 /* Here only some figures would fit on one line, and the window would jump as they changed. */
 @media (max-width: 22rem) {
   .score { flex-direction: column }
+  .advice { height: 10rem }
 }
 
 @media (max-height: 32rem) and (min-width: 35rem) {
-  .guidance { padding: 0 0.75rem; font-size: 0.8rem }
-  .score strong { font-size: 1.2rem }
-  .advice { flex-wrap: wrap; align-content: space-between; gap: 0.2rem; height: 7rem; padding-block: 0.4rem 0.2rem }
-  .advice p { flex-basis: 100% }
+  .advice { height: 8rem }
 }

@@ -54,8 +54,7 @@ view Advice() {
 view Offer() {
   <p id="offer" role="status">
     if play.offer is some(offer) {
-      "Or take down " <strong>"{offer.count()} pieces"</strong>
-      ", for a mismatch of {offer.mismatch_after}."
+      "Or take down {offer.count()} pieces, for a mismatch of {offer.mismatch_after}."
     }
   </p>
   if play.offer is not none {
