@@ -88,10 +88,12 @@ h1 { flex: 1; margin: 0; font-size: 1.3rem; line-height: 1.1 }
 .spots tr:has(.matched) { --row-background: #e2ecd8; background: #e2ecd8 }
 
 /* On a phone, the sketch and the advice sit above the window, so that all three show at once.
-   A finger on the window can't scroll the page, so the window never fills the screen. */
+   A finger on the window can't scroll the page, so the window never fills the screen. Messages
+   go over the sketch, where there's no button to cover. */
 
 @media (max-width: 54rem) {
   main {
+    --sketch-width: min(42vw, 13rem);
     height: auto;
     min-height: 100dvh;
     grid-template:
@@ -109,7 +111,14 @@ h1 { flex: 1; margin: 0; font-size: 1.3rem; line-height: 1.1 }
   .sketch::before, .sketch small { display: none }
   .sketch h2 { font-size: 0.9rem }
   .spots { padding: 0.5rem 0.75rem }
-  .toasts { --toasts-inset: 0.5rem 0.5rem auto auto }
+  .toasts { --toasts-inset: 0 auto auto 0; width: var(--sketch-width); padding: 0.4rem; font-size: 0.8rem }
+}
+
+/* Upright, a dialog leaves no room beside it, and hides the hoop that a hint is about. */
+
+@media (max-width: 54rem) and (height > 32rem), (width < 35rem) {
+  main:has(dialog[open]) .toast[data-kind="info"] { display: none }
+  .toast { gap: 0.2rem; padding: 0.3rem 0.3rem 0.3rem 0.5rem }
 }
 
 /* On a phone that's held sideways, the window stands between the sketch and the buttons. Messages

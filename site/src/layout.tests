@@ -117,7 +117,7 @@ fn expect_offer_fits(tab: BrowserTab, width: Int, height: Int) {
   }
 }
 
-test "on a phone, the offer fits, and the hoop keeps still when a tap takes it" {
+test "on a phone, the offer fits, the hoop keeps still as it goes, and a hint covers no button" {
   set_time_limit(120s)
   (width, height) = each((390, 800), (844, 390))
   tab = open_harbor(width, height)
@@ -129,6 +129,32 @@ test "on a phone, the offer fits, and the hoop keeps still when a tap takes it" 
   scene = tab.bounding_box(css("#window"))
   tab.tap("Take them down")
   expect mismatch(tab) == 134 and tab.bounding_box(css("#window")) == scene
+  tab.tap("Hint")
+  wait(1s)
+  expect tab.count(css(".toast")) == 1 and fits(tab, css(".toast"), width, height)
+  expect not is_any_button_covered(tab)
+}
+
+fn is_any_button_covered(tab: BrowserTab) -> Bool {
+  messages = tab.bounding_boxes(css(".toast"))
+  tab.bounding_boxes(css("button:not(.toast *), select, input"))
+    .any(box => messages.any(message => message.overlaps(box)))
+}
+
+test "on an upright phone, a run of hints covers no button, even in a dialog or a draft" {
+  set_time_limit(120s)
+  (width, height) = each((390, 800), (320, 568), (600, 900))
+  tab = open_harbor(width, height)
+  for _ in 0..3 {
+    tab.tap("Hint")
+    wait(1s)
+  }
+
+  expect tab.count(css(".toast")) == 3 and not is_any_button_covered(tab)
+  tab.tap("Sketchbook")
+  expect tab.is_visible(css("dialog")) and not tab.is_visible(css(".toast"))
+  tab.click("Make your own")
+  expect tab.count(css(".toast")) > 0 and not is_any_button_covered(tab)
 }
 
 test "a long offer fits on a screen of any size, and the window keeps still as it goes" {
