@@ -26,31 +26,39 @@ pub fn best_offer(pieces: [Piece], spots: [Spot], named: Int, is_misplaced: [Boo
 
   layers = pieces.map(piece => spots.map(spot => piece.absorbs_at(spot.at)))
   is_offered = List.filled_by(pieces.size, index => index == named)
-  shades = paler(spots.map(spot => shade_at(pieces, spot.at)), layers[named])
+  darkest = with_layer(spots.map(spot => shade_at(pieces, spot.at)), layers[named], -1)
+  first = Offer { is_offered, mismatch_after: mismatch_of(darkest, spots) }
   search = Search { spots, layers, is_misplaced }
-  best =
-    search.best_from(0, Offer { is_offered, mismatch_after: mismatch_of(shades, spots) }, shades)
+  best = search.best_from(0, first, darkest, spots.map(_ => Shade {}))
   if best.count() >= 2 { best } else { none }
 }
 
 // `layers` has what each piece absorbs at each spot, so that no outline is tested again and again.
 type Search { spots: [Spot], layers: [List<Shade>], is_misplaced: [Bool] }
 
-// The best offer that adds to `so_far` only pieces from `index` on. `shades` are what `so_far`
-// leaves at the spots.
-fn Search.best_from(self, index: Int, so_far: Offer, shades: [Shade]) -> Offer {
+// The best offer that adds to `so_far` only pieces from `index` on. The spots' shades are `darkest`
+// if it adds none of those, and `palest` if it adds them all.
+//
+// The paler the spots are, the less it helps to take a piece down. So a piece that doesn't help at
+// the darkest never will, and one that helps at the palest always will. Only the rest are tried
+// both ways, which keeps this quick enough for every step of a drag.
+fn Search.best_from(self, index: Int, so_far: Offer, darkest: [Shade], palest: [Shade]) -> Offer {
   if index == @layers.size { return copy so_far }
-  left_up = @best_from(index + 1, so_far, shades)
-  if so_far.is_offered[index] { return left_up }
+  if so_far.is_offered[index] { return @best_from(index + 1, so_far, darkest, palest) }
 
-  // Taking down other glass only makes the spots paler, so if this doesn't help now, it never will.
-  lighter = paler(shades, @layers[index])
-  mismatch_after = mismatch_of(lighter, @spots)
-  if mismatch_after >= so_far.mismatch_after { return left_up }
+  without_it = with_layer(darkest, @layers[index], -1)
+  with_it = with_layer(palest, @layers[index], 1)
+  mismatch_after = mismatch_of(without_it, @spots)
+  if mismatch_after >= so_far.mismatch_after {
+    return @best_from(index + 1, so_far, darkest, with_it)
+  }
 
   var is_offered = copy so_far.is_offered
   is_offered[index] = true
-  taken = @best_from(index + 1, Offer { is_offered, mismatch_after }, lighter)
+  taken = @best_from(index + 1, Offer { is_offered, mismatch_after }, without_it, palest)
+  if mismatch_of(palest, @spots) < mismatch_of(with_it, @spots) { return taken }
+
+  left_up = @best_from(index + 1, so_far, darkest, with_it)
   if @rank(taken) < @rank(left_up) { taken } else { left_up }
 }
 
@@ -64,11 +72,12 @@ fn Search.rank(self, offer: Offer) -> (Int, Int, Int) {
   (offer.mismatch_after, well_placed, offer.count())
 }
 
-fn paler(shades: [Shade], layer: [Shade]) -> List<Shade> {
+// Adds a piece's layer to the spots' shades, or takes it away if `sign` is -1.
+fn with_layer(shades: [Shade], layer: [Shade], sign: Int) -> List<Shade> {
   List.filled_by(shades.size, i => Shade {
-    red: shades[i].red - layer[i].red,
-    green: shades[i].green - layer[i].green,
-    blue: shades[i].blue - layer[i].blue,
+    red: shades[i].red + sign * layer[i].red,
+    green: shades[i].green + sign * layer[i].green,
+    blue: shades[i].blue + sign * layer[i].blue,
   })
 }
 
