@@ -170,13 +170,44 @@ pub fn Session.follow_advice(edit self) {
   @move_to(next)
 }
 
-// Letting go is a move of its own, so Undo comes back to what was shown.
+// The offer is about what's shown too. Letting go is a move of its own, so Undo stops there.
 pub fn Session.take_offer(edit self) {
+  spec before = old @shown()
+  spec offered = before.offer(before.advice())
+  claim @grip is none
+  claim if offered is some(given) {
+    @shown().mismatch() == given.mismatch_after
+  } else {
+    @game == before
+  }
+
+  // Just the offered pieces go to the table, where they keep their turns, and no other moves.
+  claim if offered is some(given) {
+    every index, piece in @game.pieces {
+      was = before.pieces[index].pose
+      piece.pose == if given.is_offered[index] { Pose { turn: was.turn } } else { was }
+    }
+  }
+
+  // One Undo brings back the hanging that was shown.
+  claim if offered is not none {
+    undone(@history) is some(poses) and Game(@game.sketch, poses: poses) == before
+  }
+
   @let_go()
   offer = @game.offer(@game.advice()) else return
+
+  // The history holds only poses, which are enough to give the game again.
+  prove Game(@game.sketch, poses: @game.poses()) == @game
   var next = @game
   next.take_down_all(offer.is_offered)
   @move_to(next)
+}
+
+// The poses that Undo would bring back. This is only for the claims.
+fn undone(take history: undo.History<List<Pose>>) -> List<Pose>? {
+  var poses = List<Pose>()
+  if history.undo(edit poses) { poses } else { none }
 }
 
 // An arrow key slips a piece that's turned as the painter had it, and is no more than 5 from the
@@ -228,6 +259,8 @@ fn Session.set_pose(edit self, index: Int, pose: Pose) {
 fn Session.move_to(edit self, take next: Game) {
   proved require next.sketch == @game.sketch
 
+  claim if next != old @game { undone(@history) == old @game.poses() }
+
   @abandon_grip()
   if next == @game { return }
   @history.record(@game.poses())
@@ -236,6 +269,8 @@ fn Session.move_to(edit self, take next: Game) {
 }
 
 pub fn Session.undo_move(edit self) {
+  claim if undone(old @history) is some(poses) { @shown() == Game(@game.sketch, poses: poses) }
+
   var poses = @game.poses()
   if @history.undo(edit poses) { @restore(poses) }
 }

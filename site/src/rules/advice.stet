@@ -27,7 +27,8 @@ pub fn best_removal(pieces: [Piece], spots: [Spot], is_misplaced: [Bool] = []) -
 
   // That's so by the rules' own sums, and not only by the code's.
   claim if result is some(advice) {
-    total_off(taken_down(pieces, advice.index), spots) < total_off(pieces, spots)
+    total_off(taken_down(pieces, advice.index), spots) == advice.mismatch_after
+      and advice.mismatch_after < total_off(pieces, spots)
   }
 
   // No other removal does better, and there's advice whenever some removal would help.

@@ -2,7 +2,7 @@
 import ./advice { Advice, best_removal, taken_down }
 import ./geometry { Turn }
 import ./light { Piece, Pose, is_over, same_glass_gives_same_shade, shade_at }
-import ./offer { Offer, all_taken_down, best_offer }
+import ./offer { Offer, all_taken_down, best_offer, cleared, off_without, only }
 import ./sketch { Sketch, allowed }
 
 // The glass arrives askew, but never so far that its shape is hard to recognize.
@@ -84,6 +84,41 @@ pub fn Game.advice(self) -> Advice? {
 
 // What's offered beside the advice. The caller has that already, and it's slow to work out again.
 pub fn Game.offer(self, given: Advice?) -> Offer? {
+  claim if given is none { result is none }
+  claim if result is some(offer) {
+    offer.is_offered.size == @pieces.size
+      and offer.count() >= 2
+      and offer.mismatch_after == off_without(@pieces, offer.is_offered, @sketch.spots)
+  }
+
+  // It includes the piece that the advice names, and does better than the advice.
+  claim if given == @advice() and given is some(advice) and result is some(offer) {
+    offer.is_offered[advice.index] and offer.mismatch_after < advice.mismatch_after
+  }
+
+  // No choice that includes that piece does better, or beats the advice at all if there's no offer.
+  claim if given == @advice() and given is some(advice) {
+    every other: List<Bool> {
+      if other.size == @pieces.size and other[advice.index] {
+        off_without(@pieces, other, @sketch.spots)
+          >= (result?.mismatch_after else advice.mismatch_after)
+      }
+    }
+  }
+
+  // A piece that's on the table, or that does no harm where it hangs, is never offered.
+  claim if given == @advice() and result is some(offer) {
+    every index, piece in @pieces {
+      if offer.is_offered[index] {
+        piece.is_hung() and light.total_off(taken_down(@pieces, index), @sketch.spots) < @mismatch()
+      }
+    }
+  }
+
+  prove every index in 0..@pieces.size {
+    taken_down(@pieces, index) == cleared(@pieces, only(index, @pieces.size))
+  }
+
   named = try given?.index
   is_misplaced = List.filled_by(@pieces.size, index => @is_misplaced(index))
   best_offer(@pieces, @sketch.spots, named, is_misplaced)
@@ -113,6 +148,7 @@ pub fn Game.take_down(edit self, index: Int) {
 
 pub fn Game.take_down_all(edit self, is_down: [Bool]) {
   require is_down.size == @pieces.size
+  claim @sketch == old @sketch and @pieces == cleared(old @pieces, is_down)
 
   @pieces = all_taken_down(@pieces, is_down)
 }

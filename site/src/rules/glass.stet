@@ -4,6 +4,14 @@ import ./geometry { Outline }
 // How much red, green and blue has been taken out of the daylight. More is darker.
 pub data Shade { red: Int = 0, green: Int = 0, blue: Int = 0 }
 
+pub fn Shade.plus(self, other: Shade) -> Shade {
+  Shade { red: @red + other.red, green: @green + other.green, blue: @blue + other.blue }
+}
+
+pub fn Shade.minus(self, other: Shade) -> Shade {
+  Shade { red: @red - other.red, green: @green - other.green, blue: @blue - other.blue }
+}
+
 pub fn Shade.distance(self, other: Shade) -> Int {
   claim result >= 0
   claim (result == 0) == (self == other)

@@ -28,15 +28,15 @@ pub spec fn is_over(piece: Piece, point: Point) -> Bool {
 }
 
 // The rules as "How to play" gives them. The claims hold the code to these, so keep the two apart.
-spec fn red_over(pieces: [Piece], point: Point) -> Int {
+pub spec fn red_over(pieces: [Piece], point: Point) -> Int {
   pieces.sum(piece => if is_over(piece, point) { piece.glass.absorbs().red } else { 0 })
 }
 
-spec fn green_over(pieces: [Piece], point: Point) -> Int {
+pub spec fn green_over(pieces: [Piece], point: Point) -> Int {
   pieces.sum(piece => if is_over(piece, point) { piece.glass.absorbs().green } else { 0 })
 }
 
-spec fn blue_over(pieces: [Piece], point: Point) -> Int {
+pub spec fn blue_over(pieces: [Piece], point: Point) -> Int {
   pieces.sum(piece => if is_over(piece, point) { piece.glass.absorbs().blue } else { 0 })
 }
 
@@ -124,7 +124,7 @@ pub spec fn is_part_of(fewer: [Piece], more: [Piece], point: Point) -> Bool {
   }
 }
 
-proof fn less_glass_is_paler(fewer: [Piece], more: [Piece], point: Point) {
+pub proof fn less_glass_is_paler(fewer: [Piece], more: [Piece], point: Point) {
   require is_part_of(fewer, more, point)
   claim red_over(fewer, point) <= red_over(more, point)
   claim green_over(fewer, point) <= green_over(more, point)

@@ -1,5 +1,5 @@
 import random
-import ../referee { offered_pieces, total_off, without }
+import ../referee { offered_pieces, without }
 import ../studio/sketchbook { sketch_on }
 import ./advice { Advice }
 import ./game { Game }
@@ -84,7 +84,7 @@ test "the offer agrees with the referee, on hangings from nearly right to wholly
     offer = offer_in(Game(sketch, poses: poses))
     expect indexes_of(offer) == offered_pieces(sketch, poses)
     if offer is some(it) {
-      expect it.mismatch_after == total_off(sketch, without(poses, indexes_of(offer)))
+      expect it.mismatch_after == referee.total_off(sketch, without(poses, indexes_of(offer)))
     }
   }
 }
