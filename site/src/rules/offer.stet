@@ -136,7 +136,6 @@ fn Search.best_from(self, index: Int, so_far: Offer, darkest: [Shade], palest: [
     and is_best_from(self, index, so_far.is_offered, result.is_offered)
 
   if index == @pieces.size { return copy so_far }
-  proof next_piece(self, index, so_far.is_offered)
   if so_far.is_offered[index] { return @best_from(index + 1, so_far, darkest, palest) }
 
   without_it = without_layer(darkest, @layers[index])

@@ -129,7 +129,6 @@ proof fn start_of_search(search: Search, named: Int, shades: [Shade], darkest: [
 
   nothing = only(-1, search.pieces.size)
   prove cleared(search.pieces, nothing) == search.pieces
-  prove nothing.with_item_at(named, true) == alone
   layer_comes_off(search, nothing, named, shades, darkest)
   shades_give_the_mismatch(darkest, cleared(search.pieces, alone), search.spots)
 }
@@ -167,10 +166,10 @@ proof fn shades_after_next_piece(
   (pieces, spots) = (search.pieces, search.spots)
   next_piece(search, index, so_far)
   layer_comes_off(search, so_far, index, darkest, without_it)
-  layer_comes_off(search, with_all_from(so_far, index + 1), index, with_it, palest)
   shades_give_the_mismatch(without_it, cleared(pieces, so_far.with_item_at(index, true)), spots)
-  shades_give_the_mismatch(with_it, cleared(pieces, with_all_from(so_far, index + 1)), spots)
-  shades_give_the_mismatch(palest, cleared(pieces, with_all_from(so_far, index)), spots)
+
+  // The palest shades gain the same layer that the darkest lose.
+  layer_comes_off(search, with_all_from(so_far, index + 1), index, with_it, palest)
 }
 
 proof fn layer_comes_off(
@@ -207,7 +206,6 @@ proof fn never_helps(search: Search, index: Int, so_far: [Bool], best: [Bool]) {
   } by {
     left_up = other.with_item_at(index, false)
     prove left_up.with_item_at(index, true) == other
-    prove adds_from(index + 1, so_far, left_up)
     helps_less_later(search, so_far, left_up, index)
     needless_piece_loses(search, other, index)
   }
@@ -220,11 +218,9 @@ proof fn always_helps(search: Search, index: Int, so_far: [Bool], best: [Bool]) 
   require is_best_from(search, index + 1, so_far.with_item_at(index, true), best)
   claim is_best_from(search, index, so_far, best)
 
-  next_piece(search, index, so_far)
   prove every other: List<Bool> {
     if adds_from(index, so_far, other) and not other[index] { not is_better(search, other, best) }
   } by {
-    prove adds_from(index + 1, so_far.with_item_at(index, true), other.with_item_at(index, true))
     helps_less_later(search, other, with_all_from(so_far, index + 1), index)
   }
 }
