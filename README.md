@@ -63,7 +63,13 @@ The proofs are about site/src/rules, and about session.stet, sheet.stet, studio/
 - Proved: the "Take it down" move gives that figure even with a piece in hand, and leaves every other piece where it was shown.
 - Only tested: that the page shows that name and figure, rings the piece in red and makes that move, and that no two pieces in a handful share a name.
 
-The advice looks one move ahead, so it may name a piece that belongs in the picture.
+The advice looks one move ahead, so it may name a piece that belongs in the picture. The offer then includes that piece too.
+
+**"Take them down" takes down just the ringed pieces, and one Undo brings back the hanging that showed.**
+- Proved: the offer is for two hung pieces or more, includes the named one, and promises a lower mismatch than the advice does. No other choice that includes the named piece does better, and there's an offer whenever such a choice would beat the advice.
+- Proved: each offered piece would lower the mismatch if it alone were taken down. Apart from the named one, each would raise the offer's figure if it alone were left up.
+- Proved: the move gives the promised figure even with a piece in hand. It puts just the offered pieces on the table, with their turns, and leaves every other piece where it was shown. One Undo then gives the hanging that was shown.
+- Only tested: that the page shows that count and figure, rings just those pieces and makes that move, and that the search is told which pieces are in their places, for its ties. referee.tests finds the offer afresh, by trying every choice.
 
 **Every sketch is made from the glass that the player receives.**
 - Proved: a game always has just its sketch's glass, and each spot asks for the shade that this glass gave the painter. Hanging it as the painter did is allowed, and wins.
@@ -101,13 +107,13 @@ The advice looks one move ahead, so it may name a piece that belongs in the pict
 
 It's also proved that the history has no limit, and that no piece stays hovered once the hanging has changed.
 
-Which piece a press takes, where a drag puts it, which hanging undo or redo leads to, and what's saved, are only tested. moves.tests compares the page with a plain model after each of some 310 shuffled moves, and referee.tests works out the figures afresh for that and for random use. Touch, small screens and the colors on the canvases are tested by examples. clicks.tests compares double clicks with separate ones. test/sound.mjs checks which notes a real Chromium plays for a first click, key, drag or touch, and for the wheel before and after one. test/links.mjs follows a link with fifteen pieces and the longest title, in a Chromium that won't copy. No test hears what comes out of the speakers or kills the browser, though a save has outlasted a kill by hand.
+Which piece a press takes, where a drag puts it, which hanging redo or any other undo leads to, and what's saved, are only tested. moves.tests compares the page with a plain model after each of some 350 shuffled moves, and referee.tests works out the figures afresh for that and for random use. Touch, small screens and the colors on the canvases are tested by examples. clicks.tests compares double clicks with separate ones. test/sound.mjs checks which notes a real Chromium plays for a first click, key, drag or touch, and for the wheel before and after one. test/links.mjs follows a link with fifteen pieces and the longest title, in a Chromium that won't copy. No test hears what comes out of the speakers or kills the browser, though a save has outlasted a kill by hand.
 
 ## The code
 
 | In site/src | |
 |-|-|
-| rules/ | Glass, light, sketches, games, advice and hints, with their claims |
+| rules/ | Glass, light, sketches, games, advice, the offer and hints, with their claims |
 | studio/ | Turns drawings into pebbles, chooses their spots, and paints a player's picture |
 | sheet.stet | What can be open: a page, a draft or a sketch of your own |
 | session.stet | The open game and every move in it, with their claims |
