@@ -107,7 +107,7 @@ The advice looks one move ahead, so it may name a piece that belongs in the pict
 
 It's also proved that the history has no limit, and that no piece stays hovered once the hanging has changed.
 
-Which piece a press takes, where a drag puts it, which hanging redo or any other undo leads to, and what's saved, are only tested. moves.tests compares the page with a plain model after each of some 350 shuffled moves, and referee.tests works out the figures afresh for that and for random use. Touch, small screens and the colors on the canvases are tested by examples. clicks.tests compares double clicks with separate ones. test/sound.mjs checks which notes a real Chromium plays for a first click, key, drag or touch, and for the wheel before and after one. test/links.mjs follows a link with fifteen pieces and the longest title, in a Chromium that won't copy. No test hears what comes out of the speakers or kills the browser, though a save has outlasted a kill by hand.
+Which piece a press takes, where a drag puts it, which hanging redo or any other undo leads to, and what's saved, are only tested. moves.tests compares the page with a plain model after each of some 380 shuffled moves, and referee.tests works out the figures afresh for that and for random use. Touch, small screens and the colors on the canvases are tested by examples. clicks.tests compares double clicks with separate ones. test/sound.mjs checks which notes a real Chromium plays for a first click, key, drag or touch, and for the wheel before and after one. test/links.mjs follows a link with fifteen pieces and the longest title, in a Chromium that won't copy. No test hears what comes out of the speakers or kills the browser, though a save has outlasted a kill by hand.
 
 ## The code
 

@@ -28,6 +28,7 @@ type Move =
   | start_over
   | other_tab_here
   | other_tab_elsewhere
+  | other_tab_heaps
   | open
 
 // `held` is the pose of the chosen piece while it's in hand.
@@ -159,6 +160,14 @@ fn Run.make(edit self, move: Move, edit rng: Rng) {
       @model.move_to(poses)
       @model.move_to(without(poses, taken))
     }
+    :other_tab_heaps => {
+      var poses = bare(@model.page)
+      place = @model.sketch.spots[rng.below(@model.sketch.spots.size)].at
+      for index in 0..poses.size by 2 { poses[index].place = place }
+      poses[1].place = place
+      save_elsewhere(@tab, @model.page, poses)
+      @model = Model { ..Model(@model.page, poses), chosen: @model.chosen }
+    }
     :ask_for_hint => {
       if worst_piece(@model.sketch, @model.shown()) is not none { return }
       @tab.press_in("Hint", "enter")
@@ -233,8 +242,10 @@ test "the page and its save agree with a plain model, whatever is done with a pi
     phrases.push([move])
   }
 
-  // An offer needs several strays, which another tab's scattered hanging usually has.
-  phrases.push([:other_tab_here, :take_offer, :undo, :pick_up, :take_offer, :undo, :redo])
+  // An offer needs several strays, which the other moves seldom leave.
+  phrases.push([
+    :other_tab_heaps, :take_offer, :undo, :pick_up, :pick_up, :take_offer, :undo, :redo,
+  ])
   rng.shuffle(edit phrases)
   for move in phrases.flat_map(phrase => phrase) {
     run.make(move, edit rng)
