@@ -50,64 +50,70 @@ These must always hold:
 
 ## The rules, and how they're checked
 
-The proofs are about site/src/rules, and about session.stet, sheet.stet, studio/picture.stet, collection.stet and link.stet in site/src. They stop where the page begins: which move a button or a gesture makes, and what's drawn or saved, are only tested. They cover calls that return, so they say nothing about numbers that are large enough to overflow.
+The proofs cover the game's rules and moves. Three gaps are common to them all:
+- They stop where the page begins. Which move a button, key or gesture makes, and what's shown, ringed or saved, are only tested.
+- They take as given which points a piece covers. Tests compare that with the drawn outline, to a fifth of a unit: every piece of the six sketches at all 24 turns, and every piece of the tides at one turn. One piece is compared with the canvas's pixels at all 24.
+- They say nothing about numbers that are large enough to overflow.
 
 **Each piece absorbs whole amounts of red, green and blue, and stacking order never matters.**
 - Proved: every piece absorbs a positive whole amount of each, and a thick one twice what a thin one does. A point's shade is the sum of what the pieces over it absorb. Any reordering of the pieces gives the same shade at every point, and the same mismatch.
-- Proved: the mismatch is the total of how far each spot's red, green and blue are from what it asks for, so it's 0 exactly when every spot has its shade. The table is given one row for each spot, with that spot's own figures.
-- Only tested: each tint's numbers, and which points a piece covers, which all the proofs take as given. That's compared with the drawn outline, to a fifth of a unit, for every piece of the six sketches at all 24 turns, and for every piece of the tides at one turn each. One piece is compared with the canvas's pixels at all 24.
+- Proved: the mismatch is the total of how far each spot's red, green and blue are from what it asks for, so it's 0 exactly when every spot has its shade. The list of spots gets one row for each, with that spot's own figures.
+- Only tested: each tint's numbers.
 
 **Advice to remove a piece really reduces the mismatch.**
 - Proved: the named piece is hanging, and taking down just that piece lowers the mismatch to the figure that's promised. No other removal does better, and there's advice whenever some removal would help.
-- Proved: it never names a piece that covers just the spots that it should, if taking down a misplaced one would help as much.
+- Proved: in a tie, it names a misplaced piece before a well placed one. A piece is misplaced if it covers different spots than it did for the painter.
 - Proved: the "Take it down" move gives that figure even with a piece in hand, and leaves every other piece where it was shown.
-- Only tested: that the page shows that name and figure, rings the piece in red and makes that move, and that no two pieces in a handful share a name.
+- Only tested: that no two pieces in a handful share a name.
 
-The advice looks one move ahead, so it may name a piece that belongs in the picture. The offer then includes that piece too.
+The advice and the offer go by the mismatch, so either may take down a piece that's in its right place. The offer may do that even when the advice names a misplaced piece, and may leave other misplaced glass up.
 
 **"Take them down" takes down just the ringed pieces, and one Undo brings back the hanging that showed.**
 - Proved: the offer is for two hung pieces or more, includes the named one, and promises a lower mismatch than the advice does. No other choice that includes the named piece does better, and there's an offer whenever such a choice would beat the advice.
 - Proved: each offered piece would lower the mismatch if it alone were taken down. Apart from the named one, each would raise the offer's figure if it alone were left up.
 - Proved: the move gives the promised figure even with a piece in hand. It puts just the offered pieces on the table, with their turns, and leaves every other piece where it was shown. One Undo then gives the hanging that was shown.
-- Only tested: that the page shows that count and figure, rings just those pieces and makes that move, and that the search is told which pieces are in their places, for its ties. referee.tests finds the offer afresh, by trying every choice.
+- Only tested: that the ringed pieces are the offered ones, and that a tie spares glass that's in its place.
 
 **Every sketch is made from the glass that the player receives.**
 - Proved: a game always has just its sketch's glass, and each spot asks for the shade that this glass gave the painter. Hanging it as the painter did is allowed, and wins.
 - Proved: after any move, including a drag, a turn, undo, redo, starting over and taking up another tab's save, the game is on the open sketch and every hung piece has its middle in the hoop. Turning, nudging, hanging or putting back the chosen piece moves no other.
-- Checked on every call: that a piece that's being chosen, hovered or grasped is one of the handful. It's proved to stay so afterward.
+- Checked on every call: only a piece of the handful can be chosen, pointed at or picked up.
 - Only tested, on all 371 sketches: none begins finished, taking down any piece of the picture spoils it, a piece that's slightly off its place still counts, and the arrow keys' steps come close enough.
 
 **Doing as the page says finishes the picture.**
-- Proved: there's a hint exactly when the picture is unfinished, and it's about a misplaced piece. From any hanging, and whichever pieces are chosen on the way, following hints finishes it in at most one for each piece. Taking the advice whenever there is some, and a hint otherwise, finishes it in at most three steps for each piece.
-- Those proofs put each hinted piece exactly in its place. That the page asks about the hanging that's shown, that it shows that place, and that a piece dropped near it slips in, are only tested.
+- Proved: an unfinished picture always has a hint to give, about a misplaced piece, and a finished one has none.
+- Proved: from any hanging, hints alone finish the picture, with at most one for each piece. Taking the advice when there is some, and a hint otherwise, needs at most three steps for each piece. Both suppose that you put each hinted piece exactly where the painter had it.
+- Only tested: that a piece that's dropped near its place slips in.
+- Neither proved nor tested: that you still finish if you also press "Take them down" on the way.
 
 **From any hanging, the keys alone can bring any piece of the picture exactly to its place, and move it away again.**
-- Proved: where an arrow's step leaves the chosen piece, if none is in hand. It slips just as "How to play" above says, and a step that would leave the hoop isn't made.
-- Proved: choosing, turning and the arrows' steps bring a piece exactly to its place, and from there each arrow moves it by a full step. Finishing the picture leaves no piece chosen, so the player may have to choose it again on the way.
-- Only tested: that every place on all 371 sketches is more than a step from the rim, which that proof takes as given, and that each key makes its move.
+- Proved: with no piece in hand, an arrow moves the chosen piece by one step, and it slips into place just as "How to play" above says. A step that would leave the hoop isn't made.
+- Proved: turning and the arrows can bring the chosen piece exactly to its place, if that's more than a step from the rim. From there each arrow moves it by a full step. Finishing the picture leaves no piece chosen, so you may have to choose it again on the way.
+- Only tested: that the keys can choose every piece, and that every place on all 371 sketches is that far from the rim.
 
 **Every sketch of your own can be finished, whatever link or save it came from.**
-- Proved: it has just its handful's glass, hung as its picture says, with no middle more than 250 out. From any hanging, the keys' moves alone finish it. The proofs above hold for it too, at any turns.
+- Proved: it has just its handful's glass, hung as the painter had it, with no piece's middle more than 250 from the hoop's. From any hanging, the moves that the keys make can bring its mismatch to 0. The proofs above hold for it too.
 - Proved: a draft has its handful's glass, no spots and no places to slip into.
-- Proved: just when "Paint it" refuses for the title, for too few pieces or for the rim, in that order, and that it names the first piece that's too near the rim.
-- Only tested: when it finds room, and every rule about where the spots go and what they're called. Those are measured against the drawn edges, for the six drawn sketches and 60 random hangings. All 371 of our pictures have room. On some 340 random pictures, none begins finished, every piece is needed, and one that's slightly off its place still counts.
+- Proved: "Paint it" gives its first three refusals (the title, too few pieces and the rim) exactly when they apply, in that order. It names the first piece that's too near the rim.
+- Only tested: that it accepts a picture that has room for its spots, that the sketch gets any spots, and every rule about where they go and what they're called. Those are measured against the drawn edges, for the six drawn sketches and 60 random hangings. All 371 of our pictures have room. On some 340 random pictures, none begins finished, every piece is needed, and one that's slightly off its place still counts.
 
 **A link gives the friend exactly the painter's sketch.**
-- Proved: reading the text that's written for a painted sketch gives just that sketch, with its glass, title, spots and shades.
+- Proved: the text of a sketch's link reads back as just that sketch, with its glass, title, spots and shades.
 - Only tested: that the page puts that text in the address and follows it once, and that a link that's cut short anywhere holds no sketch. A link has no checksum, so one that's been altered may hold another sketch that could have been painted.
 - The spots are worked out again in whole numbers. A tide's glass is made with floats and then rounded, and no second browser's has been compared with Chromium's.
 
 **Drafting, painting, following a link or removing a sketch never changes another sketch or its hanging.**
 - Proved: adding a sketch to the list of your own, moving its glass or removing it leaves the others as they were, in their order. Adding one that's there changes nothing, and a move never brings back one that has gone.
-- Only tested: that the page saves just those changes, with one tab or two. Drafts, your own sketches and our sketches' hangings are three separate saves.
+- Only tested: that drafting changes no sketch, and that the page saves just those changes, with one tab or two that take turns. Drafts, your own sketches and our sketches' hangings are three separate saves.
+- Known to fail: a link's sketch can be lost if two links are opened at the same moment, or if it's the first thing opened after a crash. REVIEWS.md has both cases.
 
 **A hanging that can be read is never lost because some other part of the save can't be.**
 - Only tested: with generated JSON around a good hanging, and on the page with some 60 damaged hangings among the good ones, saved by this tab, another tab or the earlier version. Text that isn't a JSON object, such as a save that was cut short, counts as no save at all.
 - Only tested: that a damaged draft or sketch of your own costs only itself. That holds even if its save is no longer JSON.
 
-It's also proved that the history has no limit, and that no piece stays hovered once the hanging has changed.
+It's also proved that Undo has no limit on how many moves it remembers, and that the highlight under the pointer goes whenever the hanging changes.
 
-Which piece a press takes, where a drag puts it, which hanging redo or any other undo leads to, and what's saved, are only tested. moves.tests compares the page with a plain model after each of some 380 shuffled moves, and referee.tests works out the figures afresh for that and for random use. Touch, small screens and the colors on the canvases are tested by examples. clicks.tests compares double clicks with separate ones. test/sound.mjs checks which notes a real Chromium plays for a first click, key, drag or touch, and for the wheel before and after one. test/links.mjs follows a link with fifteen pieces and the longest title, in a Chromium that won't copy. No test hears what comes out of the speakers or kills the browser, though a save has outlasted a kill by hand.
+Which piece a press takes, where a drag puts it, and where Redo or any other Undo leads, are only tested. moves.tests compares the page with a plain model after each of some 380 shuffled moves, and referee.tests works out the figures and the offer afresh, for that and for random use. Touch, small screens and the colors on the canvases are tested by examples. clicks.tests compares double clicks with separate ones. test/sound.mjs checks which notes a real Chromium plays for a first click, key, drag or touch, and for the wheel before and after one. test/links.mjs follows a link with fifteen pieces and the longest title, in a Chromium that won't copy. No test hears what comes out of the speakers or kills the browser, though a save has outlasted a kill by hand.
 
 ## The code
 
