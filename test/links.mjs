@@ -2,9 +2,9 @@
 // Follows the longest link in a real Chromium that won't copy, which a page test can't be made to be.
 import assert from "node:assert/strict";
 import { withChromium } from "./support/chromium.mjs";
+import { click, linkTo } from "./support/game.mjs";
 
-// All fifteen of The Harbor's pieces, in a ring. Links that were sent have to go on working, so this
-// one is written without the page's help.
+// All fifteen of The Harbor's pieces, in a ring.
 const picture = {
   title: "🌊".repeat(40),
   handful: 5,
@@ -13,21 +13,15 @@ const picture = {
     turn: (7 * i) % 24,
   })),
 };
-const fragment = `#sketch=${Buffer.from(JSON.stringify(picture)).toString("base64url")}`;
+const fragment = linkTo(picture.title, picture.poses, picture.handful);
 
 function refuseToCopy() {
   navigator.clipboard.writeText = () => Promise.reject(new DOMException("No", "NotAllowedError"));
   document.execCommand = () => false;
 }
 
-async function click(tab, label) {
-  const button = `document.querySelector("[aria-label^='${label}']")`;
-  await tab.until(button);
-  await tab.read(`${button}.click()`);
-}
-
-await withChromium([], async (openTab) => {
-  const tab = await openTab(`(${refuseToCopy})()`);
+await withChromium([], async (browser) => {
+  const tab = await browser.privateTab(`(${refuseToCopy})()`);
   await tab.read(`location.hash = "${fragment}"`);
   await tab.until(`document.querySelector(".sketch h2").textContent === "${picture.title}"`);
   await tab.until(`location.hash === ""`);

@@ -2,6 +2,7 @@
 // Checks which notes a real Chromium plays under its rules for sound, which a page test can't hear.
 import assert from "node:assert/strict";
 import { withChromium } from "./support/chromium.mjs";
+import { press } from "./support/game.mjs";
 
 // Each sound is a note and its overtone, in hertz.
 const chime = [587, 1621];
@@ -30,11 +31,6 @@ const left = { button: "left", clickCount: 1 };
 const mouse = (tab, type, event) => tab.send("Input.dispatchMouseEvent", { type, ...event });
 const touch = (tab, type, ...touchPoints) =>
   tab.send("Input.dispatchTouchEvent", { type, touchPoints });
-
-async function press(tab, key) {
-  await tab.send("Input.dispatchKeyEvent", { type: "keyDown", key, text: key });
-  await tab.send("Input.dispatchKeyEvent", { type: "keyUp", key });
-}
 
 async function earnChime(tab, slab) {
   await mouse(tab, "mouseMoved", slab);
@@ -66,8 +62,8 @@ const gestures = {
   },
 };
 
-async function expectSounds(openTab, title, steps, expected) {
-  const tab = await openTab(`(${prelude})()`);
+async function expectSounds(browser, title, steps, expected) {
+  const tab = await browser.privateTab(`(${prelude})()`);
   const slab = await middleOf(tab, "#window");
   for (const step of steps) await step(tab, slab);
   await tab.until(`document.querySelector("#window").ariaLabel.includes("holding 0 of")`);
@@ -77,17 +73,17 @@ async function expectSounds(openTab, title, steps, expected) {
   await tab.close();
 }
 
-await withChromium(["--autoplay-policy=document-user-activation-required"], async (openTab) => {
+await withChromium(["--autoplay-policy=document-user-activation-required"], async (browser) => {
   for (const [name, gesture] of Object.entries(gestures)) {
-    await expectSounds(openTab, `a first ${name}`, [gesture], clink);
-    await expectSounds(openTab, `the wheel, and then a ${name}`, [earnChime, gesture], clink);
+    await expectSounds(browser, `a first ${name}`, [gesture], clink);
+    await expectSounds(browser, `the wheel, and then a ${name}`, [earnChime, gesture], clink);
   }
 
   const steps = [(tab) => press(tab, "n"), earnChime, gestures.key];
-  await expectSounds(openTab, "the wheel after a key", steps, [...chime, ...clink]);
+  await expectSounds(browser, "the wheel after a key", steps, [...chime, ...clink]);
 });
 
-await withChromium(["--autoplay-policy=no-user-gesture-required"], async (openTab) => {
+await withChromium(["--autoplay-policy=no-user-gesture-required"], async (browser) => {
   const steps = [earnChime, (tab) => tab.until("notes.played.length"), gestures.click];
-  await expectSounds(openTab, "the wheel, with sound allowed at once", steps, [...chime, ...clink]);
+  await expectSounds(browser, "the wheel, with sound allowed at once", steps, [...chime, ...clink]);
 });

@@ -37,43 +37,50 @@ function connect(browser) {
     });
 }
 
-// Each tab has its own storage, and has never been clicked. `prelude` runs before the page does.
-async function openTab(command, url, prelude) {
-  const context = await command("Target.createBrowserContext");
-  const { targetId } = await command("Target.createTarget", { url: "about:blank", ...context });
+// The tab is blank until it visits a page. `prelude` runs before each page does.
+async function blankTab(command, site, prelude, context) {
+  const { targetId } = await command("Target.createTarget", { url: "about:blank", newWindow: true, ...context });
   const { sessionId } = await command("Target.attachToTarget", { targetId, flatten: true });
   const send = (method, params) => command(method, params, sessionId);
 
   async function read(expression) {
-    const reply = await send("Runtime.evaluate", { expression, returnByValue: true });
+    const reply = await send("Runtime.evaluate", { expression, returnByValue: true, awaitPromise: true });
     if (reply.exceptionDetails) throw new Error(reply.result.description);
     return reply.result.value;
   }
 
-  async function until(condition) {
-    const deadline = Date.now() + 60_000;
+  async function until(condition, seconds = 60) {
+    const deadline = Date.now() + 1000 * seconds;
     while (!(await read(`Boolean(${condition})`))) {
       if (Date.now() > deadline) throw new Error(`This never came true: ${condition}`);
       await sleep(50);
     }
   }
 
+  async function load(method, params) {
+    await read("window.isOld = true");
+    await send(method, params);
+    await until(`!window.isOld && document.querySelector("#window")`);
+
+    // Chromium drops any input that comes before it has shown a frame.
+    await send("Page.captureScreenshot");
+  }
+
   await send("Page.enable");
   await send("Page.addScriptToEvaluateOnNewDocument", { source: prelude });
-  await send("Page.navigate", { url });
-  await until(`document.querySelector("#window")`);
-
-  // Chromium drops any input that comes before it has shown a frame.
-  await send("Page.captureScreenshot");
-  return { send, read, until, close: () => command("Target.disposeBrowserContext", context) };
+  return {
+    send,
+    read,
+    until,
+    visit: (fragment = "") => load("Page.navigate", { url: site + fragment }),
+    reload: () => load("Page.reload"),
+    close: () => command("Target.closeTarget", { targetId }),
+  };
 }
 
-// Calls `steps` with a function that opens a tab.
-export async function withChromium(flags, steps) {
-  const server = createServer(serve).listen(0, "127.0.0.1");
-  await once(server, "listening");
-  const profile = await mkdtemp(join(tmpdir(), "suncatcher-"));
-  const browser = spawn(
+// It leads a group of its own, so that one signal reaches all its processes.
+function launch(profile, flags) {
+  const child = spawn(
     process.env.CHROME_PATH ?? process.env.CHROME ?? "chromium",
     [
       "--headless",
@@ -85,15 +92,49 @@ export async function withChromium(flags, steps) {
       ...(process.env.STET_NO_BROWSER_SANDBOX === "1" ? ["--no-sandbox"] : []),
       ...flags,
     ],
-    { stdio: ["ignore", "ignore", "ignore", "pipe", "pipe"], timeout: 300_000 },
+    { stdio: ["ignore", "ignore", "ignore", "pipe", "pipe"], timeout: 300_000, detached: true },
   );
-  const exit = once(browser, "exit");
-  const command = connect(browser);
-  try {
-    await steps((prelude) => openTab(command, `http://127.0.0.1:${server.address().port}/`, prelude));
-  } finally {
-    browser.kill();
+  const exit = once(child, "exit");
+  async function kill() {
+    if (child.exitCode === null && child.signalCode === null) process.kill(-child.pid, "SIGKILL");
     await exit;
+  }
+
+  return { command: connect(child), kill };
+}
+
+// Calls `steps` with a fresh browser.
+export async function withChromium(flags, steps) {
+  const server = createServer(serve).listen(0, "127.0.0.1");
+  await once(server, "listening");
+  const site = `http://127.0.0.1:${server.address().port}/`;
+  const profile = await mkdtemp(join(tmpdir(), "suncatcher-"));
+  let running = launch(profile, flags);
+
+  const browser = {
+    command: (method, params) => running.command(method, params),
+
+    // These tabs share the browser's storage.
+    blankTab: (prelude = "") => blankTab(running.command, site, prelude),
+
+    // This one has its own, shows the game, and has never been clicked.
+    async privateTab(prelude = "") {
+      const context = await running.command("Target.createBrowserContext");
+      const tab = await blankTab(running.command, site, prelude, context);
+      await tab.visit();
+      return tab;
+    },
+
+    async killAndRestart() {
+      await running.kill();
+      running = launch(profile, flags);
+    },
+  };
+
+  try {
+    await steps(browser);
+  } finally {
+    await running.kill();
     server.close();
     await rm(profile, { recursive: true, force: true, maxRetries: 10 });
   }
