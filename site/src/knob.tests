@@ -1,0 +1,68 @@
+// On a phone, the knob is large beside a small piece.
+import math { tau }
+import test_tabs { BrowserTab, css, open_blank_tab }
+import ./painter { hung_at }
+import ./player { at, color_in_room, is_about, open_sketch, pixel, turn }
+import ./referee { read_save, save_elsewhere }
+import ./rules/light { Piece, Pose }
+import ./stage { knob_of }
+import ./studio/sketchbook { sketch_on }
+import ./vector { Vector }
+
+with test_tabs
+
+const trawler = 2
+const bead = 9
+
+fn open_phone(width: Int, height: Int) -> BrowserTab {
+  tab = open_blank_tab()
+  tab.add_touch_screen()
+  tab.set_frame_rate(4)
+  tab.resize(width, height)
+  tab.visit("/")
+  open_sketch(tab, "The Trawler")
+  tab.type("Piece", "thin blue bead")
+  tab
+}
+
+fn bead_pose(tab: BrowserTab) -> Pose? { (try read_save(tab).poses_on(trawler))[bead] }
+
+// Both are in the screen's pixels.
+fn swipe(tab: BrowserTab, from: Vector, to: Vector) {
+  tab.finger_down(css("#window"), from.x, from.y)
+  tab.finger_move(css("#window"), to.x, to.y)
+  tab.finger_up()
+}
+
+test "a finger that's just off the middle of a small chosen piece drags it" {
+  set_time_limit(120s)
+  (width, height) = each((390, 664), (360, 640))
+  tab = open_phone(width, height)
+  tab.tap("Hang")
+  expect bead_pose(tab) == hung_at(0, 0, turn: 21)
+  from = pixel(tab, at(0, 0)) + at(2, 0)
+  swipe(tab, from, from + at(0, -50))
+  expect bead_pose(tab) == hung_at(0, -137, turn: 21) and turn(tab) == "315°"
+  tab.tap("Undo")
+  expect bead_pose(tab) == hung_at(0, 0, turn: 21)
+}
+
+test "at the bottom of the hoop, a small piece shows, is dragged by its middle and still turns" {
+  set_time_limit(120s)
+  tab = open_phone(390, 664)
+  var poses = sketch_on(trawler).pieces.map(_ => Pose {})
+  poses[bead] = hung_at(0, 260, turn: 6)
+  save_elsewhere(tab, trawler, poses)
+  expect is_about(color_in_room(tab, at(0, 260)), 131, 199, 235, 24)
+  from = pixel(tab, at(0, 260))
+  swipe(tab, from, from + at(50, -50))
+  moved = hung_at(137, 123, turn: 6)
+  expect bead_pose(tab) == moved
+
+  middle = pixel(tab, at(137, 123))
+  place = knob_of(Piece { ..sketch_on(trawler).pieces[bead], pose: moved }) else panic("it's hung")
+  expect is_about(color_in_room(tab, place), 23, 112, 122, 4)
+  knob = pixel(tab, place)
+  swipe(tab, knob, middle + (knob - middle).rotated(tau / 4.0))
+  expect bead_pose(tab) == hung_at(137, 123, turn: 12) and turn(tab) == "180°"
+}
