@@ -3,7 +3,7 @@ import ./rules/game { Game }
 import ./rules/geometry { Turn, radians, turned }
 import ./rules/light { Piece, Pose }
 import ./sprite { Sprite }
-import ./stage { Stage, knob_of }
+import ./stage { Stage }
 import ./vector { Vector }
 
 // A knob turns its piece by as much as the pointer has gone round the pivot since it was grasped.
@@ -12,15 +12,28 @@ pub type Hold = body(offset: Vector) | knob(pivot: Vector, first_angle: F64, fir
 // `pose` is where the piece is being held, which may be outside the hoop.
 pub data Grip { pointer: Int, index: Int, pose: Pose, hold: Hold }
 
+// A press within this many pixels of the knob's middle takes hold of it.
+const knob_slack = 21.0
+
+// What a press here would take hold of. The chosen piece's knob comes before any glass.
+pub fn grip_at(game: Game, chosen: Int?, stage: Stage, at: Vector, pointer: Int) -> Grip? {
+  if chosen is some(index) and Hold.on_knob(game.pieces[index], stage, at) is some(hold) {
+    return Grip { pointer, index, pose: game.pieces[index].pose, hold }
+  }
+
+  index = try piece_at(game, stage, at)
+  pose = game.pieces[index].pose
+  Grip { pointer, index, pose, hold: Hold.on_body(pose, at) }
+}
+
 // A hung piece stays put when it's grasped, and one on the table jumps into the hand.
-pub fn Hold.on_body(pose: Pose, at: Vector) -> Hold {
+fn Hold.on_body(pose: Pose, at: Vector) -> Hold {
   :body(pose.place.map(place => Vector.at(place) - at) else Vector {})
 }
 
-// Returns none unless the piece's knob is within `slack` of the pointer.
-pub fn Hold.on_knob(piece: Piece, at: Vector, slack: F64) -> Hold? {
+fn Hold.on_knob(piece: Piece, stage: Stage, at: Vector) -> Hold? {
   pivot = Vector.at(try piece.pose.place)
-  if ((try knob_of(piece)) - at).length() > slack { return none }
+  if ((try stage.knob_of(piece)) - at).length() > knob_slack / stage.scale { return none }
   :knob(pivot, (at - pivot).angle(), piece.pose.turn)
 }
 
@@ -37,7 +50,7 @@ pub fn Grip.follow(edit self, at: Vector) {
 // The piece that someone means by pointing here. Glass is see-through, so that's the smallest one,
 // which would otherwise be out of reach wherever a larger one overlaps it. Where there's no glass,
 // it's the loose piece whose slot this is.
-pub fn piece_at(game: Game, stage: Stage, at: Vector) -> Int? {
+fn piece_at(game: Game, stage: Stage, at: Vector) -> Int? {
   is_cleared = game.is_sunny()
   var under = List<Int>(), near = List<Int>()
   for index, piece in game.pieces {

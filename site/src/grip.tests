@@ -1,9 +1,9 @@
 import math { tau }
 import random { Rng }
 import ./coverage { is_filled, is_on_edge }
-import ./rules/geometry { fine }
-import ./stage { Slot }
-import ./studio/sketchbook { drawn_count, sketch_on }
+import ./rules/geometry { fine, turns_in_circle }
+import ./stage { Slot, edge_of }
+import ./studio/sketchbook { drawn_count, page_of_tide, sketch_on }
 
 // A piece's outline as it's drawn, whether it's hanging or lying flat.
 fn drawn_edge(piece: Piece, slot: Slot) -> List<Vector> {
@@ -47,4 +47,78 @@ test "a press takes the smallest piece that's drawn there, or else the one whose
         == meant.min_by(index => game.pieces[index].glass.outline.area())
     }
   }
+}
+
+// The canvas's width and height, from a small phone's to a large monitor's.
+const canvases: List<(F64, F64)> = [
+  (172.0, 280.0), (280.0, 212.0), (390.0, 336.0), (332.0, 390.0), (864.0, 336.0), (884.0, 740.0),
+  (3360.0, 2100.0),
+]
+
+// Tries each piece of a handful at every turn, on the rim and somewhere inside it.
+fn try_everywhere(page: Int, check: fn(Game, Int)) {
+  sketch = sketch_on(page)
+  var rng = random.new(page)
+  var game = Game(sketch, poses: sketch.pieces.map(_ => loose_or_on_rim(edit rng)))
+  for index in 0..sketch.pieces.size {
+    for turn in 0..turns_in_circle {
+      for distance in [269.0, 269.0 * rng.float()] {
+        place = Vector.polar(distance, tau * rng.float()).rounded()
+        game.set_pose(index, Pose { place, turn })
+        check(game, index)
+      }
+    }
+  }
+}
+
+fn middle_of(piece: Piece) -> Vector { Vector.at(piece.pose.place else panic("it's hung")) }
+
+test "a knob is wholly on the screen, leaves its piece's middle showing, and turns the piece" {
+  set_time_limit(120s)
+  page = each(0, 1, 2, 3, 4, 5, page_of_tide(1), page_of_tide(365))
+  try_everywhere(page, (game, index) => {
+    piece = game.pieces[index]
+    middle = middle_of(piece)
+    for (width, height) in canvases {
+      stage = Stage(width, height)
+      knob = stage.knob_of(piece) else panic("it's hung")
+      (shown, radius) = (stage.on_screen(knob), stage.knob_radius() * stage.scale)
+      expect radius <= shown.x <= width - radius and radius <= shown.y <= height - radius
+      expect (shown - stage.on_screen(middle)).length() >= radius + 5.0
+
+      // This is on its rim, on the side that's likeliest to lie over the glass.
+      near_side = knob.toward(middle, 0.99 * stage.knob_radius() / (knob - middle).length())
+      for at in [knob, near_side] {
+        var grip = grip_at(game, index, stage, at, 1) else panic("the knob is there")
+        grip.follow(middle + (at - middle).rotated(tau / 4.0))
+        expect grip.index == index
+        expect grip.pose == Pose { ..piece.pose, turn: (piece.pose.turn + 6) % 24 }
+      }
+    }
+  })
+}
+
+test "a press on the chosen piece's visible glass acts as it would with nothing chosen" {
+  set_time_limit(120s)
+  page = each(0, 1, 2, 3, 4, 5, page_of_tide(1), page_of_tide(365))
+  var rng = random.new(page), presses = 0
+  try_everywhere(page, (game, index) => {
+    piece = game.pieces[index]
+    (middle, edge) = (middle_of(piece), edge_of(piece))
+    (width, height) = canvases[rng.below(canvases.size)]
+    stage = Stage(width, height)
+    knob = stage.knob_of(piece) else panic("it's hung")
+    around_knob = List.filled_by(24, i => {
+      knob + Vector.polar(stage.knob_radius() * (1.01 + 0.5 * rng.float()), radians(i))
+    })
+
+    for at in around_knob + [middle] {
+      if not is_filled(edge, at) or is_on_edge(edge, at, within: 1.0) { continue }
+      grip = grip_at(game, index, stage, at, 1)
+      expect grip == grip_at(game, none, stage, at, 1) and grip?.hold is some(:body(_))
+      presses += 1
+    }
+  })
+
+  expect presses > 48 * sketch_on(page).pieces.size
 }

@@ -2,10 +2,9 @@
 import math { tau }
 import test_tabs { BrowserTab, css, open_blank_tab }
 import ./painter { hung_at }
-import ./player { at, color_in_room, is_about, open_sketch, pixel, turn }
+import ./player { at, color_in_room, is_about, open_sketch, pixel, stage_in, turn }
 import ./referee { read_save, save_elsewhere }
 import ./rules/light { Piece, Pose }
-import ./stage { knob_of }
 import ./studio/sketchbook { sketch_on }
 import ./vector { Vector }
 
@@ -60,7 +59,8 @@ test "at the bottom of the hoop, a small piece shows, is dragged by its middle a
   expect bead_pose(tab) == moved
 
   middle = pixel(tab, at(137, 123))
-  place = knob_of(Piece { ..sketch_on(trawler).pieces[bead], pose: moved }) else panic("it's hung")
+  piece = Piece { ..sketch_on(trawler).pieces[bead], pose: moved }
+  place = stage_in(tab).knob_of(piece) else panic("it's hung")
   expect is_about(color_in_room(tab, place), 23, 112, 122, 4)
   knob = pixel(tab, place)
   swipe(tab, knob, middle + (knob - middle).rotated(tau / 4.0))

@@ -12,7 +12,7 @@ pub fn open_game() -> BrowserTab {
   tab
 }
 
-fn stage_in(tab: BrowserTab) -> Stage {
+pub fn stage_in(tab: BrowserTab) -> Stage {
   box = tab.bounding_box(css("#window"))
   Stage(box.width, box.height)
 }

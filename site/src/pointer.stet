@@ -1,5 +1,5 @@
 // Turns the mouse or a finger on the canvas into moves.
-import ./grip { Grip, Hold, piece_at }
+import ./grip { Grip, grip_at }
 import ./play
 import ./stage { Stage }
 import ./vector { Vector }
@@ -7,9 +7,6 @@ import ./vector { Vector }
 // A trackpad sends many small turns of the wheel, which add up until they make one step.
 const wheel_step = 40.0
 var wheel_travel = 0.0
-
-// A press within this many pixels of the knob takes hold of it.
-const knob_slack = 21.0
 
 fn stage_of(event: PointerEvent) -> Stage { Stage(event.width, event.height) }
 
@@ -19,19 +16,8 @@ fn position(event: PointerEvent) -> Vector {
 
 fn has_grip(event: PointerEvent) -> Bool { play.grip?.pointer == event.id }
 
-// What a press here would take hold of. The chosen piece's knob comes before any glass.
 fn grip_for(event: PointerEvent) -> Grip? {
-  at = position(event)
-  if play.chosen is some(index) {
-    piece = play.game.pieces[index]
-    if Hold.on_knob(piece, at, knob_slack / stage_of(event).scale) is some(hold) {
-      return Grip { pointer: event.id, index, pose: piece.pose, hold }
-    }
-  }
-
-  index = try piece_at(play.game, stage_of(event), at)
-  pose = play.game.pieces[index].pose
-  Grip { pointer: event.id, index, pose, hold: Hold.on_body(pose, at) }
+  grip_at(play.game, play.chosen, stage_of(event), position(event), event.id)
 }
 
 pub fn press(event: PointerEvent) {

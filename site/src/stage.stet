@@ -73,8 +73,11 @@ pub fn Slot.scale_for(self, outline: Outline) -> F64 {
   min(0.55, min(0.48 * @width, 78.0) / tip_of(outline).length())
 }
 
+// The knob is the same size on the screen, however small the room is drawn.
+pub fn Stage.knob_radius(self) -> F64 { 15.3 / @scale }
+
 // The knob that turns a hung piece is just beyond its tip, unless that's off the screen.
-pub fn knob_of(piece: Piece) -> Vector? {
+pub fn Stage.knob_of(self, piece: Piece) -> Vector? {
   tip = tip_of(piece.glass.outline)
   arm = Vector.polar(tip.length() + 30.0, tip.angle() + radians(piece.pose.turn))
   knob = Vector.at(try piece.pose.place) + arm

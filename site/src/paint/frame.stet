@@ -3,7 +3,6 @@ import browser
 import ../rules/light { Piece }
 import ../scene { Motion, Scene }
 import ../sprite { Sprite }
-import ../stage { knob_of }
 import ../vector { Vector }
 import ./color { color_of }
 import ./easel { Easel }
@@ -33,8 +32,8 @@ pub fn paint_frame(easel: Easel, scene: Scene, motion: Motion) {
   if scene.ghost is some(piece) { paint_ghost(pen, piece) }
   paint_halos(pen, scene, sprites)
   faded(pen, 1.0 - motion.sunshine, () => paint_markers(pen, scene.game))
-  if scene.chosen is some(i) and knob_of(pieces[i]) is some(knob) {
-    apart(pen, () => paint_knob(pen, knob, easel.stage().scale))
+  if scene.chosen is some(i) and easel.stage().knob_of(pieces[i]) is some(knob) {
+    apart(pen, () => paint_knob(pen, knob, easel.stage().knob_radius()))
   }
 }
 

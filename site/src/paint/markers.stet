@@ -40,10 +40,10 @@ pub fn paint_ghost(pen: Pen, piece: Piece) {
   })
 }
 
-// A disc with an arrow that goes round it. It's the same size however small the room is drawn.
-pub fn paint_knob(pen: Pen, middle: Vector, room_scale: F64) {
+// A disc with an arrow that goes round it. The radius takes in its white rim.
+pub fn paint_knob(pen: Pen, middle: Vector, radius: F64) {
   pen.translate(middle.x, middle.y)
-  pen.scale(0.85 / room_scale, 0.85 / room_scale)
+  pen.scale(radius / 18.0, radius / 18.0)
   trace_circle(pen, Vector {}, 17.0)
   fill(pen, teal)
   stroke(pen, "white", 2.0)
