@@ -19,6 +19,7 @@ It's written in Stet, whose pages are experimental. It has only been tried in Ch
 - A piece that's turned as the painter had it slips into the painter's place when a drag or a turn leaves it near there. Some pieces are spare, and never slip.
 - An arrow key moves a piece by 10. It slips a rightly turned piece into place if that step leaves it no more than 5 away, both across and up or down. The step and the slip are one move, and the next key moves it a full 10 from there.
 - A double click on Hang or Put back does what one click does, as one move. It counts once on Take it down, Take them down, Hint, Next sketch, Paint it and the sound's button too. Every quick click on Turn left, Turn right, Undo or Redo counts.
+- A press on the drawn knob turns the chosen piece, and so does one that just misses it, unless that's on the piece's own glass. There it acts as it would with nothing chosen. The knob is always wholly on the screen, and clear of the piece's middle.
 - Where pieces overlap, you pick up the smallest. A press on the bare table picks up the loose piece beside it.
 - A sound that the browser won't allow when it's earned is dropped. That's usually one that the wheel earns before any click or key press.
 - The browser remembers each sketch's hanging, even through a crash. Undo goes back as far as when you opened the sketch, or another tab last changed it. If this tab slept through that change, your next move shows it instead of being made.

@@ -88,7 +88,10 @@ test "a knob is wholly on the screen, leaves its piece's middle showing, and tur
 
       // This is on its rim, on the side that's likeliest to lie over the glass.
       near_side = knob.toward(middle, 0.99 * stage.knob_radius() / (knob - middle).length())
-      for at in [knob, near_side] {
+
+      // A finger that just misses it, and lands off the piece, is forgiven.
+      miss = knob.toward(middle, -20.0 / stage.scale / (knob - middle).length())
+      for at in [knob, near_side, if piece.covers(miss.rounded()) { knob } else { miss }] {
         var grip = grip_at(game, index, stage, at, 1) else panic("the knob is there")
         grip.follow(middle + (at - middle).rotated(tau / 4.0))
         expect grip.index == index

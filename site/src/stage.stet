@@ -74,15 +74,27 @@ pub fn Slot.scale_for(self, outline: Outline) -> F64 {
 }
 
 // The knob is the same size on the screen, however small the room is drawn.
-pub fn Stage.knob_radius(self) -> F64 { 15.3 / @scale }
+const knob_pixels = 15.3
 
-// The knob that turns a hung piece is just beyond its tip, unless that's off the screen.
+pub fn Stage.knob_radius(self) -> F64 { knob_pixels / @scale }
+
+// The knob that turns a hung piece is just beyond its tip, unless that's off the screen. If keeping
+// it on the screen would crowd the piece's middle, it goes to the side that faces the hoop's.
 pub fn Stage.knob_of(self, piece: Piece) -> Vector? {
+  middle = Vector.at(try piece.pose.place)
   tip = tip_of(piece.glass.outline)
-  arm = Vector.polar(tip.length() + 30.0, tip.angle() + radians(piece.pose.turn))
-  knob = Vector.at(try piece.pose.place) + arm
-  limit = least_width / 2.0 - 18.0
-  Vector { x: knob.x.clamp(-limit, limit), y: knob.y.clamp(top + 18.0, sill_top) }
+  reach = tip.length() + max(30.0, @knob_radius())
+  knob = @kept_in_view(middle + Vector.polar(reach, tip.angle() + radians(piece.pose.turn)))
+  if (knob - middle).length() >= 1.5 * @knob_radius() { return knob }
+  @kept_in_view(middle - Vector.polar(reach, middle.angle()))
+}
+
+// The nearest place at which the whole knob shows, and is off the table.
+fn Stage.kept_in_view(self, knob: Vector) -> Vector {
+  corner = @in_room(Vector { x: knob_pixels + 1.0, y: knob_pixels + 1.0 })
+  side = min(least_width / 2.0 - 18.0, corner.x.abs())
+  highest = max(top + 18.0, corner.y)
+  Vector { x: knob.x.clamp(-side, side), y: min(max(knob.y, highest), sill_top) }
 }
 
 pub fn tip_of(outline: Outline) -> Vector { Vector.at(outline.tip()) / F64(fine) }
