@@ -22,3 +22,29 @@ export async function press(tab, key) {
   await tab.send("Input.dispatchKeyEvent", { type: "keyDown", key, text: key });
   await tab.send("Input.dispatchKeyEvent", { type: "keyUp", key });
 }
+
+export const text = (selector) => `document.querySelector("${selector}")?.textContent`;
+export const shows = (title) => `${text(".sketch h2")} === ${JSON.stringify(title)}`;
+export const holds = (count) => `document.querySelector("#window").ariaLabel.includes("holding ${count} of")`;
+
+// Each title under "Your own", with its progress.
+export async function yourOwn(tab) {
+  await click(tab, "Sketchbook");
+  await tab.until(`document.querySelector(".own")`);
+  const listed = await tab.read(`[...document.querySelectorAll(".own .plain")].map((it) =>
+    it.querySelector("strong").textContent + ", " + it.querySelector("small").textContent)`);
+  await click(tab, "Close");
+  await tab.until(`!document.querySelector("dialog[open]")`);
+  return listed;
+}
+
+export async function openSketch(tab, title) {
+  await click(tab, "Sketchbook");
+  await click(tab, title);
+  await tab.until(shows(title));
+}
+
+// A prelude that gives a fresh browser this hanging on First Boat, in the earliest form of save.
+export function startWith(poses) {
+  return `localStorage.suncatcher ??= ${JSON.stringify(JSON.stringify({ hangings: [{ page: 0, poses }] }))}`;
+}
