@@ -1,6 +1,7 @@
 // What the page tests do to make a picture of their own.
 import json
 import test_tabs { BrowserTab, css, role }
+import ./link { fragment_for }
 import ./player { at, drag, open_game, slot_of, turn }
 import ./referee { SavedDraft }
 import ./rules/geometry { Point }
@@ -36,6 +37,8 @@ pub fn buoy(title: Str = "Buoy") -> Picture {
   ]
   Picture { title, handful: 0, poses }
 }
+
+pub fn link_to(title: Str) -> Text { "#{fragment_for(buoy(title: title))}" }
 
 // First Boat with its thin blue slab in place, and its thick brown shard, thin green wedge and thin
 // brown pebble astray.
