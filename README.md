@@ -41,7 +41,7 @@ It's written in Stet, whose pages are experimental. It has only been tried in Ch
 - The new sketch opens finished, and plays by every rule above. The sketchbook lists it under "Your own", newest first. Next sketch goes down that list, and then to First Boat.
 - A painted sketch never changes. The same title, handful and hung pieces, at the same places and turns, are the same sketch. Painting it again only opens it, with its progress, and leaves it where it is in the list.
 - "Remove" asks first, and then forgets the sketch and its hanging. Any tab that has it open goes to First Boat, by its next move at the latest, and doesn't bring it back.
-- "Copy link" gives an address that holds the sketch, and shows it if the browser won't copy. Following it adds the sketch with all its glass on the table, or opens it with its progress if it's there already. A link acts once. If it's cut short, can't be read, or holds a picture that "Paint it" would refuse, the page says "That link doesn't hold a sketch.", adds nothing, and shows what was last open.
+- "Copy link" gives an address that holds the sketch, and shows it if the browser won't copy. Following it adds the sketch with all its glass on the table, or opens it with its progress if it's there already. Links that are opened together each show their own sketch, and are all listed. A link acts once. If it's cut short, can't be read, or holds a picture that "Paint it" would refuse, the page says "That link doesn't hold a sketch.", adds nothing, and shows what was last open.
 - A saved sketch or draft that can't be read costs only itself. If just a sketch's hanging can't be read, that sketch begins afresh.
 
 These must always hold:
@@ -106,7 +106,7 @@ The advice and the offer go by the mismatch, so either may take down a piece tha
 **Drafting, painting, following a link or removing a sketch never changes another sketch or its hanging.**
 - Proved: adding a sketch to the list of your own, moving its glass or removing it leaves the others as they were, in their order. Adding one that's there changes nothing, and a move never brings back one that has gone.
 - Only tested: that drafting changes no sketch, and that the page saves just those changes, with one tab or two that take turns. Drafts, your own sketches and our sketches' hangings are three separate saves.
-- Known to fail: a link's sketch can be lost if two links are opened at the same moment, or if it's the first thing opened after a crash. REVIEWS.md has both cases.
+- Known to fail: a link's sketch can be lost if it's the first thing opened after a crash.
 
 **A hanging that can be read is never lost because some other part of the save can't be.**
 - Only tested: with generated JSON around a good hanging, and on the page with some 60 damaged hangings among the good ones, saved by this tab, another tab or the earlier version. Text that isn't a JSON object, such as a save that was cut short, counts as no save at all.
@@ -127,6 +127,7 @@ Which piece a press takes, where a drag puts it, and where Redo or any other Und
 | steering.stet | The proof that the keys reach every place |
 | play.stet | Holds the session. pointer.stet and keyboard.stet make its moves, and shelf.stet saves them |
 | drafts.stet, own.stet | Save the drafts and your own sketches. collection.stet has the changes to that list, with their claims |
+| inbox.stet | Saves each link's sketch by itself, until the player next changes that list |
 | link.stet | A picture as the text of a link |
 | stage.stet, scene.stet | Where things are in the room, and how they glide |
 | paint/ | The drawing on the canvases |

@@ -3,6 +3,7 @@
 import json
 import storage
 import ./collection { Kept }
+import ./inbox
 import ./play
 import ./rules/light { Pose }
 import ./saved_list { items_in, parse_leniently, write_list }
@@ -38,14 +39,26 @@ live saved = storage.slot(
   on.outside_change: play.catch_up(),
 )
 
-// Newest first. A damaged save may have one that can't be painted, which is passed over.
-pub live pictures = @saved.value.map(kept => kept.picture)
+live listed = with_arrivals(@saved.value, inbox.pictures)
 
-pub fn look_again() { @saved.read_again() }
-pub fn has(picture: Picture) -> Bool { collection.holds(@saved.value, picture) }
+fn with_arrivals(take all: List<Kept>, arrivals: [Picture]) -> List<Kept> {
+  collection.add_bare(edit all, arrivals)
+  all
+}
+
+// Newest first. A damaged save may have one that can't be painted, which is passed over.
+pub live pictures = @listed.map(kept => kept.picture)
+
+// The list comes first, or a sketch that has just moved there would seem to have gone.
+pub fn look_again() {
+  @saved.read_again()
+  if inbox.look_again() { play.catch_up() }
+}
+
+pub fn has(picture: Picture) -> Bool { collection.holds(@listed, picture) }
 
 pub fn poses_on(picture: Picture) -> List<Pose> {
-  @saved.value.first_where(kept => kept.picture == picture)?.poses else []
+  @listed.first_where(kept => kept.picture == picture)?.poses else []
 }
 
 // The next one down the list.
@@ -57,12 +70,35 @@ pub fn after(picture: Picture) -> Painted? {
   none
 }
 
+// Links are followed in many tabs at once, so this leaves the list alone. If the browser won't save
+// the sketch, though, the list holds it for now and tells the player.
+pub fn receive(painted: Painted) {
+  look_again()
+  if not has(painted.picture) and not inbox.add(painted.picture) { add(painted, []) }
+}
+
 pub fn add(painted: Painted, poses: [Pose]) {
-  @saved.change(all => collection.add(edit all, Kept { picture: painted.picture, poses }))
+  change(all => collection.add(edit all, Kept { picture: painted.picture, poses }))
 }
 
 pub fn keep(picture: Picture, poses: [Pose]) {
-  @saved.change(all => collection.rehang(edit all, picture, poses))
+  change(all => collection.rehang(edit all, picture, poses))
 }
 
-pub fn remove(picture: Picture) { @saved.change(all => collection.remove(edit all, picture)) }
+pub fn remove(picture: Picture) {
+  look_again()
+  inbox.remove([picture])
+  change(all => collection.remove(edit all, picture))
+}
+
+// Only the player's own hand changes the list, in one tab at a time. The inbox moves into it first.
+fn change(make_change: pure fn(edit List<Kept>)) {
+  look_again()
+  arrivals = copy inbox.pictures
+  @saved.change(all => {
+    collection.add_bare(edit all, arrivals)
+    make_change(edit all)
+  })
+
+  if not @saved.has_failed { inbox.remove(arrivals) }
+}

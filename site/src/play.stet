@@ -29,15 +29,25 @@ pub live is_finished = @game.is_sunny() and @shown.is_sunny()
 
 fn session_on(opened: Sheet) -> Session { Session(opened, poses: shelf.poses_on(opened)) }
 
-pub fn open(opened: Sheet) {
+fn show(opened: Sheet) {
   if opened != @sheet { @current = session_on(opened) }
+}
+
+pub fn open(opened: Sheet) {
+  show(opened)
   shelf.bookmark(opened)
 }
 
 // The poses are its first hanging, if it's new to this browser.
-pub fn open_own(painted: Painted, poses: [Pose] = []) {
+pub fn open_own(painted: Painted, poses: [Pose]) {
   own.add(painted, poses)
   open(:own(painted))
+}
+
+pub fn open_link(painted: Painted) {
+  own.receive(painted)
+  show(:own(painted))
+  shelf.bookmark_link(painted.picture)
 }
 
 pub fn remove_own(picture: Picture) {

@@ -164,9 +164,16 @@ pub fn saved_draft(tab: BrowserTab, handful: Int) -> List<Pose> {
 pub data SavedSketch { picture: Picture, poses: List<Pose> = [] }
 pub SavedSketch is Json
 
+// Those that links have lately brought are each under a key of their own.
 pub fn saved_sketches(tab: BrowserTab) -> List<SavedSketch> {
-  text = tab.stored(:unsent, "suncatcher-own") else return []
-  json.try_decode<List<SavedSketch>>(text) else panic("the sketches can be read")
+  keys = tab.stored_keys(:unsent).filter(key => key.starts_with("suncatcher-link/"))
+  arrivals = keys.sorted().reversed().map(key => SavedSketch {
+    picture: json.try_decode<Picture>(tab.stored(:unsent, key) else "")
+      else panic("it can be read"),
+  })
+
+  text = tab.stored(:unsent, "suncatcher-own") else return arrivals
+  arrivals + (json.try_decode<List<SavedSketch>>(text) else panic("the sketches can be read"))
 }
 
 // Where the save has this piece of First Boat.

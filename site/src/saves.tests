@@ -21,8 +21,10 @@ pub fn tab_with(saves: Saves, browser: Str, fragment: Str = "") -> BrowserTab {
 
 // Makes the writes that led from `before` to `after`, and leaves the other keys alone. The page
 // hears of them once they're all made.
-pub fn write_changes(tab: BrowserTab, before: Saves, after: Saves) {
+pub fn write_changes(tab: BrowserTab, before: Saves, after: Saves, is_heard: Bool = true) {
   keys = (before.keys() + after.keys()).filter(key => before.get(key) != after.get(key))
   for key in keys { tab.store(:unsent, key, after.get(key), is_heard: false) }
-  for key in keys { tab.store(:unsent, key, tab.stored(:unsent, key)) }
+  for key in keys {
+    tab.store(:unsent, key, tab.stored(:unsent, key), is_heard: is_heard)
+  }
 }

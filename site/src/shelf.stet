@@ -60,6 +60,10 @@ live saved = storage.slot(
   on.outside_change: play.catch_up(),
 )
 
+// The sketch that a link opened, until another sheet is. It's saved apart from the shelf, so that a
+// link can't write over a hanging that another tab is saving.
+live followed = storage.slot<Picture?>("suncatcher-followed", none, area: :unsent)
+
 // A tab that was frozen doesn't hear of the saves that other tabs made meanwhile.
 pub fn look_again() {
   @saved.read_again()
@@ -68,12 +72,16 @@ pub fn look_again() {
 }
 
 pub fn open_sheet() -> Sheet {
+  if @followed.value is some(picture) { return if_kept(picture) }
   match @saved.value.open_instead {
     some(:draft(handful)) => :draft(handful)
-    some(:own(picture)) if own.has(picture) => own_or_first(Painted.of(picture))
-    some(:own(_)) => first_page
+    some(:own(picture)) => if_kept(picture)
     none => :page(@saved.value.open_page)
   }
+}
+
+fn if_kept(picture: Picture) -> Sheet {
+  if own.has(picture) { own_or_first(Painted.of(picture)) } else { first_page }
 }
 
 // Where Next sketch goes.
@@ -123,7 +131,11 @@ fn set_bookmark(page: PageNumber, instead: Bookmark?) {
     it.open_page = page
     it.open_instead = instead
   })
+
+  @followed.set(none)
 }
+
+pub fn bookmark_link(picture: Picture) { @followed.set(copy picture) }
 
 pub fn keep(sheet: Sheet, poses: [Pose]) {
   match sheet {

@@ -22,7 +22,7 @@ pub view Drafting(handful: PageNumber) {
       return
     }
 
-    play.open_own(painted, poses: draft.poses)
+    play.open_own(painted, draft.poses)
   }
 
   <PinnedSketch sketch={Sketch(play.game.sketch.title, play.game.pieces, [])}/>

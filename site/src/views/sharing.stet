@@ -14,7 +14,7 @@ task follow_link {
   fragment = router.fragment()
   if fragment.is_empty() { return }
   if link.sketch_in(fragment) is some(painted) {
-    play.open_own(painted)
+    play.open_link(painted)
   } else {
     toasts.show("That link doesn't hold a sketch.", kind: :error, duration: 10s)
   }

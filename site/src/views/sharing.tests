@@ -1,7 +1,10 @@
 import test_tabs { BrowserTab, css, open_tab, wait }
-import ../painter { asked_shades, buoy, hung_at, remove_sketch, tab_with_painted, your_own }
+import ../painter {
+  asked_shades, buoy, hung_at, link_to, remove_sketch, tab_with_painted, your_own,
+}
 import ../player { at, hang, hung_count, mismatch, open_game, open_sketch, title }
 import ../referee { saved_sketches }
+import ../saves { saves_in, tab_with, write_changes }
 
 with test_tabs
 
@@ -64,4 +67,49 @@ test "a removed sketch's link adds it again, with nothing hung" {
   tab.visit(address)
   expect title(tab) == "Buoy 6 pieces, 3 spare" and hung_count(tab) == 0
   expect your_own(tab) == ["Buoy 6 pieces", "Bell ✓ Finished"]
+}
+
+test "links are listed newest first, through a move and a reload, and the last one reopens" {
+  set_time_limit(120s)
+  tab = tab_with_painted(["Mine"])
+  for name in ["Buoy", "Bell", "Boom", "Bell"] {
+    wait(1s)
+    tab.visit("/" + link_to(name))
+  }
+
+  tab.reload()
+  expect title(tab) == "Bell 6 pieces, 3 spare"
+  expect your_own(tab) == ["Boom 6 pieces", "Bell 6 pieces", "Buoy 6 pieces", "Mine ✓ Finished"]
+  hang(tab, "thin blue slab", at(0, 100))
+  tab.reload()
+  expect your_own(tab) == ["Boom 6 pieces", "Bell 1 of 4 spots", "Buoy 6 pieces", "Mine ✓ Finished"]
+}
+
+test "a link's sketch that's removed in another tab goes, even from a tab that slept through it" {
+  set_time_limit(120s)
+  tab = tab_with(Map(), "sleeper", fragment: link_to("Buoy"))
+  before = saves_in(tab)
+  other = tab_with(before, "other")
+  remove_sketch(other, "Buoy")
+  write_changes(tab, before, saves_in(other), is_heard: each(true, false))
+  for key in ["n", "h"] { tab.press(key) }
+  expect title(tab) == "First Boat 6 pieces, 1 spare" and your_own(tab).is_empty()
+  expect saved_sketches(tab).is_empty()
+}
+
+test "a link's sketch can be played when nothing can be saved" {
+  set_time_limit(120s)
+  tab = open_game()
+  tab.set_storage_full(true)
+  tab.visit("/" + link_to("Buoy"))
+  hang(tab, "thin blue slab", at(0, 100))
+  expect title(tab) == "Buoy 6 pieces, 3 spare" and your_own(tab) == ["Buoy 1 of 4 spots"]
+}
+
+test "a link's sketch that's damaged costs only itself" {
+  set_time_limit(120s)
+  tab = tab_with(Map(), "friend", fragment: link_to("Buoy"))
+  for key, text in saves_in(tab) { tab.store(:unsent, key, text[1..], is_heard: false) }
+  tab.visit("/?afresh" + link_to("Bell"))
+  expect title(tab) == "Bell 6 pieces, 3 spare" and your_own(tab) == ["Bell 6 pieces"]
 }
