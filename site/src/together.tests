@@ -1,55 +1,172 @@
-// Tabs that save at the same moment each begin from the same saves, and don't see the others'
-// writes.
-import test_tabs { BrowserTab }
-import ./painter { link_to, make_your_own, paint_as, remove_sketch, tab_with_painted, your_own }
-import ./player { hung_count, open_sketch, title }
-import ./saves { saves_in, tab_with, write_changes }
+// Links, and whatever else is saved at the same moment or was saved just before a crash.
+import test_tabs { BrowserTab, wait }
+import ./painter { link_to, make_your_own, paint_as, remove_sketch, tab_with_painted }
+import ./player { at, carry, hang, hung_count, open_game, open_sketch, slot_of, title }
+import ./referee { SavedHanging, SavedSketch, read_save, save_elsewhere, saved_sketches }
+import ./saves { Saves, load_with, saves_in, write_changes }
 
 with test_tabs
 
-type Deed = move_on_page | move_on_own | move_on_linked | paint | remove | remove_linked
+type Deed = move_on_page | move_on_own | move_on_linked | paint | follow_link | remove_linked
 
-fn move_on(tab: BrowserTab, title: Str) {
-  open_sketch(tab, title)
+fn hang_one(tab: BrowserTab) {
   for key in ["n", "h"] { tab.press(key) }
 }
 
-fn carry_out(tab: BrowserTab, deed: Deed) {
+fn move_on(tab: BrowserTab, name: Str) {
+  open_sketch(tab, name)
+  hang_one(tab)
+}
+
+// "Mine" has been painted, "Old" has come by a link, and First Boat is open.
+fn tab_with_a_past() -> BrowserTab {
+  tab = tab_with_painted(["Mine"])
+  tab.visit("/" + link_to("Old"))
+  open_sketch(tab, "First Boat")
+  tab
+}
+
+fn saves_after(tab: BrowserTab, before: Saves, deed: Deed) -> Saves {
+  load_with(tab, before)
   match deed {
-    :move_on_page => move_on(tab, "First Boat")
+    :move_on_page => move_on(tab, "The Lighthouse")
     :move_on_own => move_on(tab, "Mine")
     :move_on_linked => move_on(tab, "Old")
     :paint => {
       make_your_own(tab)
       paint_as(tab, "New")
     }
-    :remove => remove_sketch(tab, "Mine")
+    :follow_link => tab.visit("/" + link_to("New"))
     :remove_linked => remove_sketch(tab, "Old")
   }
+
+  saves_in(tab)
 }
 
 test "links add their sketches and cost nothing else, whatever another tab does at that moment" {
-  set_time_limit(240s)
-  deed = each(Deed.all)
-  player = tab_with_painted(["Mine"])
-  player.visit("/" + link_to("Old"))
-  before = saves_in(player)
-  var written = List<Map<Text, Text>>()
+  set_time_limit(400s)
+  tab = tab_with_a_past()
+  before = saves_in(tab)
+  var by_links = List<Saves>()
   for name in ["L0", "L1"] {
-    tab = tab_with(before, name, fragment: link_to(name))
-    written.push(saves_in(tab))
-    tab.close()
+    load_with(tab, before, fragment: link_to(name))
+    by_links.push(saves_in(tab))
   }
 
-  carry_out(player, deed)
-  expected = your_own(player) + ["L0 6 pieces", "L1 6 pieces"]
+  for deed in Deed.all {
+    by_player = saves_after(tab, before, deed)
+    (sketches, hangings) = (saved_sketches(tab), read_save(tab).hangings)
 
-  // The player's writes land first, in the middle or last.
-  written.insert(Int(deed) % 3, saves_in(player))
-  tab = tab_with(before, "all")
-  for after in written { write_changes(tab, before, after) }
+    // Each tab began from the same saves. The player's writes land first, in the middle or last.
+    for place in 0..=2 {
+      write_changes(tab, saves_in(tab), before, is_heard: false)
+      for after in by_links[..place] + [by_player] + by_links[place..] {
+        write_changes(tab, before, after, is_heard: false)
+      }
+
+      all = saved_sketches(tab)
+      expect all.filter(it => it.picture.title.starts_with("L")).map(it => it.picture.title)
+        == ["L1", "L0"]
+      expect all.filter(it => not it.picture.title.starts_with("L")) == sketches
+      expect read_save(tab).hangings == hangings
+    }
+  }
+}
+
+data Outcome { title: Text, hung: Int?, sketches: List<SavedSketch>, hangings: List<SavedHanging> }
+
+fn outcome(tab: BrowserTab) -> Outcome {
+  Outcome {
+    title: title(tab),
+    hung: hung_count(tab),
+    sketches: saved_sketches(tab),
+    hangings: read_save(tab).hangings,
+  }
+}
+
+test "whatever a crash took, the page settles on what it would have shown after a clean exit" {
+  set_time_limit(400s)
+  deed = each(Deed.all)
+  tab = tab_with_a_past()
+  stale = saves_in(tab)
+  latest = saves_after(tab, stale, deed)
+  for fragment in ["", link_to("Buoy"), link_to("Old")] {
+    load_with(tab, latest, fragment: fragment)
+    clean = outcome(tab)
+    load_with(tab, stale, fragment: fragment)
+    write_changes(tab, stale, latest)
+    expect outcome(tab) == clean
+    tab.reload()
+    expect outcome(tab) == clean
+  }
+}
+
+test "a link outlasts another tab's putting back the saves, which erases all that's new" {
+  set_time_limit(180s)
+  tab = tab_with_a_past()
+  stale = saves_in(tab)
+  latest = saves_after(tab, stale, :paint)
+  load_with(tab, latest, fragment: link_to("Buoy"))
+  clean = outcome(tab)
+  load_with(tab, stale, fragment: link_to("Buoy"))
+  write_changes(tab, saves_in(tab), latest)
+  expect outcome(tab) == clean
   tab.reload()
-  expect your_own(tab).sorted() == expected.sorted()
-  open_sketch(tab, "First Boat")
-  expect hung_count(tab) == if deed == :move_on_page { 1 } else { 0 }
+  expect outcome(tab) == clean
+}
+
+test "a player who acts before the saves are put back stays there, and loses nothing" {
+  set_time_limit(400s)
+  tab = tab_with_a_past()
+  stale = saves_in(tab)
+  for key in ["n", "h", "n", "h"] { tab.press(key) }
+  latest = saves_after(tab, saves_in(tab), :paint)
+  for (name, hung, on_first_boat, sketches) in [
+    ("First Boat", 3, 3, 3), ("The Lighthouse", 1, 2, 3), ("Old", 1, 2, 3), ("Newer", 3, 2, 4),
+  ] {
+    load_with(tab, stale)
+    match name {
+      "First Boat" => hang(tab, "thin brown pebble", at(156, -130))
+      "Newer" => {
+        make_your_own(tab)
+        paint_as(tab, name)
+      }
+      else => move_on(tab, name)
+    }
+
+    write_changes(tab, stale, latest)
+    settled = outcome(tab)
+    expect settled.title.starts_with(name) and settled.hung == hung
+    expect read_save(tab).poses_on(0)?.count(pose => pose.place is not none) == on_first_boat
+    expect settled.sketches.size == sketches
+
+    // Undo only goes if the crash had taken some of this hanging.
+    expect tab.is_enabled("Undo") == (hung == 1)
+    tab.reload()
+    expect outcome(tab) == settled
+  }
+}
+
+test "a piece that's in hand as the saves are put back stays in hand" {
+  set_time_limit(180s)
+  tab = open_game()
+  latest = saves_after(tab, Map(), :move_on_page)
+  load_with(tab, Map())
+  carry(tab, slot_of(tab, "thin brown pebble"), at(156, -130))
+  write_changes(tab, Map(), latest)
+  tab.pointer_up()
+  tab.reload()
+  expect title(tab) == "First Boat 6 pieces, 1 spare" and hung_count(tab) == 1
+}
+
+test "a tab that hasn't been touched doesn't follow another to a sketch or a link" {
+  set_time_limit(180s)
+  busy = open_game()
+  hang_one(busy)
+  idle = open_game()
+  move_on(busy, "The Lighthouse")
+  busy.visit("/" + link_to("Buoy"))
+  save_elsewhere(idle, 2, [])
+  wait(1s)
+  expect title(idle) == "First Boat 6 pieces, 1 spare" and hung_count(idle) == 1
 }

@@ -4,7 +4,7 @@ import ../painter {
 }
 import ../player { at, hang, hung_count, mismatch, open_game, open_sketch, title }
 import ../referee { saved_sketches }
-import ../saves { saves_in, tab_with, write_changes }
+import ../saves { load_with, saves_in, write_changes }
 
 with test_tabs
 
@@ -87,9 +87,9 @@ test "links are listed newest first, through a move and a reload, and the last o
 
 test "a link's sketch that's removed in another tab goes, even from a tab that slept through it" {
   set_time_limit(120s)
-  tab = tab_with(Map(), "sleeper", fragment: link_to("Buoy"))
+  (tab, other) = (open_tab("/" + link_to("Buoy")), open_tab("/", browser: "other"))
   before = saves_in(tab)
-  other = tab_with(before, "other")
+  load_with(other, before)
   remove_sketch(other, "Buoy")
   write_changes(tab, before, saves_in(other), is_heard: each(true, false))
   for key in ["n", "h"] { tab.press(key) }
@@ -108,7 +108,7 @@ test "a link's sketch can be played when nothing can be saved" {
 
 test "a link's sketch that's damaged costs only itself" {
   set_time_limit(120s)
-  tab = tab_with(Map(), "friend", fragment: link_to("Buoy"))
+  tab = open_tab("/" + link_to("Buoy"))
   for key, text in saves_in(tab) { tab.store(:unsent, key, text[1..], is_heard: false) }
   tab.visit("/?afresh" + link_to("Bell"))
   expect title(tab) == "Bell 6 pieces, 3 spare" and your_own(tab) == ["Bell 6 pieces"]
