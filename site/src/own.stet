@@ -4,6 +4,7 @@ import json
 import storage
 import ./collection { Kept }
 import ./inbox
+import ./last_save
 import ./play
 import ./rules/light { Pose }
 import ./saved_list { items_in, parse_leniently, write_list }
@@ -39,6 +40,12 @@ live saved = storage.slot(
   on.outside_change: play.catch_up(),
 )
 
+// When any tab last removed a sketch.
+live last_removal = storage.slot<Int>("suncatcher-removed", 0, area: :unsent, shows_notice: false)
+
+// The sketches that links have brought to this tab, and when.
+var received = List<(Picture, Int)>()
+
 live listed = with_arrivals(@saved.value, inbox.pictures)
 
 fn with_arrivals(take all: List<Kept>, arrivals: [Picture]) -> List<Kept> {
@@ -51,6 +58,7 @@ pub live pictures = @listed.map(kept => kept.picture)
 
 // The list comes first, or a sketch that has just moved there would seem to have gone.
 pub fn look_again() {
+  @last_removal.read_again()
   @saved.read_again()
   if inbox.look_again() { play.catch_up() }
 }
@@ -70,15 +78,27 @@ pub fn after(picture: Picture) -> Painted? {
   none
 }
 
-// Links are followed in many tabs at once, so this leaves the list alone. If the browser won't save
-// the sketch, though, the list holds it for now and tells the player.
-pub fn receive(painted: Painted) {
+pub fn receive(picture: Picture) {
   look_again()
-  if not has(painted.picture) and not inbox.add(painted.picture) { add(painted, []) }
+  @received.push((picture, last_save.note()))
+  if not has(picture) { post(picture) }
 }
 
-pub fn add(painted: Painted, poses: [Pose]) {
-  change(all => collection.add(edit all, Kept { picture: painted.picture, poses }))
+// If a link's sketch has gone though nothing has been removed since, a crash's recovery erased it.
+pub fn receive_lost() {
+  for (picture, time) in copy @received {
+    if time > @last_removal.value and not has(picture) { post(picture) }
+  }
+}
+
+// Links are followed in many tabs at once, so this leaves the list alone. If the browser won't save
+// the sketch, though, the list holds it for now and tells the player.
+fn post(picture: Picture) {
+  if not inbox.add(picture) { add(picture, []) }
+}
+
+pub fn add(picture: Picture, poses: [Pose]) {
+  change(all => collection.add(edit all, Kept { picture, poses }))
 }
 
 pub fn keep(picture: Picture, poses: [Pose]) {
@@ -87,6 +107,7 @@ pub fn keep(picture: Picture, poses: [Pose]) {
 
 pub fn remove(picture: Picture) {
   look_again()
+  @last_removal.set(last_save.note())
   inbox.remove([picture])
   change(all => collection.remove(edit all, picture))
 }
@@ -94,6 +115,7 @@ pub fn remove(picture: Picture) {
 // Only the player's own hand changes the list, in one tab at a time. The inbox moves into it first.
 fn change(make_change: pure fn(edit List<Kept>)) {
   look_again()
+  _ = last_save.note()
   arrivals = copy inbox.pictures
   @saved.change(all => {
     collection.add_bare(edit all, arrivals)

@@ -1,6 +1,8 @@
 // Holds the page's one session, and saves its moves and sounds them.
 import ./grip { Grip }
+import ./last_save
 import ./own
+import ./recovery
 import ./rules/geometry { Point }
 import ./rules/light { Pose }
 import ./session { Session }
@@ -11,6 +13,9 @@ import ./studio/picture { Painted, Picture }
 import ./vector { Vector }
 
 var current = session_on(shelf.open_sheet())
+
+// Whether the player has opened a sheet or moved glass in this tab.
+var has_acted = false
 
 pub live sheet = @current.sheet
 pub live game = @current.game
@@ -34,20 +39,22 @@ fn show(opened: Sheet) {
 }
 
 pub fn open(opened: Sheet) {
+  @has_acted = true
   show(opened)
   shelf.bookmark(opened)
 }
 
 // The poses are its first hanging, if it's new to this browser.
 pub fn open_own(painted: Painted, poses: [Pose]) {
-  own.add(painted, poses)
+  own.add(painted.picture, poses)
   open(:own(painted))
 }
 
 pub fn open_link(painted: Painted) {
-  own.receive(painted)
+  @has_acted = true
+  own.receive(painted.picture)
   show(:own(painted))
-  shelf.bookmark_link(painted.picture)
+  shelf.bookmark_apart(painted.picture)
 }
 
 pub fn remove_own(picture: Picture) {
@@ -58,6 +65,18 @@ pub fn remove_own(picture: Picture) {
 fn is_removed() -> Bool { @sheet is :own(painted) and not own.has(painted.picture) }
 
 pub fn catch_up() {
+  // Several saves may have changed together, and each is heard by itself.
+  shelf.look_again()
+  was_put_back = last_save.was_put_back()
+  own.receive_lost()
+  if was_put_back {
+    if @has_acted or @grip is not none {
+      recovery.stay_on(@sheet, @game.poses())
+    } else {
+      show(shelf.open_sheet())
+    }
+  }
+
   if is_removed() {
     @current = session_on(first_page)
   } else {
@@ -93,6 +112,8 @@ fn make_move(change: fn(edit Session), is_silent: Bool = false) {
 
   change(edit @current)
   if @game == before { return }
+  @has_acted = true
+  recovery.remember_move(@sheet, before.poses(), @game.poses())
   shelf.keep(@sheet, @game.poses())
   if not is_silent { sound.announce_move(before, @game) }
 }

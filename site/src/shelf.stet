@@ -2,6 +2,7 @@
 import json { Json }
 import storage
 import ./drafts
+import ./last_save
 import ./own
 import ./play
 import ./rules/game { Game }
@@ -60,13 +61,20 @@ live saved = storage.slot(
   on.outside_change: play.catch_up(),
 )
 
-// The sketch that a link opened, until another sheet is. It's saved apart from the shelf, so that a
-// link can't write over a hanging that another tab is saving.
-live followed = storage.slot<Picture?>("suncatcher-followed", none, area: :unsent)
+// This overrides the shelf's bookmark until that's next set. It's for a tab that opens a sketch by
+// itself, as at a link, and mustn't write over a hanging that another tab is saving.
+live followed = storage.slot<Picture?>(
+  "suncatcher-followed",
+  none,
+  area: :unsent,
+  on.outside_change: play.catch_up(),
+)
 
 // A tab that was frozen doesn't hear of the saves that other tabs made meanwhile.
 pub fn look_again() {
+  last_save.look_again()
   @saved.read_again()
+  @followed.read_again()
   drafts.look_again()
   own.look_again()
 }
@@ -127,6 +135,7 @@ pub fn bookmark(sheet: Sheet) {
 }
 
 fn set_bookmark(page: PageNumber, instead: Bookmark?) {
+  _ = last_save.note()
   @saved.change(it => {
     it.open_page = page
     it.open_instead = instead
@@ -135,15 +144,23 @@ fn set_bookmark(page: PageNumber, instead: Bookmark?) {
   @followed.set(none)
 }
 
-pub fn bookmark_link(picture: Picture) { @followed.set(copy picture) }
+pub fn bookmark_apart(picture: Picture) {
+  _ = last_save.note()
+  @followed.set(copy picture)
+}
 
 pub fn keep(sheet: Sheet, poses: [Pose]) {
   match sheet {
-    :page(page) => @saved.change(it => {
-      it.hangings.retain(hanging => hanging.page != page)
-      it.hangings.push(Hanging { page, poses })
-    })
+    :page(page) => keep_on_page(page, poses)
     :draft(handful) => drafts.keep(handful, poses)
     :own(painted) => own.keep(painted.picture, poses)
   }
+}
+
+fn keep_on_page(page: PageNumber, poses: [Pose]) {
+  _ = last_save.note()
+  @saved.change(it => {
+    it.hangings.retain(hanging => hanging.page != page)
+    it.hangings.push(Hanging { page, poses })
+  })
 }
