@@ -24,7 +24,7 @@ It's written in Stet, whose pages are experimental. It has only been tried in Ch
 - A sound that the browser won't allow when it's earned is dropped. That's usually one that the wheel earns before any click or key press.
 - The browser remembers each sketch's hanging, even through a crash. Undo goes back as far as when you opened the sketch, or another tab last changed it. If this tab slept through that change, your next move shows it instead of being made.
 - A reload shows the sketch or draft that was last opened in any tab.
-- After a crash, the page may show an earlier state for a moment, and then settles on what it would have shown after a clean exit. A player who has followed a link, opened a sketch or picked up glass by then stays there. The pieces that they've moved stay where they put them, and the rest hang as they did at the crash.
+- After a crash, the page may show an earlier state for a moment, and then settles on what it would have shown after a clean exit. A player who has followed a link, opened a sketch or picked up glass by then stays there. A move or a change of sketch in that moment can cost the last minute's work before the crash, but following a link to a new sketch and playing that can't.
 - If a saved hanging can't be read, only its sketch begins afresh, and one for a sketch that doesn't exist is passed over. If the note of which sketch is open can't be read, First Boat opens. Every readable hanging is kept, whichever tab or version of the page saved it. Text that isn't a save at all gives a fresh game, unless the earlier version's save is still there to stand in for it.
 - On a phone that's held sideways, the sketch, the hoop, the table and the buttons all fit on the screen.
 - On a phone, upright or sideways, the advice, the offer and both their buttons fit on the screen, and the hoop keeps still as they come and go. A hint's message covers no button. On an upright phone it lies over the sketch, and is hidden while a dialog is open.
@@ -127,8 +127,8 @@ Which piece a press takes, where a drag puts it, and where Redo or any other Und
 | steering.stet | The proof that the keys reach every place |
 | play.stet | Holds the session. pointer.stet and keyboard.stet make its moves, and shelf.stet saves them |
 | drafts.stet, own.stet | Save the drafts and your own sketches. collection.stet has the changes to that list, with their claims |
-| inbox.stet | Saves each link's sketch by itself, until the player next changes that list |
-| last_save.stet, recovery.stet | Notice a crash's recovery, and save again what it wrote over |
+| inbox.stet | Saves each link's sketch by itself, with its hanging, until that list is next changed |
+| last_opened.stet | Notices when the saves that a crash took are put back, and holds a link's bookmark |
 | link.stet | A picture as the text of a link |
 | stage.stet, scene.stet | Where things are in the room, and how they glide |
 | paint/ | The drawing on the canvases |

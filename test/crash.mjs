@@ -21,8 +21,19 @@ async function paintMine(tab) {
   await tab.until(shows("Mine"));
 }
 
+// This runs in the page. It keeps IndexedDB busy, which holds up the recovery until it's released.
+function holdRecovery() {
+  const begin = IDBDatabase.prototype.transaction;
+  IDBDatabase.prototype.transaction = function (names, ...rest) {
+    const store = begin.call(this, names, "readwrite").objectStore([names].flat()[0]);
+    const spin = () => sessionStorage.released || (store.count().onsuccess = spin);
+    spin();
+    return begin.call(this, names, ...rest);
+  };
+}
+
 // Chromium writes out a page's first save within 8 seconds, and the next ones a minute later.
-async function afterCrash({ paints, fragment }, check) {
+async function afterCrash({ paints, fragment, meanwhile }, check) {
   await withChromium([], async (browser) => {
     const before = await browser.blankTab();
     await before.visit();
@@ -34,8 +45,10 @@ async function afterCrash({ paints, fragment }, check) {
     await sleep(3000);
     await browser.killAndRestart();
 
-    const tab = await browser.blankTab();
+    const tab = await browser.blankTab(meanwhile && `(${holdRecovery})()`);
     await tab.visit(fragment);
+    await meanwhile?.(tab);
+    await tab.read("sessionStorage.released = true");
     await sleep(3000);
     await check(tab);
     await openSketch(tab, "First Boat");
@@ -60,6 +73,10 @@ const results = await Promise.allSettled([
     assert.equal(await tab.read(text("#mismatch")), "0");
   }),
   afterCrash({ paints: false, fragment: linkTo("Buoy") }, (tab) => expectLasting(tab, "Buoy")),
+  afterCrash({ paints: true, fragment: linkTo("Buoy"), meanwhile: (tab) => pressAll(tab, "nh") }, async (tab) => {
+    await expectLasting(tab, "Buoy");
+    assert.deepEqual(await yourOwn(tab), ["Buoy, 0 of 4 spots", "Mine, ✓ Finished"]);
+  }),
 ]);
 
 for (const { status, reason } of results) {

@@ -17,13 +17,12 @@ pub fn add(edit all: List<Kept>, take new: Kept) {
   if not holds(all, new.picture) { all.insert(0, new) }
 }
 
-// Adds sketches with nothing hung, in turn.
-pub fn add_bare(edit all: List<Kept>, pictures: [Picture]) {
+pub fn add_each(edit all: List<Kept>, arrivals: [Kept]) {
   // Each is then there, and those that were there already follow the new ones, just as they were.
-  claim every picture in pictures { holds(all, picture) }
+  claim every new in arrivals { holds(all, new.picture) }
   claim all.size >= old all.size and all[all.size - old all.size..] == old all
 
-  for picture in pictures { add(edit all, Kept { picture }) }
+  for new in arrivals { add(edit all, new) }
 }
 
 pub fn rehang(edit all: List<Kept>, picture: Picture, poses: [Pose]) {

@@ -2,7 +2,6 @@
 // where a tab that's still running an earlier version of the page would erase them.
 import json { Json }
 import storage
-import ./last_save
 import ./play
 import ./rules/light { Pose }
 import ./saved_list { items_in, write_list }
@@ -28,12 +27,10 @@ pub fn look_again() { @saved.read_again() }
 pub fn with_handful(handful: PageNumber) -> Draft { found_in(@saved.value, handful) }
 
 pub fn keep(handful: PageNumber, poses: [Pose]) {
-  _ = last_save.note()
   @saved.change(all => put(edit all, Draft { ..found_in(all, handful), poses }))
 }
 
 pub fn retitle(handful: PageNumber, title: Str) {
-  _ = last_save.note()
   @saved.change(all => put(edit all, Draft { ..found_in(all, handful), title }))
 }
 

@@ -1,10 +1,10 @@
 // The player's own sketches, as this browser remembers them. Like the drafts, they're saved apart
 // from the shelf.
-import json
+import json { Json }
 import storage
 import ./collection { Kept }
 import ./inbox
-import ./last_save
+import ./last_opened
 import ./play
 import ./rules/light { Pose }
 import ./saved_list { items_in, parse_leniently, write_list }
@@ -22,7 +22,7 @@ fn read_all(text: Str) -> List<Kept>? {
 }
 
 // If only its hanging can't be read, the sketch begins afresh.
-fn read_kept(text: Text) -> Kept? {
+pub fn read_kept(text: Text) -> Kept? {
   item = try parse_leniently(text)
   picture = try json.try_decode<Picture>(item.at("picture").json())
   Kept {
@@ -43,13 +43,17 @@ live saved = storage.slot(
 // When any tab last removed a sketch.
 live last_removal = storage.slot<Int>("suncatcher-removed", 0, area: :unsent, shows_notice: false)
 
-// The sketches that links have brought to this tab, and when.
-var received = List<(Picture, Int)>()
+// A sketch that a link has brought to this tab, and when. A recovery may only come after a reload.
+data Receipt { picture: Picture, time: Int }
+Receipt is Json
 
-live listed = with_arrivals(@saved.value, inbox.pictures)
+live receipts =
+  storage.slot("suncatcher-received", List<Receipt>(), area: :session, shows_notice: false)
 
-fn with_arrivals(take all: List<Kept>, arrivals: [Picture]) -> List<Kept> {
-  collection.add_bare(edit all, arrivals)
+live listed = with_arrivals(@saved.value, inbox.sketches)
+
+fn with_arrivals(take all: List<Kept>, arrivals: [Kept]) -> List<Kept> {
+  collection.add_each(edit all, arrivals)
   all
 }
 
@@ -80,14 +84,19 @@ pub fn after(picture: Picture) -> Painted? {
 
 pub fn receive(picture: Picture) {
   look_again()
-  @received.push((picture, last_save.note()))
+  time = last_opened.now()
+  @receipts.change(all => all.push(Receipt { picture, time }))
   if not has(picture) { post(picture) }
+}
+
+pub fn was_received(picture: Picture, since: Int) -> Bool {
+  @receipts.value.any(it => it.picture == picture and it.time > since)
 }
 
 // If a link's sketch has gone though nothing has been removed since, a crash's recovery erased it.
 pub fn receive_lost() {
-  for (picture, time) in copy @received {
-    if time > @last_removal.value and not has(picture) { post(picture) }
+  for receipt in copy @receipts.value {
+    if receipt.time > @last_removal.value and not has(receipt.picture) { post(receipt.picture) }
   }
 }
 
@@ -101,13 +110,15 @@ pub fn add(picture: Picture, poses: [Pose]) {
   change(all => collection.add(edit all, Kept { picture, poses }))
 }
 
+// Playing a link's sketch leaves the list alone too, since a crash may have left that out of date.
 pub fn keep(picture: Picture, poses: [Pose]) {
+  if not collection.holds(@saved.value, picture) and inbox.keep(picture, poses) { return }
   change(all => collection.rehang(edit all, picture, poses))
 }
 
 pub fn remove(picture: Picture) {
   look_again()
-  @last_removal.set(last_save.note())
+  @last_removal.set(last_opened.now())
   inbox.remove([picture])
   change(all => collection.remove(edit all, picture))
 }
@@ -115,12 +126,11 @@ pub fn remove(picture: Picture) {
 // Only the player's own hand changes the list, in one tab at a time. The inbox moves into it first.
 fn change(make_change: pure fn(edit List<Kept>)) {
   look_again()
-  _ = last_save.note()
-  arrivals = copy inbox.pictures
+  arrivals = copy inbox.sketches
   @saved.change(all => {
-    collection.add_bare(edit all, arrivals)
+    collection.add_each(edit all, arrivals)
     make_change(edit all)
   })
 
-  if not @saved.has_failed { inbox.remove(arrivals) }
+  if not @saved.has_failed { inbox.remove(arrivals.map(kept => kept.picture)) }
 }

@@ -1,8 +1,7 @@
 // Holds the page's one session, and saves its moves and sounds them.
 import ./grip { Grip }
-import ./last_save
+import ./last_opened
 import ./own
-import ./recovery
 import ./rules/geometry { Point }
 import ./rules/light { Pose }
 import ./session { Session }
@@ -67,20 +66,24 @@ fn is_removed() -> Bool { @sheet is :own(painted) and not own.has(painted.pictur
 pub fn catch_up() {
   // Several saves may have changed together, and each is heard by itself.
   shelf.look_again()
-  was_put_back = last_save.was_put_back()
   own.receive_lost()
-  if was_put_back {
-    if @has_acted or @grip is not none {
-      recovery.stay_on(@sheet, @game.poses())
-    } else {
-      show(shelf.open_sheet())
-    }
-  }
-
+  if last_opened.take_recovery() is some(time) { settle(time) }
   if is_removed() {
     @current = session_on(first_page)
   } else {
     @current.catch_up(shelf.poses_on(@sheet))
+  }
+}
+
+// A recovery has put back a bookmark of this time. A player who's busy stays where they are.
+fn settle(time: Int) {
+  is_by_link = @sheet is :own(painted) and own.was_received(painted.picture, time)
+  if not (@has_acted or is_by_link or @grip is not none) { return show(shelf.open_sheet()) }
+  if @sheet is :own(painted) {
+    if not own.has(painted.picture) { own.add(painted.picture, @game.poses()) }
+    shelf.bookmark_apart(painted.picture)
+  } else {
+    shelf.bookmark(@sheet)
   }
 }
 
@@ -113,7 +116,6 @@ fn make_move(change: fn(edit Session), is_silent: Bool = false) {
   change(edit @current)
   if @game == before { return }
   @has_acted = true
-  recovery.remember_move(@sheet, before.poses(), @game.poses())
   shelf.keep(@sheet, @game.poses())
   if not is_silent { sound.announce_move(before, @game) }
 }

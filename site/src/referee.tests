@@ -167,13 +167,11 @@ pub SavedSketch is Json
 // Those that links have lately brought are each under a key of their own.
 pub fn saved_sketches(tab: BrowserTab) -> List<SavedSketch> {
   keys = tab.stored_keys(:unsent).filter(key => key.starts_with("suncatcher-link/"))
-  arrivals = keys.sorted().reversed().map(key => SavedSketch {
-    picture: json.try_decode<Picture>(tab.stored(:unsent, key) else "")
-      else panic("it can be read"),
-  })
-
+  texts = keys.sorted().reversed().filter_map(key => tab.stored(:unsent, key))
+  arrivals = texts.map(it => json.try_decode<SavedSketch>(it) else panic("it can be read"))
   text = tab.stored(:unsent, "suncatcher-own") else return arrivals
-  arrivals + (json.try_decode<List<SavedSketch>>(text) else panic("the sketches can be read"))
+  listed = json.try_decode<List<SavedSketch>>(text) else panic("the sketches can be read")
+  arrivals.filter(new => not listed.any(it => it.picture == new.picture)) + listed
 }
 
 // Where the save has this piece of First Boat.

@@ -11,6 +11,7 @@ pub fn saves_in(tab: BrowserTab) -> Saves {
 // Loads the page afresh with just these saves. A visit that changes only the fragment wouldn't.
 pub fn load_with(tab: BrowserTab, saves: Saves, fragment: Str = "") {
   write_changes(tab, saves_in(tab), saves, is_heard: false)
+  for key in tab.stored_keys(:session) { tab.store(:session, key, none, is_heard: false) }
   wait(1s)
   tab.visit(if tab.address() == "/" { "/?afresh{fragment}" } else { "/{fragment}" })
 }

@@ -2,7 +2,7 @@
 import json { Json }
 import storage
 import ./drafts
-import ./last_save
+import ./last_opened
 import ./own
 import ./play
 import ./rules/game { Game }
@@ -61,26 +61,16 @@ live saved = storage.slot(
   on.outside_change: play.catch_up(),
 )
 
-// This overrides the shelf's bookmark until that's next set. It's for a tab that opens a sketch by
-// itself, as at a link, and mustn't write over a hanging that another tab is saving.
-live followed = storage.slot<Picture?>(
-  "suncatcher-followed",
-  none,
-  area: :unsent,
-  on.outside_change: play.catch_up(),
-)
-
 // A tab that was frozen doesn't hear of the saves that other tabs made meanwhile.
 pub fn look_again() {
-  last_save.look_again()
   @saved.read_again()
-  @followed.read_again()
+  last_opened.look_again()
   drafts.look_again()
   own.look_again()
 }
 
 pub fn open_sheet() -> Sheet {
-  if @followed.value is some(picture) { return if_kept(picture) }
+  if last_opened.picture is some(picture) { return if_kept(picture) }
   match @saved.value.open_instead {
     some(:draft(handful)) => :draft(handful)
     some(:own(picture)) => if_kept(picture)
@@ -135,32 +125,24 @@ pub fn bookmark(sheet: Sheet) {
 }
 
 fn set_bookmark(page: PageNumber, instead: Bookmark?) {
-  _ = last_save.note()
+  last_opened.note(none)
   @saved.change(it => {
     it.open_page = page
     it.open_instead = instead
   })
-
-  @followed.set(none)
 }
 
-pub fn bookmark_apart(picture: Picture) {
-  _ = last_save.note()
-  @followed.set(copy picture)
-}
+// This is for a tab that opens a sketch by itself, as at a link. It leaves the shelf alone, where
+// another tab may be saving a hanging.
+pub fn bookmark_apart(picture: Picture) { last_opened.note(copy picture) }
 
 pub fn keep(sheet: Sheet, poses: [Pose]) {
   match sheet {
-    :page(page) => keep_on_page(page, poses)
+    :page(page) => @saved.change(it => {
+      it.hangings.retain(hanging => hanging.page != page)
+      it.hangings.push(Hanging { page, poses })
+    })
     :draft(handful) => drafts.keep(handful, poses)
     :own(painted) => own.keep(painted.picture, poses)
   }
-}
-
-fn keep_on_page(page: PageNumber, poses: [Pose]) {
-  _ = last_save.note()
-  @saved.change(it => {
-    it.hangings.retain(hanging => hanging.page != page)
-    it.hangings.push(Hanging { page, poses })
-  })
 }

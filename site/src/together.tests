@@ -1,7 +1,7 @@
 // Links, and whatever else is saved at the same moment or was saved just before a crash.
 import test_tabs { BrowserTab, wait }
 import ./painter { link_to, make_your_own, paint_as, remove_sketch, tab_with_painted }
-import ./player { at, carry, hang, hung_count, open_game, open_sketch, slot_of, title }
+import ./player { at, carry, hung_count, open_game, open_sketch, slot_of, title }
 import ./referee { SavedHanging, SavedSketch, read_save, save_elsewhere, saved_sketches }
 import ./saves { Saves, load_with, saves_in, write_changes }
 
@@ -101,7 +101,8 @@ test "whatever a crash took, the page settles on what it would have shown after 
   }
 }
 
-test "a link outlasts another tab's putting back the saves, which erases all that's new" {
+// Putting back the saves erases those that were there when its own page loaded.
+test "a link outlasts a recovery that's made by another tab, or after a quick reload" {
   set_time_limit(180s)
   tab = tab_with_a_past()
   stale = saves_in(tab)
@@ -109,24 +110,23 @@ test "a link outlasts another tab's putting back the saves, which erases all tha
   load_with(tab, latest, fragment: link_to("Buoy"))
   clean = outcome(tab)
   load_with(tab, stale, fragment: link_to("Buoy"))
+  if each(false, true) { tab.reload() }
   write_changes(tab, saves_in(tab), latest)
   expect outcome(tab) == clean
   tab.reload()
   expect outcome(tab) == clean
 }
 
-test "a player who acts before the saves are put back stays there, and loses nothing" {
+test "a player who acts before the saves are put back stays there, also after a reload" {
   set_time_limit(400s)
   tab = tab_with_a_past()
   stale = saves_in(tab)
-  for key in ["n", "h", "n", "h"] { tab.press(key) }
-  latest = saves_after(tab, saves_in(tab), :paint)
-  for (name, hung, on_first_boat, sketches) in [
-    ("First Boat", 3, 3, 3), ("The Lighthouse", 1, 2, 3), ("Old", 1, 2, 3), ("Newer", 3, 2, 4),
-  ] {
-    load_with(tab, stale)
+  latest = saves_after(tab, stale, each(Deed.paint, Deed.follow_link))
+  for name in ["First Boat", "The Lighthouse", "Buoy", "Newer"] {
+    load_with(tab, stale, fragment: if name == "Buoy" { link_to(name) } else { "" })
+    loaded = saves_in(tab)
     match name {
-      "First Boat" => hang(tab, "thin brown pebble", at(156, -130))
+      "First Boat" | "Buoy" => hang_one(tab)
       "Newer" => {
         make_your_own(tab)
         paint_as(tab, name)
@@ -134,14 +134,19 @@ test "a player who acts before the saves are put back stays there, and loses not
       else => move_on(tab, name)
     }
 
-    write_changes(tab, stale, latest)
-    settled = outcome(tab)
-    expect settled.title.starts_with(name) and settled.hung == hung
-    expect read_save(tab).poses_on(0)?.count(pose => pose.place is not none) == on_first_boat
-    expect settled.sketches.size == sketches
+    // A recovery spares each save that the player's own hand has changed.
+    var put_back = copy latest
+    for key, text in saves_in(tab) {
+      if loaded.get(key) != text { put_back[key] = text }
+    }
 
-    // Undo only goes if the crash had taken some of this hanging.
-    expect tab.is_enabled("Undo") == (hung == 1)
+    write_changes(tab, stale, put_back)
+    settled = outcome(tab)
+    expect settled.title.starts_with(name) and settled.hung == if name == "Newer" { 3 } else { 1 }
+    if name != "Newer" {
+      expect tab.is_enabled("Undo") and settled.sketches.any(it => it.picture.title == "New")
+    }
+
     tab.reload()
     expect outcome(tab) == settled
   }

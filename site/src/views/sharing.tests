@@ -83,6 +83,11 @@ test "links are listed newest first, through a move and a reload, and the last o
   hang(tab, "thin blue slab", at(0, 100))
   tab.reload()
   expect your_own(tab) == ["Boom 6 pieces", "Bell 1 of 4 spots", "Buoy 6 pieces", "Mine ✓ Finished"]
+
+  // This changes the list, which takes in the links' sketches.
+  remove_sketch(tab, "Mine")
+  tab.reload()
+  expect your_own(tab) == ["Boom 6 pieces", "Bell 1 of 4 spots", "Buoy 6 pieces"]
 }
 
 test "a link's sketch that's removed in another tab goes, even from a tab that slept through it" {
