@@ -3,7 +3,7 @@
 import assert from "node:assert/strict";
 import { setTimeout as sleep } from "node:timers/promises";
 import { withChromium } from "./support/chromium.mjs";
-import { click, muddle, startWith, text } from "./support/game.mjs";
+import { click, linkTo, muddle, press, shows, startWith, text } from "./support/game.mjs";
 
 const screenshot = async (tab) => (await tab.send("Page.captureScreenshot")).data;
 
@@ -39,10 +39,20 @@ async function settledScreenshot(tab) {
   return now;
 }
 
-async function crashGraphics(browser, tab) {
-  await tab.read(`window.wasLost = false`);
+// This runs in the page. It hears of any canvas that's wiped, even one that isn't on the page.
+function listen() {
+  const getContext = HTMLCanvasElement.prototype.getContext;
+  HTMLCanvasElement.prototype.getContext = function (kind) {
+    this.oncontextrestored = () => (window.wasWiped = true);
+    return getContext.call(this, kind, { willReadFrequently: Boolean(window.sparesPage) && this.isConnected });
+  };
+}
+
+async function crashGraphics(browser, tab, meanwhile) {
+  await tab.read("window.wasWiped = false");
   await browser.command("Browser.crashGpuProcess");
-  await tab.until("wasLost", 20);
+  await meanwhile?.();
+  await tab.until("wasWiped", 20);
 }
 
 // Drags the muddle's last piece from the table. The room is 920 high here, from -330.
@@ -54,7 +64,7 @@ async function hangPebble(tab) {
   }
 }
 
-const prelude = (poses) => `${startWith(poses)}; addEventListener("contextlost", () => (wasLost = true), true)`;
+const prelude = (poses) => `${startWith(poses)}; (${listen})()`;
 
 await withChromium([], async (browser) => {
   const tab = await browser.blankTab(prelude(muddle.with(4, {})));
@@ -66,4 +76,34 @@ await withChromium([], async (browser) => {
   await expectSameLook(tab, before);
   await click(tab, "Undo");
   await tab.until(`${text("#mismatch")} === "150"`, 10);
+});
+
+// Whatever is showing looks as it did, and does again after a second crash.
+await withChromium([], async (browser) => {
+  const tab = await browser.blankTab(prelude(muddle));
+  await tab.visit(linkTo("Buoy"));
+  await tab.until(shows("Buoy"));
+  await click(tab, "Sketchbook");
+  const sketchbook = await settledScreenshot(tab);
+  await crashGraphics(browser, tab);
+  await expectSameLook(tab, sketchbook);
+
+  // These thumbnails are painted while the graphics are away.
+  await click(tab, "Close");
+  await crashGraphics(browser, tab, () => click(tab, "Sketchbook"));
+  await expectSameLook(tab, sketchbook);
+});
+
+// A browser may keep some canvases off its GPU, and then loses only the others. A move shows them.
+await withChromium([], async (browser) => {
+  const tab = await browser.blankTab(`${prelude(muddle)}; window.sparesPage = true`);
+  await tab.visit();
+  await press(tab, "n");
+  const before = await settledScreenshot(tab);
+  await crashGraphics(browser, tab);
+  for (const key of "np") {
+    await press(tab, key);
+    await screenshot(tab);
+  }
+  await expectSameLook(tab, before);
 });
