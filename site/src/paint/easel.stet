@@ -43,6 +43,11 @@ pub fn Easel.new(canvas: HTMLCanvasElement, pieces: [Piece]) -> Easel {
 
 pub fn Easel.stage(self) -> Stage { Stage(@extent.width, @extent.height) }
 
+// Those that hold a picture from one frame to the next, and aren't on the page.
+pub fn Easel.spare_canvases(self) -> List<HTMLCanvasElement> {
+  @pebbles.flat_map(pebble => pebble.canvases()) + [@room]
+}
+
 // Wipes the canvas back to the empty room, and returns a pen that draws in the room's units.
 pub fn Easel.begin_frame(self) -> Pen {
   @pen.reset_transform()

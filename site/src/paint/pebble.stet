@@ -27,6 +27,8 @@ pub fn Pebble.stamp(self, pen: Pen) {
   pen.draw_image(@surface, -@reach, -@reach, 2.0 * @reach, 2.0 * @reach)
 }
 
+pub fn Pebble.canvases(self) -> List<HTMLCanvasElement> { [@body, @surface] }
+
 // The daylight behind a piece. All of these are painted before any glass, which then tints them.
 pub fn paint_backlight(pen: Pen, glass: Glass) {
   trace_outline(pen, glass.outline)

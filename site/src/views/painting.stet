@@ -20,6 +20,13 @@ pub view Painting(sketch: Sketch, shows_spots: Bool = false) {
     height="590"
     role="img"
     aria-label="A watercolor of {sketch.title}"
-    on.mount={paint_sketch(element, sketch, shows_spots)}
+    on.mount={
+      loop {
+        paint_sketch(element, sketch, shows_spots)
+
+        // A browser whose graphics have restarted gives the canvas back empty.
+        _ = await element.next_contextrestored()
+      }
+    }
   ></canvas>
 }

@@ -36,9 +36,24 @@ pub view WindowScene() {
   ></canvas>
 }
 
-// Keeps the canvas up to date, and returns when its size changes.
+// A browser whose graphics have restarted gives some or all of its canvases back empty.
+var is_wiped = false
+
+// Keeps the canvas up to date, and returns when it needs a new easel.
 fn animate(canvas: HTMLCanvasElement) {
   easel = Easel(canvas, play.game.pieces)
+  canvases = easel.spare_canvases() + [canvas]
+  await race(() => await paint_frames(canvas, easel), () => await until_wiped(canvases))
+}
+
+fn until_wiped(canvases: [HTMLCanvasElement]) {
+  @is_wiped = false
+  for canvas in canvases { canvas.on_contextrestored(_ => @is_wiped = true) }
+  await until @is_wiped
+}
+
+// Returns when the canvas's size changes.
+fn paint_frames(canvas: HTMLCanvasElement, easel: Easel) {
   var painted = copy @current, motion = Motion.at_rest(@current, easel.stage())
   paint_frame(easel, painted, motion)
 
