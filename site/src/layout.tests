@@ -172,3 +172,38 @@ test "a long offer fits on a screen of any size, and the window keeps still as i
     expect offer(tab) == "" and tab.bounding_box(css("#window")) == scene
   }
 }
+
+// All that's played with is wholly on the screen, and no control is small or covers anything else.
+fn expect_all_fits(tab: BrowserTab, width: Int, height: Int) {
+  controls =
+    tab.bounding_boxes(css(":is(header, .guidance, .drafting, .tools) :is(button, select, input)"))
+  others = tab.bounding_boxes(
+    css("h1, .sketch, #window, .score, .advice p:not(:empty), #draft-note, #turn, #absorbs")
+  )
+  expect controls.size >= 11 and controls.all(box => box.width >= 40.0 and box.height >= 40.0)
+  boxes = controls + others
+  for i, box in boxes {
+    expect box.x >= 0.0 and box.x + box.width <= F64(width)
+    expect box.y >= 0.0 and box.y + box.height <= F64(height)
+    expect not boxes[..i].any(other => other.overlaps(box))
+  }
+
+  expect not tab.overflows_horizontally(css("html, .tools, .tools button, .advice button"))
+}
+
+test "on a short sideways phone, the muddle and every control fit, and the hoop keeps still" {
+  set_time_limit(180s)
+  tab = open_harbor(740, 300)
+  save_elsewhere(tab, 0, muddle())
+  tab.reload()
+  for (width, height) in [(740, 300), (667, 331), (568, 320), (800, 280), (568, 280)] {
+    tab.resize(width, height)
+    expect_all_fits(tab, width, height)
+    expect_offer_fits(tab, width, height)
+    scene = tab.bounding_box(css("#window"))
+    wait(1s)
+    tab.tap("Take them down")
+    expect mismatch(tab) == 134 and tab.bounding_box(css("#window")) == scene
+    tab.tap("Undo")
+  }
+}
