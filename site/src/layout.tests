@@ -1,6 +1,6 @@
 // The page on small screens.
 import test_tabs { BrowserTab, css, open_blank_tab, wait }
-import ./painter { muddle }
+import ./painter { link_to, make_your_own, muddle, paint_as }
 import ./player { mismatch, offer }
 import ./referee { save_elsewhere }
 import ./rules/geometry { Point }
@@ -205,5 +205,52 @@ test "on a short sideways phone, the muddle and every control fit, and the hoop 
     tab.tap("Take them down")
     expect mismatch(tab) == 134 and tab.bounding_box(css("#window")) == scene
     tab.tap("Undo")
+  }
+}
+
+type Showing = long_offer | finished | hints | long_title | refusal
+
+fn bring_up(tab: BrowserTab, showing: Showing) {
+  painted = sketch_on(harbor).pieces.map(piece => piece.pose)
+  match showing {
+    :long_offer => save_elsewhere(tab, harbor, painted.map(_ => Pose { place: Point {} }))
+    :finished => save_elsewhere(tab, harbor, painted)
+    :hints => for _ in 0..3 {
+      tab.tap("Hint")
+      wait(1s)
+    }
+    :long_title => tab.visit("/" + link_to("🌊".repeat(40)))
+    :refusal => {
+      make_your_own(tab)
+      paint_as(tab, "")
+    }
+  }
+
+  // Thick brown glass has the longest figures.
+  tab.type("Piece", "thick brown shard")
+}
+
+// These are the smallest screens, and those on each side of where the layout changes.
+const widths = [568, 667, 864, 865, 1280]
+const heights = [280, 320, 359, 360, 390, 512, 513, 575, 576, 720]
+
+test "on any sideways screen from 568 by 280 up, all that's played with fits" {
+  set_time_limit(300s)
+  showing = each(Showing.all)
+  tab = open_harbor(844, 390)
+  bring_up(tab, showing)
+  for width in widths {
+    for height in heights.filter(height => height < width) {
+      tab.resize(width, height)
+      expect_all_fits(tab, width, height)
+      if showing == :long_offer { expect_offer_fits(tab, width, height) }
+      if showing == :hints and (width <= 864 or height < 576) {
+        messages = tab.bounding_boxes(css(".toast"))
+        expect not is_any_button_covered(tab)
+        expect messages.all(box => box.y >= 0.0 and box.y + box.height <= F64(height))
+        expect tab.bounding_boxes(css(".toast button"))
+          .all(box => min(box.width, box.height) >= 40.0)
+      }
+    }
   }
 }
