@@ -27,7 +27,7 @@ It's written in Stet, whose pages are experimental. It has only been tried in Ch
 - After a crash, the page may show an earlier state for a moment, and then settles on what it would have shown after a clean exit. A player who has followed a link, opened a sketch or picked up glass by then stays there. A move or a change of sketch in that moment can cost the last minute's work before the crash, but following a link to a new sketch and playing that can't.
 - If a saved hanging can't be read, only its sketch begins afresh, and one for a sketch that doesn't exist is passed over. If the note of which sketch is open can't be read, First Boat opens. Every readable hanging is kept, whichever tab or version of the page saved it. Text that isn't a save at all gives a fresh game, unless the earlier version's save is still there to stand in for it.
 - If the browser's graphics restart, every picture comes back by itself, and the hanging and Undo stay as they were.
-- On a phone that's held sideways, the sketch, the hoop, the table and the buttons all fit on the screen.
+- On a sideways screen from 568 by 280 up, the sketch, the hoop, the table and every control fit without scrolling. The controls are at least 40 px each way, except with a mouse in a window that's over 864 by 575. Where the screen is under 768 wide or 360 high, only the latest message shows.
 - On a phone, upright or sideways, the advice, the offer and both their buttons fit on the screen, and the hoop keeps still as they come and go. A hint's message covers no button. On an upright phone it lies over the sketch, and is hidden while a dialog is open.
 
 ## Making your own

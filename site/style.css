@@ -15,11 +15,10 @@ main {
   height: 100dvh;
   min-height: 36rem;
   grid-template:
-    "scene header" auto
-    "scene sketch" auto
-    "scene advice" auto
-    "scene spots" minmax(0, 1fr)
-    "tools spots" auto
+    "room header" auto
+    "room sketch" auto
+    "room advice" auto
+    "room spots" minmax(0, 1fr)
     / minmax(0, 1fr) clamp(23rem, 31vw, 30rem);
 }
 
@@ -33,6 +32,7 @@ h1 { flex: 1; margin: 0; font-size: 1.3rem; line-height: 1.1 }
 
 /* The window */
 
+.room { grid-area: room; display: grid; grid-template: "scene" minmax(0, 1fr) "tools" auto / minmax(0, 1fr); height: 100dvh }
 .scene { grid-area: scene; position: relative; background: #3a322e }
 #window { position: absolute; inset: 0; width: 100%; height: 100%; touch-action: none; user-select: none }
 #window.can-grab { cursor: grab }
@@ -105,6 +105,7 @@ h1 { flex: 1; margin: 0; font-size: 1.3rem; line-height: 1.1 }
       / min(42%, 13rem) minmax(0, 1fr);
   }
 
+  .room { display: contents }
   main > header { padding: 0.2rem 0.4rem 0.2rem 0.75rem }
   h1 { font-size: 1.15rem }
   .sketch { width: auto; align-self: start; margin: 0.2rem 0 0.5rem 0.75rem; padding: 0.1rem }
@@ -116,17 +117,19 @@ h1 { flex: 1; margin: 0; font-size: 1.3rem; line-height: 1.1 }
 
 /* Upright, a dialog leaves no room beside it, and hides the hoop that a hint is about. */
 
-@media (max-width: 54rem) and (height > 32rem), (width < 35rem) {
+@media (max-width: 54rem) and (orientation: portrait), (width < 35rem) {
   main:has(dialog[open]) .toast[data-kind="info"] { display: none }
   .toast { gap: 0.2rem; padding: 0.3rem 0.3rem 0.3rem 0.5rem }
 }
 
-/* On a phone that's held sideways, the window stands between the sketch and the buttons. Messages
-   go below the sketch, where there's no button to cover, even in a dialog. */
+/* On a sideways screen that's too small for the first layout, the window stands between the
+   sketch and the buttons. Messages go below the sketch, where there's no button to cover, even
+   in a dialog. */
 
-@media (max-height: 32rem) and (min-width: 35rem) {
+@media (orientation: landscape) and (min-width: 35rem) and ((max-width: 54rem) or (height < 36rem)) {
   main {
-    --sketch-width: calc((100vw - 17rem) * 0.42);
+    --side-width: 17rem;
+    --sketch-width: calc((100vw - var(--side-width)) * 0.42);
     height: auto;
     min-height: 0;
     grid-template:
@@ -134,9 +137,10 @@ h1 { flex: 1; margin: 0; font-size: 1.3rem; line-height: 1.1 }
       "sketch scene advice" 1fr
       "sketch scene tools" auto
       "spots spots spots" auto
-      / var(--sketch-width) minmax(0, 1fr) 17rem;
+      / var(--sketch-width) minmax(0, 1fr) var(--side-width);
   }
 
+  .room { display: contents }
   main > header { padding: 0.2rem 0.2rem 0.2rem 0.75rem }
   main dialog { width: min(38rem, 100vw - var(--sketch-width) - 0.5rem); margin-right: 0.5rem }
   h1 { font-size: 0.95rem }
@@ -147,4 +151,28 @@ h1 { flex: 1; margin: 0; font-size: 1.3rem; line-height: 1.1 }
   .sketch h2 { font-size: 0.9rem }
   .spots { padding: 0.5rem 0.75rem }
   .toasts { --toasts-inset: auto auto 0 0; width: var(--sketch-width); padding: 0.4rem; font-size: 0.8rem }
+  .toast button { min-width: 40px; min-height: 40px }
+
+  /* A touch screen's controls are larger already. */
+  @media not (pointer: coarse) {
+    main :is(header, .guidance, .drafting, .tools) :is(button, select, input) { min-width: 40px; min-height: 40px }
+  }
+}
+
+/* Below a narrow or a short sketch, there's only room for the latest message. */
+
+@media (orientation: landscape) and (min-width: 35rem) and ((width < 48rem) or (height < 22.5rem)) {
+  .toast { gap: 0.1rem; padding: 0.3rem 0.1rem 0.3rem 0.4rem }
+  .toast ~ .toast { display: none }
+}
+
+/* A browser's bars can leave only 280px, of which four rows of buttons take 160. */
+
+@media (min-width: 35rem) and (height < 22.5rem) {
+  main { --side-width: clamp(18rem, 45vw, 20rem) }
+  main :is(header, .guidance, .drafting, .tools) :is(button, select, input) { height: 40px; min-height: 40px }
+  main :is(header, .guidance, .tools) button.icon { width: 40px; min-width: 40px }
+  main > header { padding-block: 0 }
+  .sketch { width: min(100% - 1rem, 100svh - 8.5rem) }
+  .sketch small { font-size: 0.75rem }
 }

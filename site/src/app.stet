@@ -20,8 +20,10 @@ view Page() {
       <PinnedSketch sketch={play.game.sketch}/>
       <Guidance/>
     }
-    <div class="scene"><WindowScene/></div>
-    <Tools/>
+    <div class="room">
+      <div class="scene"><WindowScene/></div>
+      <Tools/>
+    </div>
     if play.sheet is not :draft(_) { <SpotTable/> }
     <dialog.ConfirmDialog/>
     <toasts.ToastList/>

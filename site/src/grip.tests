@@ -51,7 +51,7 @@ test "a press takes the smallest piece that's drawn there, or else the one whose
 
 // The canvas's width and height, from a small phone's to a large monitor's.
 const canvases: List<(F64, F64)> = [
-  (172.0, 280.0), (280.0, 212.0), (390.0, 336.0), (332.0, 390.0), (864.0, 336.0), (884.0, 740.0),
+  (162.0, 280.0), (280.0, 212.0), (390.0, 336.0), (332.0, 390.0), (864.0, 336.0), (884.0, 740.0),
   (3360.0, 2100.0),
 ]
 

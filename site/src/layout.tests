@@ -254,3 +254,11 @@ test "on any sideways screen from 568 by 280 up, all that's played with fits" {
     }
   }
 }
+
+test "where there's room for one message, it's the latest" {
+  tab = open_harbor(568, 280)
+  tab.tap("Hint")
+  tab.visit("/#nonsense")
+  expect tab.bounding_boxes(css(".toast")).size == 1
+    and tab.is_visible("That link doesn't hold a sketch.")
+}

@@ -19,7 +19,7 @@ strong { color: #b23a22 }
   p { font-size: 0.8rem }
 }
 
-@media (max-height: 32rem) and (min-width: 35rem) {
+@media (orientation: landscape) and (min-width: 35rem) and ((max-width: 54rem) or (height < 36rem)) {
   .drafting { grid-template-columns: minmax(0, 1fr) auto; padding-inline: 0.75rem }
   p { font-size: 0.8rem }
 }

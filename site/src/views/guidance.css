@@ -12,7 +12,7 @@ progress { display: block; width: 100%; height: 0.3rem }
 #advice { align-content: center; min-height: 4.8em }
 
 /* On a phone, both lines come first, and their buttons share a row below. */
-@media (max-width: 54rem), (max-height: 32rem) and (min-width: 35rem) {
+@media (max-width: 54rem), (orientation: landscape) and (min-width: 35rem) and ((max-width: 54rem) or (height < 36rem)) {
   .guidance { padding: 0 0.75rem; font-size: 0.8rem }
   .score strong { font-size: 1.2rem }
   .advice { align-content: space-between; column-gap: 0.3rem; height: 9rem; padding-block: 0.3rem 0.2rem }
@@ -28,6 +28,10 @@ progress { display: block; width: 100%; height: 0.3rem }
   .advice { height: 10rem }
 }
 
-@media (max-height: 32rem) and (min-width: 35rem) {
+@media (orientation: landscape) and (min-width: 35rem) and ((max-width: 54rem) or (height < 36rem)) {
   .advice { height: 8rem }
+}
+
+@media (min-width: 35rem) and (height < 22.5rem) {
+  .advice { height: 7.75rem }
 }

@@ -19,9 +19,17 @@ select { width: 12.5rem; min-width: 0 }
   .hang { width: 4.8rem }
 }
 
-@media (max-height: 32rem) and (min-width: 35rem) {
+@media (orientation: landscape) and (min-width: 35rem) and ((max-width: 54rem) or (height < 36rem)) {
   .wide-only { display: none }
   .tools { flex-wrap: wrap; justify-content: space-between; column-gap: 0; padding: 0.25rem 0.4rem; font-size: 0.875rem }
   .tools > .picker { flex-basis: 100%; order: 1 }
   .hang { width: 4.8rem }
+}
+
+/* Here the buttons share one row. */
+@media (min-width: 35rem) and (height < 22.5rem) {
+  .tools { gap: 0.1rem 0; padding: 0.1rem 0.2rem; font-size: 0.8rem }
+  .tools > div { gap: 0 }
+  #turn { width: 1.7rem }
+  .hang { width: 3.3rem; padding-inline: 0.3rem; white-space: normal; line-height: 1.1 }
 }
