@@ -24,11 +24,11 @@ It's written in Stet, whose pages are experimental. It has only been tried in Ch
 - A sound that the browser won't allow when it's earned is dropped. That's usually one that the wheel earns before any click or key press.
 - The browser remembers each sketch's hanging, even through a crash. Undo goes back as far as when you opened the sketch, or another tab last changed it. If this tab slept through that change, your next move shows it instead of being made.
 - A reload shows the sketch or draft that was last opened in any tab.
-- After a crash, the page may show an earlier state for a moment, and then settles on what it would have shown after a clean exit. A player who has followed a link, opened a sketch or picked up glass by then stays there. A move or a change of sketch in that moment can cost the last minute's work before the crash, but following a link to a new sketch and playing that can't.
-- If a saved hanging can't be read, only its sketch begins afresh, and one for a sketch that doesn't exist is passed over. If the note of which sketch is open can't be read, First Boat opens. Every readable hanging is kept, whichever tab or version of the page saved it. Text that isn't a save at all gives a fresh game, unless the earlier version's save is still there to stand in for it.
+- After a crash, the page may show an earlier state for a moment, and then settles on what it would have shown after a clean exit. A player who has followed a link, opened a sketch or picked up glass by then stays there.
+- If a saved hanging can't be read, only its sketch begins afresh, and one for a sketch that doesn't exist is passed over. If the note of which sketch is open can't be read, First Boat or the sketch from before the latest link opens. Every readable hanging in the save is kept. Text that isn't a save at all gives a fresh game, unless the earlier version's save is still there to stand in for it.
 - If the browser's graphics restart, every picture comes back by itself, and the hanging and Undo stay as they were.
 - On a sideways screen from 568 by 280 up, the sketch, the hoop, the table and every control fit without scrolling. The controls are at least 40 px each way, except with a mouse in a window that's over 864 by 575. Where the screen is under 768 wide or 360 high, only the latest message shows.
-- On a phone, upright or sideways, the advice, the offer and both their buttons fit on the screen, and the hoop keeps still as they come and go. A hint's message covers no button. On an upright phone it lies over the sketch, and is hidden while a dialog is open.
+- On a phone, upright or sideways, the advice, the offer and both their buttons fit on the screen, and the hoop keeps still as they come and go. Until the page is scrolled, a hint's message covers no button. On an upright phone it lies over the sketch, and is hidden while a dialog is open.
 
 ## Making your own
 
@@ -50,6 +50,18 @@ These must always hold:
 - Every sketch that opens, whatever a link or a save holds, can be finished with the glass that it gives, by the keys alone too.
 - A link gives the friend exactly the painter's glass, title, spots and shades.
 - Drafting, painting, following a link or removing a sketch never changes another sketch or its hanging.
+- Following a good link always adds its sketch.
+- Dragging a piece by its visible glass never turns it, and every hung piece can be turned by its knob.
+
+## Limits
+
+- The offer may take down glass that's in its right place.
+- If the save of our sketches' hangings is cut short, they all begin afresh.
+- A link has no checksum, and one that's written by hand can put line breaks in a title, which may push the controls off the screen.
+- With the browser's text enlarged, the offer's buttons may not fit on a phone. Once the page is scrolled, a hint's message may cover a button.
+- The keys don't move glass while "Choose a piece" has the focus, and the letter keys need a Latin layout.
+- A tab that has stayed open since before saves outlasted a crash loses the hangings that it saves, once a later version has saved any. One from before links had an inbox may not list a new link's sketch, or remove it for good, until it's reloaded.
+- In the moment before a crash's saves come back, moving glass, opening a sketch or painting one can cost up to a minute's work from before the crash. Following a link to a new sketch and playing that can't. If links are opened in other tabs in that moment, a tab with none may stay on the earlier sketch.
 
 ## The rules, and how they're checked
 
@@ -106,8 +118,14 @@ The advice and the offer go by the mismatch, so either may take down a piece tha
 - The spots are worked out again in whole numbers. A tide's glass is made with floats and then rounded, and no second browser's has been compared with Chromium's.
 
 **Drafting, painting, following a link or removing a sketch never changes another sketch or its hanging.**
-- Proved: adding a sketch to the list of your own, moving its glass or removing it leaves the others as they were, in their order. Adding one that's there changes nothing, and a move never brings back one that has gone.
-- Only tested: that drafting changes no sketch, and that the page saves just those changes, with one tab or two that take turns. Drafts, your own sketches and our sketches' hangings are three separate saves.
+- Proved: adding a sketch to the list of your own, moving its glass or removing it leaves the others as they were, in their order. Adding one that's there changes nothing, and a move never brings back one that has gone. Taking in the sketches that links have brought adds them all, and leaves the rest as they were.
+- Only tested: that drafting changes no sketch, and that the page saves just those changes. Drafts, your own sketches and our sketches' hangings are three separate saves, and a link writes none of them. Its sketch is saved by itself until that list is next changed, and moves on it until then are only tested.
+
+**Following a good link always adds its sketch, and costs no other sketch or hanging.**
+- Only tested: together.tests lands two links' saves before and after each of six things that another tab does. For the same six, it compares the page after a crash with one that had a clean exit. test/together.mjs opens five links at once in a real Chromium, and test/crash.mjs kills one.
+
+**Dragging a piece by its visible glass never turns it, and every hung piece can be turned by its knob.**
+- Only tested: every piece of the six sketches and two tides, at all 24 turns, at random places on the rim and inside it, on seven sizes of screen. A press within a unit of the glass's edge may count as either side of it.
 
 **A hanging that can be read is never lost because some other part of the save can't be.**
 - Only tested: with generated JSON around a good hanging, and on the page with some 60 damaged hangings among the good ones, saved by this tab, another tab or the earlier version. Text that isn't a JSON object, such as a save that was cut short, counts as no save at all.
@@ -115,7 +133,7 @@ The advice and the offer go by the mismatch, so either may take down a piece tha
 
 It's also proved that Undo has no limit on how many moves it remembers, and that the highlight under the pointer goes whenever the hanging changes.
 
-Which piece a press takes, where a drag puts it, and where Redo or any other Undo leads, are only tested. moves.tests compares the page with a plain model after each of some 380 shuffled moves, and referee.tests works out the figures and the offer afresh, for that and for random use. Touch, small screens and the colors on the canvases are tested by examples. clicks.tests compares double clicks with separate ones. test/sound.mjs checks which notes a real Chromium plays for a first click, key, drag or touch, and for the wheel before and after one. test/links.mjs follows a link with fifteen pieces and the longest title, in a Chromium that won't copy. No test hears what comes out of the speakers or kills the browser, though a save has outlasted a kill by hand.
+Which piece a press takes, where a drag puts it, and where Redo or any other Undo leads, are only tested. moves.tests compares the page with a plain model after each of some 380 shuffled moves, and referee.tests works out the figures and the offer afresh, for that and for random use. Touch, upright screens and the colors on the canvases are tested by examples, and sideways screens at some 50 sizes. clicks.tests compares double clicks with separate ones. test/sound.mjs checks which notes a real Chromium plays for a first click, key, drag or touch, and for the wheel before and after one. test/links.mjs follows a link with fifteen pieces and the longest title, in a Chromium that won't copy. test/graphics.mjs crashes Chromium's graphics, and compares the whole screen before and after. No test hears what comes out of the speakers.
 
 ## The code
 

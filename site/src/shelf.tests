@@ -179,7 +179,7 @@ test "the game goes on when nothing can be saved" {
   expect mismatch(tab) == 128
 }
 
-// A test can't kill its browser, so this only checks that the save is where Stet guards against it.
+// A page test can't kill its browser, which test/crash.mjs does.
 test "a hanging is saved where it outlasts a browser that's killed" {
   tab = open_game()
   hang(tab, "thin brown pebble", at(156, -130))
