@@ -10,25 +10,37 @@ import ./studio/picture { Picture }
 
 const prefix = "suncatcher-link/"
 
-// Each key and its text. The keys sort by their times.
-var saved = saved_now()
+// `kept` is none if the text can't be read.
+data Arrival { text: Text, kept: Kept? }
+
+// The keys sort by their times.
+var arrivals = read(Map())
 
 live other_tabs = storage.watch(prefix, on.outside_change: own.look_again())
-live arrivals = @saved.filter_map(((key, text)) => own.read_kept(text).map(kept => (key, kept)))
 
 // Oldest first.
-pub live sketches = @arrivals.map(((_, kept)) => kept)
+pub live sketches = @arrivals.values().filter_map(arrival => arrival.kept)
 
-fn saved_now() -> List<(Text, Text)> {
-  keys = Storage.keys(:unsent).filter(key => key.starts_with(prefix))
-  keys.filter_map(key => Storage.get(:unsent, key).map(text => (key, text)))
+// This is done for each move, so it only parses what has changed.
+fn read(known: Map<Text, Arrival>) -> Map<Text, Arrival> {
+  var all = Map<Text, Arrival>()
+  for key in Storage.keys(:unsent).filter(key => key.starts_with(prefix)) {
+    text = Storage.get(:unsent, key) else continue
+    all[key] = if known.get(key) is some(arrival) and arrival.text == text {
+      arrival
+    } else {
+      Arrival { text, kept: own.read_kept(text) }
+    }
+  }
+
+  all
 }
 
 // Returns whether anything has changed.
 pub fn look_again() -> Bool {
-  latest = saved_now()
-  if latest == @saved { return false }
-  @saved = latest
+  latest = read(@arrivals)
+  if latest == @arrivals { return false }
+  @arrivals = latest
   true
 }
 
@@ -45,7 +57,7 @@ pub fn remove(pictures: [Picture]) { _ = write(keys_of(pictures), none) }
 
 // A link that was opened in two tabs at once has two.
 fn keys_of(pictures: [Picture]) -> List<Text> {
-  @arrivals.filter(((_, kept)) => pictures.has(kept.picture)).map(((key, _)) => key)
+  @arrivals.keys().filter(key => @arrivals[key].kept is some(kept) and pictures.has(kept.picture))
 }
 
 fn write(keys: [Text], text: Str?) -> Bool {
