@@ -49,6 +49,26 @@ test "at any width, the figures stay apart, and the window keeps still as they c
   }
 }
 
+test "the window has its own size in each layout, and on each side of where that changes" {
+  set_time_limit(120s)
+  tab = open_harbor(865, 576)
+  save_elsewhere(tab, 0, muddle())
+  tab.reload()
+  for ((width, height), size) in [
+    ((865, 576), (497.0, 476.0)),
+    ((865, 575), (344.0, 575.0)),
+    ((864, 576), (343.0, 576.0)),
+    ((740, 360), (271.0, 360.0)),
+    ((740, 359), (244.0, 359.0)),
+    ((568, 280), (162.0, 280.0)),
+    ((390, 664), (390.0, 336.0)),
+  ] {
+    tab.resize(width, height)
+    window = tab.bounding_box(css("#window"))
+    expect (window.width.round(), window.height.round()) == size
+  }
+}
+
 // A finger on the window drags glass, so it takes a strip beside that to scroll the page.
 fn has_room_to_scroll(tab: BrowserTab, width: Int, height: Int) -> Bool {
   scene = tab.bounding_box(css("#window"))

@@ -170,6 +170,18 @@ test "a tide opens by its number, and the sketchbook offers the one last played"
   expect tab.value("Tide") == "365"
 }
 
+test "the last tide leads to First Boat, and the sketchbook still offers that tide" {
+  set_time_limit(120s)
+  tab = open_game()
+  save_elsewhere(tab, 370, sketch_on(370).pieces.map(piece => piece.pose))
+  tab.reload()
+  expect title(tab) == "Tide 365 13 pieces, 3 spare"
+  tab.click("Next sketch")
+  expect title(tab) == "First Boat 6 pieces, 1 spare"
+  tab.click("Sketchbook")
+  expect tab.value("Tide") == "365"
+}
+
 test "the game goes on when nothing can be saved" {
   tab = open_game()
   tab.set_storage_full(true)

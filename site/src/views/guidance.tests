@@ -1,5 +1,5 @@
-import test_tabs { css }
-import ../painter { hung_at }
+import test_tabs { BrowserTab, css }
+import ../painter { hung_at, muddle }
 import ../player {
   advice, at, carry, color_in_room, drag, hang, hung_count, is_about, mismatch, open_game, ring_on,
   slot_of,
@@ -29,6 +29,22 @@ test "the table of spots and the total follow the glass" {
 
   expect mismatch(tab) == 144
   expect tab.texts(css("#matched")) == ["1 of 7 spots"]
+}
+
+// Each row's number, and how far off it is.
+fn spots_listed(tab: BrowserTab) -> Text {
+  rows = tab.texts(css(".spots tbody tr"))
+  rows.map(row => "{row.cut(' ').0}:{row.cut_last(' ').1 else ""}").join(" ")
+}
+
+test "spots that are sorted by how far off they are stay sorted as the glass moves" {
+  set_time_limit(120s)
+  tab = open_game()
+  save_elsewhere(tab, 0, muddle())
+  tab.click("Off by")
+  expect spots_listed(tab) == "1:8 2:18 7:18 3:24 4:28 5:36 6:36"
+  tab.click("Take them down")
+  expect spots_listed(tab) == "7:0 1:6 4:14 2:18 3:24 5:36 6:36"
 }
 
 test "a ring has the color that its spot asks for, until the spot is matched" {

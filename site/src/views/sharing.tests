@@ -1,6 +1,7 @@
 import test_tabs { BrowserTab, css, open_tab, wait }
 import ../painter {
-  asked_shades, buoy, hung_at, link_to, remove_sketch, tab_with_painted, your_own,
+  asked_shades, buoy, hung_at, link_to, make_your_own, paint_as, place, remove_sketch,
+  tab_with_painted, your_own,
 }
 import ../player { at, hang, hung_count, mismatch, open_game, open_sketch, title }
 import ../referee { saved_sketches }
@@ -117,4 +118,57 @@ test "a link's sketch that's damaged costs only itself" {
   for key, text in saves_in(tab) { tab.store(:unsent, key, text[1..], is_heard: false) }
   tab.visit("/?afresh" + link_to("Bell"))
   expect title(tab) == "Bell 6 pieces, 3 spare" and your_own(tab) == ["Bell 6 pieces"]
+}
+
+test "painting a sketch that a link has brought only opens it, with its progress" {
+  set_time_limit(120s)
+  tab = open_game()
+  tab.visit("/" + link_to("Buoy"))
+  place(tab, "thin blue slab", 0, 100)
+  expect mismatch(tab) == 48
+  make_your_own(tab)
+  expect title(tab) == "Your draft 6 pieces, 6 spare"
+  tab.reload()
+  expect title(tab) == "Your draft 6 pieces, 6 spare"
+
+  place(tab, "thin blue slab", 0, 100)
+  place(tab, "thin brown pebble", 0, 50, degrees: 45)
+  place(tab, "thin blue wedge", 0, -150, degrees: 90)
+  paint_as(tab, "Buoy")
+  for is_reloaded in [false, true] {
+    if is_reloaded { tab.reload() }
+    expect title(tab) == "Buoy 6 pieces, 3 spare" and hung_count(tab) == 1 and mismatch(tab) == 48
+    expect your_own(tab) == ["Buoy 1 of 4 spots"]
+  }
+}
+
+test "Next sketch goes from a link's sketch to one that was painted, and then to First Boat" {
+  set_time_limit(120s)
+  tab = tab_with_painted(["Mine"])
+  tab.visit("/" + link_to("Bell"))
+  expect title(tab) == "Bell 6 pieces, 3 spare" and mismatch(tab) == 72
+  place(tab, "thin blue slab", 0, 100)
+  place(tab, "thin brown pebble", 0, 50, degrees: 45)
+  place(tab, "thin blue wedge", 0, -150, degrees: 90)
+  expect your_own(tab) == ["Bell ✓ Finished", "Mine ✓ Finished"]
+  tab.click("Next sketch")
+  expect title(tab) == "Mine 6 pieces, 3 spare" and mismatch(tab) == 0
+  tab.reload()
+  expect title(tab) == "Mine 6 pieces, 3 spare"
+  tab.click("Next sketch")
+  expect title(tab) == "First Boat 6 pieces, 1 spare" and mismatch(tab) == 158
+}
+
+test "removing a link's open sketch goes to First Boat, and not to the sketch before the link" {
+  set_time_limit(120s)
+  tab = open_game()
+  open_sketch(tab, "The Lighthouse")
+  for name in ["Buoy", "Bell"] { tab.visit("/" + link_to(name)) }
+  remove_sketch(tab, "Buoy")
+  tab.reload()
+  expect title(tab) == "Bell 6 pieces, 3 spare" and your_own(tab) == ["Bell 6 pieces"]
+  remove_sketch(tab, "Bell")
+  expect title(tab) == "First Boat 6 pieces, 1 spare"
+  tab.reload()
+  expect title(tab) == "First Boat 6 pieces, 1 spare" and your_own(tab).is_empty()
 }

@@ -1,4 +1,5 @@
 import test_tabs { css }
+import ../painter { place }
 import ../player { at, hang, hung_count, mismatch, open_game, turn }
 import ../referee { saved_place }
 import ../rules/geometry { Point }
@@ -49,4 +50,15 @@ test "hanging and putting back by separate clicks are two moves" {
   expect hung_count(tab) == 1
   tab.click("Undo")
   expect hung_count(tab) == 0 and tab.is_disabled("Undo")
+}
+
+test "a turn slips a piece that's exactly 20 from its place, as one move, but none further off" {
+  set_time_limit(120s)
+  (tab, name) = (open_game(), "thin brown pebble")
+  (y, slipped) = each((-111, Point { x: 98, y: -127 }), (-110, Point { x: 110, y: -110 }))
+  place(tab, name, 110, y, degrees: 15)
+  tab.click("Turn left")
+  expect saved_place(tab, name) == slipped and turn(tab) == "0°"
+  tab.click("Undo")
+  expect saved_place(tab, name) == Point { x: 110, y } and turn(tab) == "15°"
 }
