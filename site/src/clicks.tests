@@ -1,7 +1,7 @@
 // Compares a double click on each button with the separate clicks that it should count as.
 import test_tabs { BrowserTab, open_tab }
-import ./painter { buoy, make_your_own, muddle, save_draft }
-import ./referee { Save, read_save, save_elsewhere }
+import ./testing/painter { buoy, make_your_own, muddle, save_draft }
+import ./testing/referee { Save, read_save, save_elsewhere }
 import ./rules/geometry { Point }
 import ./studio/sketchbook { sketch_on }
 

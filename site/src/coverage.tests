@@ -1,8 +1,8 @@
 // A pebble has to count just where it's drawn. The rules turn a point back, in whole numbers, and
 // count crossings. The drawing turns the outline forward, in floats, and fills what it winds round.
 import test_tabs { css, wait }
-import ./player { open_game, pixels }
-import ./referee { save_elsewhere }
+import ./testing/player { open_game, pixels }
+import ./testing/referee { save_elsewhere }
 import ./rules/geometry { Point, Turn, turns_in_circle }
 import ./rules/light { Piece, Pose }
 import ./stage { edge_of }

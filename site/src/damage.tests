@@ -2,8 +2,8 @@
 import json
 import random { Rng }
 import test_tabs { BrowserTab, open_blank_tab }
-import ./player { hung_count, open_sketch }
-import ./referee { SavedHanging, expect_shown, read_save }
+import ./testing/player { hung_count, open_sketch }
+import ./testing/referee { SavedHanging, expect_shown, read_save }
 import ./rules/geometry { Point }
 import ./rules/light { Pose }
 import ./studio/sketchbook { sketch_on }

@@ -1,10 +1,10 @@
 import test_tabs { BrowserTab, wait }
-import ./painter { buoy, hung_at, make_your_own, place, shows_figures }
-import ./player {
+import ./testing/painter { buoy, hung_at, make_your_own, place, shows_figures }
+import ./testing/player {
   at, color_in_room, hang, hung_count, is_about, mismatch, open_game, open_sketch, title,
   turn_upright,
 }
-import ./referee { saved_draft }
+import ./testing/referee { saved_draft }
 
 with test_tabs
 

@@ -1,9 +1,9 @@
 import test_tabs { BrowserTab, css, wait }
-import ./player {
+import ./testing/player {
   advice, at, carry, color_in_room, drag, hang, hung_count, mismatch, open_game, open_sketch,
   slot_of, turn_upright,
 }
-import ./referee { save_elsewhere }
+import ./testing/referee { save_elsewhere }
 import ./studio/sketchbook { sketch_on }
 import ./vector { Vector }
 

@@ -1,8 +1,8 @@
 import test_tabs { BrowserTab, css }
-import ./player {
+import ./testing/player {
   at, carry, color_in_room, hang, hung_count, mismatch, open_game, turn, turn_upright,
 }
-import ./referee { save_elsewhere, saved_place }
+import ./testing/referee { save_elsewhere, saved_place }
 import ./rules/geometry { Point }
 import ./studio/sketchbook { sketch_on }
 

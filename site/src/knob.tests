@@ -1,9 +1,9 @@
 // On a phone, the knob is large beside a small piece.
 import math { tau }
 import test_tabs { BrowserTab, css, open_blank_tab }
-import ./painter { hung_at }
-import ./player { at, color_in_room, is_about, open_sketch, pixel, stage_in, turn }
-import ./referee { read_save, save_elsewhere }
+import ./testing/painter { hung_at }
+import ./testing/player { at, color_in_room, is_about, open_sketch, pixel, stage_in, turn }
+import ./testing/referee { read_save, save_elsewhere }
 import ./rules/light { Piece, Pose }
 import ./studio/sketchbook { sketch_on }
 import ./vector { Vector }

@@ -1,8 +1,8 @@
 // The page on small screens.
 import test_tabs { BrowserTab, css, open_blank_tab, wait }
-import ./painter { link_to, make_your_own, muddle, paint_as }
-import ./player { mismatch, offer }
-import ./referee { save_elsewhere }
+import ./testing/painter { link_to, make_your_own, muddle, paint_as }
+import ./testing/player { mismatch, offer }
+import ./testing/referee { save_elsewhere }
 import ./rules/geometry { Point }
 import ./rules/light { Pose }
 import ./studio/sketchbook { sketch_on }

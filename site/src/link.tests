@@ -1,5 +1,5 @@
-import ./painter { buoy }
-import ./studio/fairness { expect_fair }
+import ./testing/painter { buoy }
+import ./testing/fairness { expect_fair }
 import ./studio/picture { paint }
 
 test "a link holds any picture" (picture: Picture) {

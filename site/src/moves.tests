@@ -1,8 +1,8 @@
 // Plays random moves on the page and on a plain model of it, and compares the two after each.
 import random { Rng }
 import test_tabs { BrowserTab }
-import ./player { carry, open_game, open_sketch, point, slot_of }
-import ./referee {
+import ./testing/player { carry, open_game, open_sketch, point, slot_of }
+import ./testing/referee {
   expect_shown, is_misplaced, offered_pieces, read_save, save_elsewhere, without, worst_piece,
 }
 import ./rules/game { Game }

@@ -1,10 +1,12 @@
 // The offer to take down several pieces at once.
 import test_tabs { BrowserTab, css, wait }
-import ./painter { buoy, hung_at, make_your_own, muddle, place, save_draft, tab_with_painted }
-import ./player {
+import ./testing/painter {
+  buoy, hung_at, make_your_own, muddle, place, save_draft, tab_with_painted,
+}
+import ./testing/player {
   Ring, advice, at, carry, drag, hung_count, mismatch, offer, open_game, ring_on, turn_upright,
 }
-import ./referee { read_save, save_elsewhere, saved_place, saved_sketches, without }
+import ./testing/referee { read_save, save_elsewhere, saved_place, saved_sketches, without }
 import ./rules/geometry { Point }
 import ./rules/light { Pose }
 import ./studio/picture { Picture }

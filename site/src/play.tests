@@ -1,5 +1,5 @@
 import test_tabs
-import ./player { at, carry, drag, hang, hung_count, mismatch, open_game }
+import ./testing/player { at, carry, drag, hang, hung_count, mismatch, open_game }
 
 with test_tabs
 

@@ -1,9 +1,9 @@
 import test_tabs { css, role, wait }
-import ./player {
+import ./testing/player {
   at, carry, color_in_room, drag, hang, hung_count, is_about, mismatch, open_game, open_sketch,
   title, pixel, point, slot_of, turn,
 }
-import ./referee { save_elsewhere }
+import ./testing/referee { save_elsewhere }
 import ./studio/sketchbook { sketch_on }
 
 with test_tabs

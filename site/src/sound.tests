@@ -1,5 +1,5 @@
 import test_tabs
-import ./player { open_game }
+import ./testing/player { open_game }
 
 with test_tabs
 

@@ -1,5 +1,5 @@
 import ./rules/light { Pose }
-import ./rules/samples { square }
+import ./testing/samples { square }
 
 test "a wide canvas fits the room's height, and a narrow one its width" {
   expect Stage(1200.0, 460.0) == Stage { scale: 0.5, origin: Vector { x: 600.0, y: 165.0 } }

@@ -1,6 +1,6 @@
 import ./geometry { Point }
 import ./glass { Shade }
-import ./samples { square }
+import ../testing/samples { square }
 import ./sketch { Mark }
 
 // Blue overlaps brown, and the green piece is spare.

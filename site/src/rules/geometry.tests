@@ -1,4 +1,4 @@
-import ./samples { outline_of }
+import ../testing/samples { outline_of }
 
 expect turned(23, 2) == 1
 expect turned(0, -1) == 23

@@ -1,4 +1,4 @@
-import ./samples { square }
+import ../testing/samples { square }
 
 test "shades add up where pieces overlap, and thick glass absorbs double" {
   pieces = [square(:blue, 0), square(:brown, 60, thickness: :thick)]

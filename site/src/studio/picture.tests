@@ -1,7 +1,7 @@
 import random
-import ../painter { buoy, hung_at }
+import ../testing/painter { buoy, hung_at }
 import ../rules/glass { Shade }
-import ./fairness { expect_fair }
+import ../testing/fairness { expect_fair }
 import ./sketchbook { drawn_count }
 import ./spotting { scattered }
 

@@ -1,5 +1,5 @@
 import json
-import ./fairness { expect_fair }
+import ../testing/fairness { expect_fair }
 
 test "every sketch is fair, and has the spots and the spares that its design asks for" {
   for i in 0..drawn_count {

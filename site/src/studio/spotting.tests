@@ -2,7 +2,7 @@
 import random { Rng }
 import ../coverage { is_filled, is_on_edge }
 import ../rules/light { Pose }
-import ../rules/samples { square }
+import ../testing/samples { square }
 import ../stage { edge_of }
 import ../vector { Vector }
 import ./sketchbook { drawn_count, sketch_on }

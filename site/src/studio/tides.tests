@@ -1,4 +1,4 @@
-import ./fairness { expect_fair }
+import ../testing/fairness { expect_fair }
 import ./sketchbook { tide_count }
 
 test "every tide is fair" {

@@ -1,13 +1,13 @@
 import test_tabs { BrowserTab, css, wait }
-import ../painter {
+import ../testing/painter {
   asked_shades, buoy, hung_at, make_your_own, paint_as, place, save_draft, tab_with_painted,
   your_own,
 }
-import ../player {
+import ../testing/player {
   advice, at, carry, color_in_room, color_in_sketch, drag, hung_count, is_about, mismatch,
   open_game, open_sketch, slot_of, title,
 }
-import ../referee { expect_shown_as_saved, saved_draft, saved_sketches }
+import ../testing/referee { expect_shown_as_saved, saved_draft, saved_sketches }
 import ../rules/light { Pose }
 import ../studio/sketchbook { sketch_on }
 

@@ -1,6 +1,6 @@
 import test_tabs { TestColor, wait }
-import ../painter { tab_with_painted }
-import ../player { advice, at, carry, color_in_room, drag, finish, mismatch, open_game }
+import ../testing/painter { tab_with_painted }
+import ../testing/player { advice, at, carry, color_in_room, drag, finish, mismatch, open_game }
 
 with test_tabs
 

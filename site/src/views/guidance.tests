@@ -1,10 +1,10 @@
 import test_tabs { BrowserTab, css }
-import ../painter { hung_at, muddle }
-import ../player {
+import ../testing/painter { hung_at, muddle }
+import ../testing/player {
   advice, at, carry, color_in_room, drag, hang, hung_count, is_about, mismatch, open_game, ring_on,
   slot_of,
 }
-import ../referee { save_elsewhere }
+import ../testing/referee { save_elsewhere }
 import ../rules/geometry { Point }
 import ../rules/light { Pose }
 import ../studio/sketchbook { sketch_on }

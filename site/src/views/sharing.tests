@@ -1,11 +1,11 @@
 import test_tabs { BrowserTab, css, open_tab, wait }
-import ../painter {
+import ../testing/painter {
   asked_shades, buoy, hung_at, link_to, make_your_own, paint_as, place, remove_sketch,
   tab_with_painted, your_own,
 }
-import ../player { at, hang, hung_count, mismatch, open_game, open_sketch, title }
-import ../referee { saved_sketches }
-import ../saves { load_with, saves_in, write_changes }
+import ../testing/player { at, hang, hung_count, mismatch, open_game, open_sketch, title }
+import ../testing/referee { saved_sketches }
+import ../testing/saves { load_with, saves_in, write_changes }
 
 with test_tabs
 

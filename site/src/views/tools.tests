@@ -1,7 +1,7 @@
 import test_tabs { css }
-import ../painter { place }
-import ../player { at, hang, hung_count, mismatch, open_game, turn }
-import ../referee { saved_place }
+import ../testing/painter { place }
+import ../testing/player { at, hang, hung_count, mismatch, open_game, turn }
+import ../testing/referee { saved_place }
 import ../rules/geometry { Point }
 
 with test_tabs

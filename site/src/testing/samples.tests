@@ -1,7 +1,7 @@
 // Simple pieces of glass, whose shades are easy to work out by hand.
-import ./geometry { Outline, Point, fine }
-import ./glass { Glass, Thickness, Tint }
-import ./light { Piece, Pose }
+import ../rules/geometry { Outline, Point, fine }
+import ../rules/glass { Glass, Thickness, Tint }
+import ../rules/light { Piece, Pose }
 
 pub fn outline_of(corners: [(Int, Int)]) -> Outline {
   Outline { points: corners.map(((x, y)) => Point { x: x * fine, y: y * fine }) }

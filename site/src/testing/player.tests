@@ -1,10 +1,10 @@
 // What the page tests do and look at, in the hoop's own coordinates.
 import math { tau }
 import test_tabs { BrowserTab, TestColor, css, open_tab, role, wait }
-import ./rules/light { Piece, Pose }
-import ./stage { Stage, edge_of }
-import ./studio/sketchbook { sketch_on }
-import ./vector { Vector }
+import ../rules/light { Piece, Pose }
+import ../stage { Stage, edge_of }
+import ../studio/sketchbook { sketch_on }
+import ../vector { Vector }
 
 pub fn open_game() -> BrowserTab {
   tab = open_tab("/")

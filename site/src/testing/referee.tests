@@ -3,12 +3,12 @@
 import json { Json }
 import test_tabs { BrowserTab, css }
 import ./player { advice, hung_count, mismatch, offer, title }
-import ./rules/geometry { Point }
-import ./rules/glass { Tint }
-import ./rules/light { Piece, Pose, Spot }
-import ./rules/sketch { Sketch }
-import ./studio/picture { Picture, paint }
-import ./studio/sketchbook { sketch_on }
+import ../rules/geometry { Point }
+import ../rules/glass { Tint }
+import ../rules/light { Piece, Pose, Spot }
+import ../rules/sketch { Sketch }
+import ../studio/picture { Picture, paint }
+import ../studio/sketchbook { sketch_on }
 
 table amounts(tint: Tint) -> List<Int> {
   :green   => [7, 2, 5]

@@ -1,12 +1,12 @@
 // What the page tests do to make a picture of their own.
 import json
 import test_tabs { BrowserTab, css, role }
-import ./link { fragment_for }
+import ../link { fragment_for }
 import ./player { at, drag, open_game, slot_of, turn }
 import ./referee { SavedDraft }
-import ./rules/geometry { Point }
-import ./rules/light { Pose }
-import ./studio/picture { Picture }
+import ../rules/geometry { Point }
+import ../rules/light { Pose }
+import ../studio/picture { Picture }
 
 pub fn make_your_own(tab: BrowserTab) {
   tab.click(role(:button, "Sketchbook"))
