@@ -1,8 +1,8 @@
 // A sketch is made, sent and removed with only the keys, and with only a finger.
 import test_tabs { BrowserTab, css, open_blank_tab, role, wait }
-import ./testing/painter { hung_at }
+import ./testing/hangings { hung_at }
 import ./testing/player { at, hung_count, mismatch, open_game, pixel, slot_of, title }
-import ./testing/referee { saved_sketches }
+import ./testing/saves { saved_sketches }
 
 with test_tabs
 

@@ -1,9 +1,9 @@
 import test_tabs { css, open_blank_tab, open_tab }
-import ./testing/player { at, color_in_room, color_in_sketch, hang, is_about, mismatch, open_game }
-import ./testing/referee { expect_shown_as_saved, save_elsewhere }
 import ./rules/geometry { Point }
 import ./rules/light { Pose }
 import ./studio/sketchbook { drawn_count, sketch_on }
+import ./testing/player { at, color_in_room, color_in_sketch, hang, is_about, mismatch, open_game }
+import ./testing/saves { expect_shown_as_saved, save_elsewhere }
 
 with test_tabs
 

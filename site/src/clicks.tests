@@ -1,9 +1,10 @@
 // Compares a double click on each button with the separate clicks that it should count as.
 import test_tabs { BrowserTab, open_tab }
-import ./testing/painter { buoy, make_your_own, muddle, save_draft }
-import ./testing/referee { Save, read_save, save_elsewhere }
 import ./rules/geometry { Point }
 import ./studio/sketchbook { sketch_on }
+import ./testing/hangings { buoy, muddle }
+import ./testing/painter { make_your_own }
+import ./testing/saves { Save, read_save, save_draft, save_elsewhere }
 
 with test_tabs
 

@@ -1,40 +1,14 @@
 // A pebble has to count just where it's drawn. The rules turn a point back, in whole numbers, and
 // count crossings. The drawing turns the outline forward, in floats, and fills what it winds round.
 import test_tabs { css, wait }
-import ./testing/player { open_game, pixels }
-import ./testing/referee { save_elsewhere }
 import ./rules/geometry { Point, Turn, turns_in_circle }
 import ./rules/light { Piece, Pose }
 import ./stage { edge_of }
 import ./studio/sketchbook { drawn_count, page_of_tide, sketch_on, tide_count }
+import ./testing/outlines { is_filled, is_on_edge }
+import ./testing/player { open_game, pixels }
+import ./testing/saves { save_elsewhere }
 import ./vector { Vector }
-
-// The rules' sines are rounded, which can move the edge of the largest pebble by about this much.
-const rounding = 0.2
-
-fn cross(a: Vector, b: Vector) -> F64 { a.x * b.y - a.y * b.x }
-fn dot(a: Vector, b: Vector) -> F64 { a.x * b.x + a.y * b.y }
-
-pub fn is_filled(edge: [Vector], point: Vector) -> Bool {
-  var windings = 0
-  for i, corner in edge {
-    (from, to) = (corner - point, edge[(i + 1) % edge.size] - point)
-    if from.x <= 0.0 < to.x and cross(from, to) > 0.0 { windings += 1 }
-    if to.x <= 0.0 < from.x and cross(from, to) < 0.0 { windings -= 1 }
-  }
-
-  windings != 0
-}
-
-pub fn is_on_edge(edge: [Vector], point: Vector, within: F64 = rounding) -> Bool {
-  for i, from in edge {
-    side = edge[(i + 1) % edge.size] - from
-    share = (dot(point - from, side) / dot(side, side)).clamp(0.0, 1.0)
-    if (from + side * share - point).length() <= within { return true }
-  }
-
-  false
-}
 
 // A point this far to either side of each stretch of the edge.
 fn beside(edge: [Vector], distance: F64, every_nth: Int = 1) -> List<Point> {

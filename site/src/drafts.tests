@@ -1,10 +1,11 @@
 import test_tabs { BrowserTab, wait }
-import ./testing/painter { buoy, hung_at, make_your_own, place, shows_figures }
+import ./testing/hangings { buoy, hung_at }
+import ./testing/painter { make_your_own, shows_figures }
 import ./testing/player {
-  at, color_in_room, hang, hung_count, is_about, mismatch, open_game, open_sketch, title,
+  at, color_in_room, hang, hung_count, is_about, mismatch, open_game, open_sketch, place, title,
   turn_upright,
 }
-import ./testing/referee { saved_draft }
+import ./testing/saves { saved_draft }
 
 with test_tabs
 

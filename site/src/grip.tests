@@ -1,9 +1,9 @@
 import math { tau }
 import random { Rng }
-import ./coverage { is_filled, is_on_edge }
 import ./rules/geometry { fine, turns_in_circle }
 import ./stage { Slot, edge_of }
 import ./studio/sketchbook { drawn_count, page_of_tide, sketch_on }
+import ./testing/outlines { is_filled, is_on_edge }
 
 // A piece's outline as it's drawn, whether it's hanging or lying flat.
 fn drawn_edge(piece: Piece, slot: Slot) -> List<Vector> {

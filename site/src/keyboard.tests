@@ -1,10 +1,10 @@
 import test_tabs { BrowserTab, css }
+import ./rules/geometry { Point }
+import ./studio/sketchbook { sketch_on }
 import ./testing/player {
   at, carry, color_in_room, hang, hung_count, mismatch, open_game, turn, turn_upright,
 }
-import ./testing/referee { save_elsewhere, saved_place }
-import ./rules/geometry { Point }
-import ./studio/sketchbook { sketch_on }
+import ./testing/saves { save_elsewhere, saved_place }
 
 with test_tabs
 

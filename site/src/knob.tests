@@ -1,11 +1,11 @@
 // On a phone, the knob is large beside a small piece.
 import math { tau }
 import test_tabs { BrowserTab, css, open_blank_tab }
-import ./testing/painter { hung_at }
-import ./testing/player { at, color_in_room, is_about, open_sketch, pixel, stage_in, turn }
-import ./testing/referee { read_save, save_elsewhere }
 import ./rules/light { Piece, Pose }
 import ./studio/sketchbook { sketch_on }
+import ./testing/hangings { hung_at }
+import ./testing/player { at, color_in_room, is_about, open_sketch, pixel, stage_in, turn }
+import ./testing/saves { read_save, save_elsewhere }
 import ./vector { Vector }
 
 with test_tabs

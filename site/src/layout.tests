@@ -1,11 +1,12 @@
 // The page on small screens.
 import test_tabs { BrowserTab, css, open_blank_tab, wait }
-import ./testing/painter { link_to, make_your_own, muddle, paint_as }
-import ./testing/player { mismatch, offer }
-import ./testing/referee { save_elsewhere }
 import ./rules/geometry { Point }
 import ./rules/light { Pose }
 import ./studio/sketchbook { sketch_on }
+import ./testing/hangings { link_to, muddle }
+import ./testing/painter { make_your_own, paint_as }
+import ./testing/player { mismatch, offer }
+import ./testing/saves { save_elsewhere }
 
 with test_tabs
 

@@ -1,6 +1,6 @@
-import ./testing/painter { buoy }
-import ./testing/fairness { expect_fair }
 import ./studio/picture { paint }
+import ./testing/fairness { expect_fair }
+import ./testing/hangings { buoy }
 
 test "a link holds any picture" (picture: Picture) {
   expect picture_in(fragment_for(picture)) == picture

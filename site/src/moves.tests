@@ -1,15 +1,14 @@
 // Plays random moves on the page and on a plain model of it, and compares the two after each.
 import random { Rng }
 import test_tabs { BrowserTab }
-import ./testing/player { carry, open_game, open_sketch, point, slot_of }
-import ./testing/referee {
-  expect_shown, is_misplaced, offered_pieces, read_save, save_elsewhere, without, worst_piece,
-}
 import ./rules/game { Game }
 import ./rules/geometry { Point }
 import ./rules/light { Pose }
 import ./rules/sketch { Sketch }
 import ./studio/sketchbook { sketch_on }
+import ./testing/player { carry, open_game, open_sketch, slot_of }
+import ./testing/referee { expect_shown, is_misplaced, offered_pieces, without, worst_piece }
+import ./testing/saves { read_save, save_elsewhere }
 import ./vector { Vector }
 
 with test_tabs

@@ -1,15 +1,16 @@
 // The offer to take down several pieces at once.
 import test_tabs { BrowserTab, css, wait }
-import ./testing/painter {
-  buoy, hung_at, make_your_own, muddle, place, save_draft, tab_with_painted,
-}
-import ./testing/player {
-  Ring, advice, at, carry, drag, hung_count, mismatch, offer, open_game, ring_on, turn_upright,
-}
-import ./testing/referee { read_save, save_elsewhere, saved_place, saved_sketches, without }
 import ./rules/geometry { Point }
 import ./rules/light { Pose }
 import ./studio/picture { Picture }
+import ./testing/hangings { buoy, hung_at, muddle }
+import ./testing/painter { make_your_own, tab_with_painted }
+import ./testing/player {
+  Ring, advice, at, carry, drag, hung_count, mismatch, offer, open_game, place, ring_on,
+  turn_upright,
+}
+import ./testing/referee { without }
+import ./testing/saves { read_save, save_draft, save_elsewhere, saved_place, saved_sketches }
 
 with test_tabs
 

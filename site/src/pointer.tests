@@ -1,10 +1,10 @@
-import test_tabs { css, role, wait }
-import ./testing/player {
-  at, carry, color_in_room, drag, hang, hung_count, is_about, mismatch, open_game, open_sketch,
-  title, pixel, point, slot_of, turn,
-}
-import ./testing/referee { save_elsewhere }
+import test_tabs { css, wait }
 import ./studio/sketchbook { sketch_on }
+import ./testing/player {
+  at, carry, color_in_room, drag, hang, hung_count, is_about, mismatch, open_game, pixel, point,
+  slot_of, title, turn,
+}
+import ./testing/saves { save_elsewhere }
 
 with test_tabs
 

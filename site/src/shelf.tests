@@ -1,10 +1,10 @@
 import json
 import test_tabs { BrowserTab, TabStorageArea, css, open_blank_tab, wait }
-import ./testing/player { at, finish, hang, hung_count, mismatch, open_game, open_sketch, title }
-import ./testing/referee { Save, SavedHanging, expect_shown_as_saved, read_save, save_elsewhere }
 import ./rules/geometry { Point }
 import ./rules/light { Pose }
 import ./studio/sketchbook { sketch_on }
+import ./testing/player { at, finish, hang, hung_count, mismatch, open_game, open_sketch, title }
+import ./testing/saves { Save, SavedHanging, expect_shown_as_saved, read_save, save_elsewhere }
 
 with test_tabs
 

@@ -1,6 +1,6 @@
 import random
 import ./studio/picture { Painted, Picture }
-import ./studio/spotting { scattered }
+import ./testing/hangings { scattered }
 
 test "a piece is steered home from the rim, from just beside its place and from the table" {
   place = each(some(Point { y: 270 }), some(Point { x: 97, y: -127 }), none)

@@ -1,9 +1,12 @@
 // Links, and whatever else is saved at the same moment or was saved just before a crash.
 import test_tabs { BrowserTab, wait }
-import ./testing/painter { link_to, make_your_own, paint_as, remove_sketch, tab_with_painted }
+import ./testing/hangings { link_to }
+import ./testing/painter { make_your_own, paint_as, remove_sketch, tab_with_painted }
 import ./testing/player { at, carry, hung_count, open_game, open_sketch, slot_of, title }
-import ./testing/referee { SavedHanging, SavedSketch, read_save, save_elsewhere, saved_sketches }
-import ./testing/saves { Saves, load_with, saves_in, write_changes }
+import ./testing/saves {
+  SavedHanging, SavedSketch, Saves, load_with, read_save, save_elsewhere, saved_sketches, saves_in,
+  write_changes,
+}
 
 with test_tabs
 

@@ -1,6 +1,6 @@
+import ../testing/samples { square }
 import ./geometry { Point }
 import ./glass { Shade }
-import ../testing/samples { square }
 
 const sea = [Spot { name: "Sea", at: Point {}, wanted: Shade { red: 8, green: 3, blue: 1 } }]
 

@@ -1,6 +1,6 @@
+import ../testing/samples { square }
 import ./geometry { Point }
 import ./glass { Shade }
-import ../testing/samples { square }
 import ./sketch { Mark }
 
 // Blue overlaps brown, and the green piece is spare.

@@ -1,11 +1,11 @@
 import random
-import ../testing/referee { offered_pieces, without }
 import ../studio/sketchbook { sketch_on }
+import ../testing/referee { offered_pieces, without }
+import ../testing/samples { square }
 import ./advice { Advice }
 import ./game { Game }
 import ./geometry { Point }
 import ./light { Pose }
-import ../testing/samples { square }
 import ./sketch { Mark, Sketch }
 
 fn offer_in(game: Game) -> Offer? { game.offer(game.advice()) }

@@ -1,9 +1,8 @@
 import random
-import ../testing/painter { buoy, hung_at }
 import ../rules/glass { Shade }
 import ../testing/fairness { expect_fair }
+import ../testing/hangings { buoy, hung_at, scattered }
 import ./sketchbook { drawn_count }
-import ./spotting { scattered }
 
 const slab = 0
 const wedge = 5

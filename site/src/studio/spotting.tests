@@ -1,9 +1,10 @@
 // Holds the spots to the ticket's rules, measured in floats against the edges as they're drawn.
-import random { Rng }
-import ../coverage { is_filled, is_on_edge }
+import random
 import ../rules/light { Pose }
-import ../testing/samples { square }
 import ../stage { edge_of }
+import ../testing/hangings { scattered }
+import ../testing/outlines { is_filled, is_on_edge }
+import ../testing/samples { square }
 import ../vector { Vector }
 import ./sketchbook { drawn_count, sketch_on }
 
@@ -54,15 +55,6 @@ fn expect_well_marked(pieces: [Piece], marks: [Mark]) {
   for site in plainly_roomy(edges) {
     expect layers.has(site.layers) or marks.any(mark => gap(mark.at, site.at) < 52.0)
   }
-}
-
-// Some of a handful, hung at any turns within `spread` of the middle.
-pub fn scattered(page: Int, spread: Int, share: F64, edit rng: Rng) -> List<Piece> {
-  sketch_on(page).pieces.map(piece => {
-    place = Vector.polar(F64(spread - 1) * rng.float().sqrt(), 6.3 * rng.float()).rounded()
-    turn = rng.below(24)
-    Piece { ..piece, pose: if rng.chance(share) { Pose { place, turn } } else { Pose { turn } } }
-  })
 }
 
 test "each drawn sketch, as its painter hung it, has room for its spots" {

@@ -1,8 +1,8 @@
 // What makes a sketch fair to play, whether it was drawn by hand or made up.
 import ../rules/game { Game }
 import ../rules/geometry { Point }
-import ../rules/sketch { Sketch }
 import ../rules/light
+import ../rules/sketch { Sketch }
 import ../steering { is_clear_of_rim }
 
 pub fn expect_fair(sketch: Sketch) {

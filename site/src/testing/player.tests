@@ -51,6 +51,15 @@ pub fn drag(tab: BrowserTab, from: Vector, to: Vector) {
 
 pub fn hang(tab: BrowserTab, name: Str, to: Vector) { drag(tab, slot_of(tab, name), to) }
 
+// Turns a piece that's on the table, and drags it into the hoop.
+pub fn place(tab: BrowserTab, name: Str, x: Int, y: Int, degrees: Int = 0, page: Int = 0) {
+  tab.type("Piece", name)
+  now = turn(tab).strip_suffix("°")?.to_int() else panic("the turn is in degrees")
+  button = if (degrees - now).floor_mod(360) < 180 { "Turn right" } else { "Turn left" }
+  while turn(tab) != "{degrees}°" { tab.click(button) }
+  drag(tab, slot_of(tab, name, page: page), at(x, y))
+}
+
 // Turns each piece of the picture upright, and drags it to where the painter had it.
 pub fn finish(tab: BrowserTab, page: Int = 0) {
   for piece in sketch_on(page).pieces {

@@ -1,8 +1,7 @@
 import test_tabs { css }
-import ../testing/painter { place }
-import ../testing/player { at, hang, hung_count, mismatch, open_game, turn }
-import ../testing/referee { saved_place }
 import ../rules/geometry { Point }
+import ../testing/player { at, hang, hung_count, mismatch, open_game, place, turn }
+import ../testing/saves { saved_place }
 
 with test_tabs
 
