@@ -1,7 +1,9 @@
 // A sketch is made, sent and removed with only the keys, and with only a finger.
-import test_tabs { BrowserTab, css, open_blank_tab, role, wait }
+import test_tabs { BrowserTab, css, role, wait }
 import ./testing/hangings { hung_at }
-import ./testing/player { at, hung_count, mismatch, open_game, pixel, slot_of, title }
+import ./testing/player {
+  at, hung_count, mismatch, open_game, open_phone, pixel, press_all, slot_of, swipe, title,
+}
 import ./testing/saves { saved_sketches }
 
 with test_tabs
@@ -18,10 +20,6 @@ fn tab_to(tab: BrowserTab, target: Str) {
 fn push(tab: BrowserTab, target: Str) {
   tab_to(tab, target)
   tab.press("enter")
-}
-
-fn press_all(tab: BrowserTab, keys: Str) {
-  for key in keys.words() { tab.press(key) }
 }
 
 test "the keys alone make a sketch, copy its link and remove it" {
@@ -51,19 +49,12 @@ test "the keys alone make a sketch, copy its link and remove it" {
 
 test "a finger alone makes a sketch, copies its link and removes it" {
   set_time_limit(180s)
-  tab = open_blank_tab()
-  tab.add_touch_screen()
-  tab.set_frame_rate(4)
   (width, height) = each((390, 800), (844, 390))
-  tab.resize(width, height)
-  tab.visit("/")
+  tab = open_phone(width, height)
   tab.tap("Sketchbook")
   tab.tap("Make your own")
   for i, name in ["thin blue slab", "thin brown pebble", "thin blue wedge"] {
-    (from, to) = (pixel(tab, slot_of(tab, name)), pixel(tab, at(0, 120 - 120 * i)))
-    tab.finger_down(css("#window"), from.x, from.y)
-    tab.finger_move(css("#window"), to.x, to.y)
-    tab.finger_up()
+    swipe(tab, pixel(tab, slot_of(tab, name)), pixel(tab, at(0, 120 - 120 * i)))
   }
 
   name = "W".repeat(40)

@@ -1,8 +1,10 @@
-import test_tabs { css, open_blank_tab, open_tab }
+import test_tabs { css, open_tab }
 import ./rules/geometry { Point }
 import ./rules/light { Pose }
 import ./studio/sketchbook { drawn_count, sketch_on }
-import ./testing/player { at, color_in_room, color_in_sketch, hang, is_about, mismatch, open_game }
+import ./testing/player {
+  at, color_in_room, color_in_sketch, hang, is_about, mismatch, open_game, open_phone,
+}
 import ./testing/saves { expect_shown_as_saved, save_elsewhere }
 
 with test_tabs
@@ -15,10 +17,7 @@ test "the sketch is painted in the shades that its spots ask for" {
 }
 
 test "on a phone, the sketch, the window and the tools all fit on the screen" {
-  tab = open_blank_tab()
-  tab.add_touch_screen()
-  tab.resize(390, 800)
-  tab.visit("/")
+  tab = open_phone(390, 800)
   scene = tab.bounding_box(css("#window"))
   hang(tab, "thick brown shard", at(-130, -13))
   expect mismatch(tab) == 172 and tab.bounding_box(css("#window")) == scene

@@ -4,6 +4,7 @@ import ./rules/geometry { Point }
 import ./studio/sketchbook { sketch_on }
 import ./testing/hangings { buoy, muddle }
 import ./testing/painter { make_your_own }
+import ./testing/player { press_all }
 import ./testing/saves { Save, read_save, save_draft, save_elsewhere }
 
 with test_tabs
@@ -42,7 +43,7 @@ fn tab_in(situation: Situation, browser: Str) -> BrowserTab {
   match situation {
     :fresh => {}
     :piece_chosen => tab.press("n")
-    :partly_undone => for key in "n h e e e e ctrl+z ctrl+z".words() { tab.press(key) }
+    :partly_undone => press_all(tab, "n h e e e e ctrl+z ctrl+z")
     :one_too_many => {
       var poses = sketch_on(0).pieces.map(it => it.pose)
       for edit pose in poses { pose.place = pose.place else Point { x: -130, y: -13 } }

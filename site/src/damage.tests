@@ -5,7 +5,7 @@ import test_tabs { BrowserTab, open_blank_tab }
 import ./rules/geometry { Point }
 import ./rules/light { Pose }
 import ./studio/sketchbook { sketch_on }
-import ./testing/player { hung_count, open_sketch }
+import ./testing/player { hang_one, hung_count, open_sketch }
 import ./testing/referee { expect_shown }
 import ./testing/saves { SavedHanging, read_save }
 
@@ -85,7 +85,7 @@ test "no damage to the rest of a save loses a readable hanging, wherever the sav
 
   open_sketch(tab, "The Lighthouse")
   expect hung_count(tab) == 0
-  for key in ["n", "h"] { tab.press(key) }
+  hang_one(tab)
   tab.reload()
   expect hung_count(tab) == 1
   save = read_save(tab)

@@ -1,10 +1,7 @@
-import test_tabs { BrowserTab, wait }
+import test_tabs { wait }
 import ./testing/hangings { buoy, hung_at }
 import ./testing/painter { make_your_own, shows_figures }
-import ./testing/player {
-  at, color_in_room, hang, hung_count, is_about, mismatch, open_game, open_sketch, place, title,
-  turn_upright,
-}
+import ./testing/player { at, color_in_room, hang, hang_one, hung_count, is_about, mismatch, open_game, open_sketch, place, title, turn_upright }
 import ./testing/saves { saved_draft }
 
 with test_tabs
@@ -42,10 +39,6 @@ test "a drag in a draft doesn't slip, the sun stays in, and Undo and Start over 
   expect hung_count(tab) == 0
   tab.click("Undo")
   expect saved_draft(tab, 0)[4] == hung_at(100, -125)
-}
-
-fn hang_one(tab: BrowserTab) {
-  for key in ["n", "h"] { tab.press(key) }
 }
 
 test "each handful has its own draft, a tide's too" {

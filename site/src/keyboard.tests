@@ -2,7 +2,7 @@ import test_tabs { BrowserTab, css }
 import ./rules/geometry { Point }
 import ./studio/sketchbook { sketch_on }
 import ./testing/player {
-  at, carry, color_in_room, hang, hung_count, mismatch, open_game, turn, turn_upright,
+  at, carry, color_in_room, hang, hung_count, mismatch, open_game, press_all, turn, turn_upright,
 }
 import ./testing/saves { save_elsewhere, saved_place }
 
@@ -10,14 +10,14 @@ with test_tabs
 
 test "the keys choose, hang, move and turn a piece" {
   tab = open_game()
-  for key in ["n", "p", "p", "h", "e", "e", "q"] { tab.press(key) }
+  press_all(tab, "n p p h e e q")
   expect tab.texts(css("#absorbs")) == ["absorbs 2·5·11"] and turn(tab) == "60°"
 
   // The pebble is about 70 in radius, and the nearest spots are at (52, -104) and (26, 104).
   expect mismatch(tab) == 158
-  for key in ["up", "up", "up", "up", "up", "right", "right", "right"] { tab.press(key) }
+  press_all(tab, "up up up up up right right right")
   expect tab.texts(css(".spots tbody tr"))[2] == "3 Sun 4·7·13 2·5·11 Too pale 6"
-  for key in ["down", "left", "left"] { tab.press(key) }
+  press_all(tab, "down left left")
   expect mismatch(tab) == 158
 }
 

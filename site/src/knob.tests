@@ -1,24 +1,21 @@
 // On a phone, the knob is large beside a small piece.
 import math { tau }
-import test_tabs { BrowserTab, css, open_blank_tab }
+import test_tabs { BrowserTab }
 import ./rules/light { Piece, Pose }
 import ./studio/sketchbook { sketch_on }
 import ./testing/hangings { hung_at }
-import ./testing/player { at, color_in_room, is_about, open_sketch, pixel, stage_in, turn }
+import ./testing/player {
+  at, color_in_room, is_about, open_phone, open_sketch, pixel, stage_in, swipe, turn,
+}
 import ./testing/saves { read_save, save_elsewhere }
-import ./vector { Vector }
 
 with test_tabs
 
 const trawler = 2
 const bead = 9
 
-fn open_phone(width: Int, height: Int) -> BrowserTab {
-  tab = open_blank_tab()
-  tab.add_touch_screen()
-  tab.set_frame_rate(4)
-  tab.resize(width, height)
-  tab.visit("/")
+fn choose_bead(width: Int, height: Int) -> BrowserTab {
+  tab = open_phone(width, height)
   open_sketch(tab, "The Trawler")
   tab.type("Piece", "thin blue bead")
   tab
@@ -26,17 +23,10 @@ fn open_phone(width: Int, height: Int) -> BrowserTab {
 
 fn bead_pose(tab: BrowserTab) -> Pose? { (try read_save(tab).poses_on(trawler))[bead] }
 
-// Both are in the screen's pixels.
-fn swipe(tab: BrowserTab, from: Vector, to: Vector) {
-  tab.finger_down(css("#window"), from.x, from.y)
-  tab.finger_move(css("#window"), to.x, to.y)
-  tab.finger_up()
-}
-
 test "a finger that's just off the middle of a small chosen piece drags it" {
   set_time_limit(120s)
   (width, height) = each((390, 664), (360, 640))
-  tab = open_phone(width, height)
+  tab = choose_bead(width, height)
   tab.tap("Hang")
   expect bead_pose(tab) == hung_at(0, 0, turn: 21)
   from = pixel(tab, at(0, 0)) + at(2, 0)
@@ -48,7 +38,7 @@ test "a finger that's just off the middle of a small chosen piece drags it" {
 
 test "at the bottom of the hoop, a small piece shows, is dragged by its middle and still turns" {
   set_time_limit(120s)
-  tab = open_phone(390, 664)
+  tab = choose_bead(390, 664)
   var poses = sketch_on(trawler).pieces.map(_ => Pose {})
   poses[bead] = hung_at(0, 260, turn: 6)
   save_elsewhere(tab, trawler, poses)

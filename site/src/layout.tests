@@ -1,11 +1,11 @@
 // The page on small screens.
-import test_tabs { BrowserTab, css, open_blank_tab, wait }
+import test_tabs { BoundingBox, BrowserTab, css, wait }
 import ./rules/geometry { Point }
 import ./rules/light { Pose }
 import ./studio/sketchbook { sketch_on }
 import ./testing/hangings { link_to, muddle }
 import ./testing/painter { make_your_own, paint_as }
-import ./testing/player { mismatch, offer }
+import ./testing/player { mismatch, offer, open_phone }
 import ./testing/saves { save_elsewhere }
 
 with test_tabs
@@ -14,14 +14,41 @@ with test_tabs
 const harbor = 5
 
 fn open_harbor(width: Int, height: Int) -> BrowserTab {
-  tab = open_blank_tab()
-  tab.add_touch_screen()
-  tab.set_frame_rate(4)
-  tab.resize(width, height)
-  tab.visit("/")
+  tab = open_phone(width, height)
   save_elsewhere(tab, harbor, [])
   tab.reload()
   tab
+}
+
+// Whether the selector matches something, and all that it matches is wholly on the screen.
+fn fits(tab: BrowserTab, selector: Str, width: Int, height: Int) -> Bool {
+  boxes = tab.bounding_boxes(css(selector))
+  not boxes.is_empty()
+    and boxes.all(box => box.x >= 0.0 and box.x + box.width <= F64(width))
+    and boxes.all(box => box.y >= 0.0 and box.y + box.height <= F64(height))
+}
+
+fn expect_apart(boxes: [BoundingBox]) {
+  for i, box in boxes { expect not boxes[..i].any(other => other.overlaps(box)) }
+}
+
+fn are_finger_sized(boxes: [BoundingBox]) -> Bool {
+  boxes.all(box => box.width >= 40.0 and box.height >= 40.0)
+}
+
+const every_control = "button:not(.toast *), select, input"
+
+// Whether a message lies over anything that the selector matches.
+fn is_covered(tab: BrowserTab, selector: Str) -> Bool {
+  messages = tab.bounding_boxes(css(".toast"))
+  tab.bounding_boxes(css(selector)).any(box => messages.any(message => message.overlaps(box)))
+}
+
+fn ask_for_three_hints(tab: BrowserTab) {
+  for _ in 0..3 {
+    tab.tap("Hint")
+    wait(1s)
+  }
 }
 
 fn are_figures_apart(tab: BrowserTab) -> Bool {
@@ -91,50 +118,37 @@ test "the window leaves room to scroll on a screen of any shape" {
   }
 }
 
-fn fits(tab: BrowserTab, target: Str, width: Int, height: Int) -> Bool {
-  box = tab.bounding_box(target)
-  box.x >= 0.0
-    and box.x + box.width <= F64(width)
-    and box.y >= 0.0
-    and box.y + box.height <= F64(height)
-}
-
 test "on a phone that's held sideways, all that's played with fits, and hints cover no button" {
   set_time_limit(120s)
   (width, height) = each((844, 390), (932, 430), (667, 375))
   tab = open_harbor(width, height)
-  for _ in 0..3 {
-    tab.click("Hint")
-    wait(1s)
-  }
+  ask_for_three_hints(tab)
 
   // The window always draws the whole hoop and the table.
   for target in [".sketch", "#window", ".tools", ".guidance", "header"] {
-    expect fits(tab, css(target), width, height)
+    expect fits(tab, target, width, height)
   }
 
   expect tab.bounding_box(css("#window")).height == F64(height)
   messages = tab.bounding_boxes(css(".toast"))
   expect not messages.is_empty() and not tab.overflows_horizontally(css("html"))
-  for box in tab.bounding_boxes(css("button:not(.toast *), select, #window")) {
-    expect not messages.any(message => message.overlaps(box))
-  }
+  expect not is_covered(tab, every_control) and not is_covered(tab, "#window")
 
   tab.click("Sketchbook")
   expect not messages.any(message => message.overlaps(tab.bounding_box(css("dialog"))))
   tab.click("Make your own")
-  for target in ["#window", ".tools", ".drafting"] { expect fits(tab, css(target), width, height) }
+  for target in ["#window", ".tools", ".drafting"] { expect fits(tab, target, width, height) }
 }
 
 // Both lines and both buttons are on the screen, inside the room that's kept for them, and apart.
 fn expect_offer_fits(tab: BrowserTab, width: Int, height: Int) {
   room = tab.bounding_box(css(".advice"))
   boxes = tab.bounding_boxes(css(".advice > *"))
-  expect boxes.size == 4 and offer(tab) != "" and fits(tab, css(".advice"), width, height)
-  for i, box in boxes {
+  expect boxes.size == 4 and offer(tab) != "" and fits(tab, ".advice", width, height)
+  expect_apart(boxes)
+  for box in boxes {
     expect box.x + box.width <= room.x + room.width + 0.5
     expect box.y >= room.y and box.y + box.height <= room.y + room.height
-    expect not boxes[..i].any(other => other.overlaps(box))
   }
 }
 
@@ -145,37 +159,27 @@ test "on a phone, the offer fits, the hoop keeps still as it goes, and a hint co
   save_elsewhere(tab, 0, muddle())
   tab.reload()
   expect_offer_fits(tab, width, height)
-  expect fits(tab, css(".tools"), width, height)
+  expect fits(tab, ".tools", width, height)
 
   scene = tab.bounding_box(css("#window"))
   tab.tap("Take them down")
   expect mismatch(tab) == 134 and tab.bounding_box(css("#window")) == scene
   tab.tap("Hint")
   wait(1s)
-  expect tab.count(css(".toast")) == 1 and fits(tab, css(".toast"), width, height)
-  expect not is_any_button_covered(tab)
-}
-
-fn is_any_button_covered(tab: BrowserTab) -> Bool {
-  messages = tab.bounding_boxes(css(".toast"))
-  tab.bounding_boxes(css("button:not(.toast *), select, input"))
-    .any(box => messages.any(message => message.overlaps(box)))
+  expect tab.count(css(".toast")) == 1 and fits(tab, ".toast", width, height)
+  expect not is_covered(tab, every_control)
 }
 
 test "on an upright phone, a run of hints covers no button, even in a dialog or a draft" {
   set_time_limit(120s)
   (width, height) = each((390, 800), (320, 568), (600, 900))
   tab = open_harbor(width, height)
-  for _ in 0..3 {
-    tab.tap("Hint")
-    wait(1s)
-  }
-
-  expect tab.count(css(".toast")) == 3 and not is_any_button_covered(tab)
+  ask_for_three_hints(tab)
+  expect tab.count(css(".toast")) == 3 and not is_covered(tab, every_control)
   tab.tap("Sketchbook")
   expect tab.is_visible(css("dialog")) and not tab.is_visible(css(".toast"))
   tab.click("Make your own")
-  expect tab.count(css(".toast")) > 0 and not is_any_button_covered(tab)
+  expect tab.count(css(".toast")) > 0 and not is_covered(tab, every_control)
 }
 
 test "a long offer fits on a screen of any size, and the window keeps still as it goes" {
@@ -196,19 +200,12 @@ test "a long offer fits on a screen of any size, and the window keeps still as i
 
 // All that's played with is wholly on the screen, and no control is small or covers anything else.
 fn expect_all_fits(tab: BrowserTab, width: Int, height: Int) {
-  controls =
-    tab.bounding_boxes(css(":is(header, .guidance, .drafting, .tools) :is(button, select, input)"))
-  others = tab.bounding_boxes(
-    css("h1, .sketch, #window, .score, .advice p:not(:empty), #draft-note, #turn, #absorbs")
-  )
-  expect controls.size >= 11 and controls.all(box => box.width >= 40.0 and box.height >= 40.0)
-  boxes = controls + others
-  for i, box in boxes {
-    expect box.x >= 0.0 and box.x + box.width <= F64(width)
-    expect box.y >= 0.0 and box.y + box.height <= F64(height)
-    expect not boxes[..i].any(other => other.overlaps(box))
-  }
-
+  controls = ":is(header, .guidance, .drafting, .tools) :is(button, select, input)"
+  others = "h1, .sketch, #window, .score, .advice p:not(:empty), #draft-note, #turn, #absorbs"
+  control_boxes = tab.bounding_boxes(css(controls))
+  expect control_boxes.size >= 11 and are_finger_sized(control_boxes)
+  expect fits(tab, controls, width, height) and fits(tab, others, width, height)
+  expect_apart(control_boxes + tab.bounding_boxes(css(others)))
   expect not tab.overflows_horizontally(css("html, .tools, .tools button, .advice button"))
 }
 
@@ -236,10 +233,7 @@ fn bring_up(tab: BrowserTab, showing: Showing) {
   match showing {
     :long_offer => save_elsewhere(tab, harbor, painted.map(_ => Pose { place: Point {} }))
     :finished => save_elsewhere(tab, harbor, painted)
-    :hints => for _ in 0..3 {
-      tab.tap("Hint")
-      wait(1s)
-    }
+    :hints => ask_for_three_hints(tab)
     :long_title => tab.visit("/" + link_to("🌊".repeat(40)))
     :refusal => {
       make_your_own(tab)
@@ -266,11 +260,8 @@ test "on any sideways screen from 568 by 280 up, all that's played with fits" {
       expect_all_fits(tab, width, height)
       if showing == :long_offer { expect_offer_fits(tab, width, height) }
       if showing == :hints and (width <= 864 or height < 576) {
-        messages = tab.bounding_boxes(css(".toast"))
-        expect not is_any_button_covered(tab)
-        expect messages.all(box => box.y >= 0.0 and box.y + box.height <= F64(height))
-        expect tab.bounding_boxes(css(".toast button"))
-          .all(box => min(box.width, box.height) >= 40.0)
+        expect fits(tab, ".toast", width, height) and not is_covered(tab, every_control)
+        expect are_finger_sized(tab.bounding_boxes(css(".toast button")))
       }
     }
   }

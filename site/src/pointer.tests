@@ -1,9 +1,6 @@
 import test_tabs { css, wait }
 import ./studio/sketchbook { sketch_on }
-import ./testing/player {
-  at, carry, color_in_room, drag, hang, hung_count, is_about, mismatch, open_game, pixel, point,
-  slot_of, title, turn,
-}
+import ./testing/player { at, carry, color_in_room, drag, hang, hung_count, is_about, mismatch, open_game, pixel, point, press_all, slot_of, title, turn }
 import ./testing/saves { save_elsewhere }
 
 with test_tabs
@@ -37,7 +34,7 @@ test "a small piece can be pulled out from under a large one" {
 test "a piece that hangs down over the table can be picked up by that end" {
   tab = open_game()
   hang(tab, "thin blue slab", at(90, 250))
-  for key in ["e", "e", "e", "e", "escape"] { tab.press(key) }
+  press_all(tab, "e e e e escape")
 
   // This is well clear of the frosted wedge, but on its patch of the table.
   drag(tab, at(100, 380), at(100, 380))
@@ -105,7 +102,7 @@ test "the wheel doesn't turn a piece that has since left the pointer" {
   point(tab, at(0, 130))
 
   // The wheel is turned at the canvas's middle, where the pointer already is.
-  for key in ["h", "n", "n"] { tab.press(key) }
+  press_all(tab, "h n n")
   expect tab.value("Piece") == "0" and turn(tab) == "30°"
   tab.scroll_by(css("#window"), 0.0, 120.0)
   expect tab.value("Piece") == "0" and turn(tab) == "45°"

@@ -3,7 +3,7 @@ import test_tabs { BrowserTab, TabStorageArea, css, open_blank_tab, wait }
 import ./rules/geometry { Point }
 import ./rules/light { Pose }
 import ./studio/sketchbook { sketch_on }
-import ./testing/player { at, finish, hang, hung_count, mismatch, open_game, open_sketch, title }
+import ./testing/player { at, finish, hang, hang_one, hung_count, mismatch, open_game, open_sketch, title }
 import ./testing/saves { Save, SavedHanging, expect_shown_as_saved, read_save, save_elsewhere }
 
 with test_tabs
@@ -163,8 +163,7 @@ test "a tide opens by its number, and the sketchbook offers the one last played"
   tab.type("Tide", "365")
   tab.click("Comb the beach")
   expect title(tab) == "Tide 365 13 pieces, 3 spare"
-  tab.press("n")
-  tab.press("h")
+  hang_one(tab)
   open_sketch(tab, "First Boat")
   tab.click("Sketchbook")
   expect tab.value("Tide") == "365"

@@ -2,19 +2,12 @@
 import test_tabs { BrowserTab, wait }
 import ./testing/hangings { link_to }
 import ./testing/painter { make_your_own, paint_as, remove_sketch, tab_with_painted }
-import ./testing/player { at, carry, hung_count, open_game, open_sketch, slot_of, title }
-import ./testing/saves {
-  SavedHanging, SavedSketch, Saves, load_with, read_save, save_elsewhere, saved_sketches, saves_in,
-  write_changes,
-}
+import ./testing/player { at, carry, hang_one, hung_count, open_game, open_sketch, slot_of, title }
+import ./testing/saves { SavedHanging, SavedSketch, Saves, load_with, read_save, save_elsewhere, saved_sketches, saves_in, write_changes }
 
 with test_tabs
 
 type Deed = move_on_page | move_on_own | move_on_linked | paint | follow_link | remove_linked
-
-fn hang_one(tab: BrowserTab) {
-  for key in ["n", "h"] { tab.press(key) }
-}
 
 fn move_on(tab: BrowserTab, name: Str) {
   open_sketch(tab, name)

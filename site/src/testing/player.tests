@@ -1,6 +1,6 @@
 // What the page tests do and look at, in the hoop's own coordinates.
 import math { tau }
-import test_tabs { BrowserTab, TestColor, css, open_tab, role, wait }
+import test_tabs { BrowserTab, TestColor, css, open_blank_tab, open_tab, role, wait }
 import ../rules/light { Piece, Pose }
 import ../stage { Stage, edge_of }
 import ../studio/sketchbook { sketch_on }
@@ -9,6 +9,15 @@ import ../vector { Vector }
 pub fn open_game() -> BrowserTab {
   tab = open_tab("/")
   tab.set_frame_rate(4)
+  tab
+}
+
+pub fn open_phone(width: Int, height: Int) -> BrowserTab {
+  tab = open_blank_tab()
+  tab.add_touch_screen()
+  tab.set_frame_rate(4)
+  tab.resize(width, height)
+  tab.visit("/")
   tab
 }
 
@@ -48,6 +57,20 @@ pub fn drag(tab: BrowserTab, from: Vector, to: Vector) {
   carry(tab, from, to)
   tab.pointer_up()
 }
+
+// A drag by touch. Both ends are in the screen's pixels.
+pub fn swipe(tab: BrowserTab, from: Vector, to: Vector) {
+  tab.finger_down(css("#window"), from.x, from.y)
+  tab.finger_move(css("#window"), to.x, to.y)
+  tab.finger_up()
+}
+
+pub fn press_all(tab: BrowserTab, keys: Str) {
+  for key in keys.words() { tab.press(key) }
+}
+
+// Hangs the next piece in the middle of the hoop.
+pub fn hang_one(tab: BrowserTab) { press_all(tab, "n h") }
 
 pub fn hang(tab: BrowserTab, name: Str, to: Vector) { drag(tab, slot_of(tab, name), to) }
 

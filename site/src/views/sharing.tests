@@ -1,9 +1,7 @@
 import test_tabs { BrowserTab, css, open_tab, wait }
 import ../testing/hangings { buoy, hung_at, link_to }
-import ../testing/painter {
-  asked_shades, make_your_own, paint_as, remove_sketch, tab_with_painted, your_own,
-}
-import ../testing/player { at, hang, hung_count, mismatch, open_game, open_sketch, place, title }
+import ../testing/painter { asked_shades, make_your_own, paint_as, remove_sketch, tab_with_painted, your_own }
+import ../testing/player { at, hang, hang_one, hung_count, mismatch, open_game, open_sketch, place, title }
 import ../testing/saves { load_with, saved_sketches, saves_in, write_changes }
 
 with test_tabs
@@ -97,7 +95,7 @@ test "a link's sketch that's removed in another tab goes, even from a tab that s
   load_with(other, before)
   remove_sketch(other, "Buoy")
   write_changes(tab, before, saves_in(other), is_heard: each(true, false))
-  for key in ["n", "h"] { tab.press(key) }
+  hang_one(tab)
   expect title(tab) == "First Boat 6 pieces, 1 spare" and your_own(tab).is_empty()
   expect saved_sketches(tab).is_empty()
 }
