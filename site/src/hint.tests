@@ -1,6 +1,9 @@
 import test_tabs { BrowserTab, css, wait }
 import ./studio/sketchbook { sketch_on }
-import ./testing/player { advice, at, carry, color_in_room, drag, hang, hung_count, mismatch, open_game, open_sketch, slot_of, turn_upright }
+import ./testing/player {
+  advice, at, carry, color_in_room, drag, hang, hung_count, mismatch, open_game, open_sketch,
+  slot_of, turn_upright,
+}
 import ./testing/saves { save_elsewhere }
 import ./vector { Vector }
 

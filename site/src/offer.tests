@@ -5,7 +5,10 @@ import ./rules/light { Pose }
 import ./studio/picture { Picture }
 import ./testing/hangings { buoy, hung_at, muddle }
 import ./testing/painter { make_your_own, tab_with_painted }
-import ./testing/player { Ring, advice, at, carry, drag, hung_count, mismatch, offer, open_game, place, ring_on, turn_upright }
+import ./testing/player {
+  Ring, advice, at, carry, drag, hung_count, mismatch, offer, open_game, place, ring_on,
+  turn_upright,
+}
 import ./testing/referee { without }
 import ./testing/saves { read_save, save_draft, save_elsewhere, saved_place, saved_sketches }
 

@@ -1,6 +1,9 @@
 import test_tabs { css, wait }
 import ./studio/sketchbook { sketch_on }
-import ./testing/player { at, carry, color_in_room, drag, hang, hung_count, is_about, mismatch, open_game, pixel, point, press_all, slot_of, title, turn }
+import ./testing/player {
+  at, carry, color_in_room, drag, hang, hung_count, is_about, mismatch, open_game, pixel, point,
+  press_all, slot_of, title, turn,
+}
 import ./testing/saves { save_elsewhere }
 
 with test_tabs

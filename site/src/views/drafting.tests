@@ -3,7 +3,10 @@ import ../rules/light { Pose }
 import ../studio/sketchbook { sketch_on }
 import ../testing/hangings { buoy, hung_at }
 import ../testing/painter { asked_shades, make_your_own, paint_as, tab_with_painted, your_own }
-import ../testing/player { advice, at, carry, color_in_room, color_in_sketch, drag, hung_count, is_about, mismatch, open_game, open_sketch, place, slot_of, title }
+import ../testing/player {
+  advice, at, carry, color_in_room, color_in_sketch, drag, hung_count, is_about, mismatch,
+  open_game, open_sketch, place, slot_of, title,
+}
 import ../testing/saves { expect_shown_as_saved, save_draft, saved_draft, saved_sketches }
 
 with test_tabs

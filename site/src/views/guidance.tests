@@ -3,7 +3,10 @@ import ../rules/geometry { Point }
 import ../rules/light { Pose }
 import ../studio/sketchbook { sketch_on }
 import ../testing/hangings { hung_at, muddle }
-import ../testing/player { advice, at, carry, color_in_room, drag, hang, hung_count, is_about, mismatch, open_game, ring_on, slot_of }
+import ../testing/player {
+  advice, at, carry, color_in_room, drag, hang, hung_count, is_about, mismatch, open_game, ring_on,
+  slot_of,
+}
 import ../testing/saves { save_elsewhere }
 
 with test_tabs

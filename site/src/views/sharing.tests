@@ -1,7 +1,11 @@
 import test_tabs { BrowserTab, css, open_tab, wait }
 import ../testing/hangings { buoy, hung_at, link_to }
-import ../testing/painter { asked_shades, make_your_own, paint_as, remove_sketch, tab_with_painted, your_own }
-import ../testing/player { at, hang, hang_one, hung_count, mismatch, open_game, open_sketch, place, title }
+import ../testing/painter {
+  asked_shades, make_your_own, paint_as, remove_sketch, tab_with_painted, your_own,
+}
+import ../testing/player {
+  at, hang, hang_one, hung_count, mismatch, open_game, open_sketch, place, title,
+}
 import ../testing/saves { load_with, saved_sketches, saves_in, write_changes }
 
 with test_tabs
