@@ -3,11 +3,7 @@
 import assert from "node:assert/strict";
 import { setTimeout as sleep } from "node:timers/promises";
 import { withChromium } from "./support/chromium.mjs";
-import { click, holds, linkTo, openSketch, press, shows, text, yourOwn } from "./support/game.mjs";
-
-async function pressAll(tab, keys) {
-  for (const key of keys) await press(tab, key);
-}
+import { click, holds, linkTo, openSketch, pressAll, shows, text, yourOwn } from "./support/game.mjs";
 
 // Hangs the first three pieces in the middle of the hoop, where each has room for a spot.
 async function paintMine(tab) {

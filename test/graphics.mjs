@@ -3,7 +3,7 @@
 import assert from "node:assert/strict";
 import { setTimeout as sleep } from "node:timers/promises";
 import { withChromium } from "./support/chromium.mjs";
-import { click, linkTo, muddle, press, shows, startWith, text } from "./support/game.mjs";
+import { boxOf, click, leftButton, linkTo, mouse, muddle, press, shows, startWith, text } from "./support/game.mjs";
 
 const screenshot = async (tab) => (await tab.send("Page.captureScreenshot")).data;
 
@@ -57,10 +57,10 @@ async function crashGraphics(browser, tab, meanwhile) {
 
 // Drags the muddle's last piece from the table. The room is 920 high here, from -330.
 async function hangPebble(tab) {
-  const box = await tab.read(`document.querySelector("#window").getBoundingClientRect().toJSON()`);
+  const box = await boxOf(tab, "#window");
   const at = (x, y) => ({ x: box.width / 2 + (x * box.height) / 920, y: ((y + 330) * box.height) / 920 });
   for (const [type, place] of [["mousePressed", at(0, 520)], ["mouseMoved", at(-70, 200)], ["mouseReleased", at(-70, 200)]]) {
-    await tab.send("Input.dispatchMouseEvent", { type, ...place, button: "left", clickCount: 1 });
+    await mouse(tab, type, { ...place, ...leftButton });
   }
 }
 

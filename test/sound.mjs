@@ -2,17 +2,17 @@
 // Checks which notes a real Chromium plays under its rules for sound, which a page test can't hear.
 import assert from "node:assert/strict";
 import { withChromium } from "./support/chromium.mjs";
-import { press } from "./support/game.mjs";
+import { boxOf, holds, hung, leftButton, mouse, press, startWith, text } from "./support/game.mjs";
 
 // Each sound is a note and its overtone, in hertz.
 const chime = [587, 1621];
 const clink = [1900, 5244];
 
-// This runs in the page. It hangs First Boat's slab one turn away from matching a spot, and listens.
-function prelude() {
-  const poses = [{ place: { x: 5, y: 132 }, turn: 2 }, {}, {}, {}, {}, {}];
-  localStorage.setItem("suncatcher", JSON.stringify({ hangings: [{ page: 0, poses }] }));
+// First Boat's slab is one turn away from matching a spot.
+const poses = [hung(5, 132, 2), {}, {}, {}, {}, {}];
 
+// This runs in the page, and records the notes.
+function listen() {
   window.notes = { started: 0, played: [] };
   const start = OscillatorNode.prototype.start;
   OscillatorNode.prototype.start = function (when) {
@@ -23,12 +23,10 @@ function prelude() {
 }
 
 async function middleOf(tab, selector) {
-  const box = await tab.read(`document.querySelector("${selector}").getBoundingClientRect().toJSON()`);
+  const box = await boxOf(tab, selector);
   return { x: box.x + box.width / 2, y: box.y + box.height / 2 };
 }
 
-const left = { button: "left", clickCount: 1 };
-const mouse = (tab, type, event) => tab.send("Input.dispatchMouseEvent", { type, ...event });
 const touch = (tab, type, ...touchPoints) =>
   tab.send("Input.dispatchTouchEvent", { type, touchPoints });
 
@@ -36,24 +34,24 @@ async function earnChime(tab, slab) {
   await mouse(tab, "mouseMoved", slab);
   await tab.until(`document.querySelector(".can-grab")`);
   await mouse(tab, "mouseWheel", { ...slab, deltaX: 0, deltaY: -120 });
-  await tab.until(`document.querySelector("#matched").textContent === "1 of 7 spots"`);
+  await tab.until(`${text("#matched")} === "1 of 7 spots"`);
 }
 
 // Each of these takes the slab down, which earns a clink.
 const gestures = {
   async click(tab) {
     const button = await middleOf(tab, "[aria-label='Start over']");
-    await mouse(tab, "mousePressed", { ...button, ...left });
-    await mouse(tab, "mouseReleased", { ...button, ...left });
+    await mouse(tab, "mousePressed", { ...button, ...leftButton });
+    await mouse(tab, "mouseReleased", { ...button, ...leftButton });
   },
   async key(tab) {
     if (await tab.read(`document.querySelector(".hang").disabled`)) await press(tab, "n");
     await press(tab, "h");
   },
   async drag(tab, slab) {
-    await mouse(tab, "mousePressed", { ...slab, ...left });
-    await mouse(tab, "mouseMoved", { ...slab, x: 20, ...left });
-    await mouse(tab, "mouseReleased", { ...slab, x: 20, ...left });
+    await mouse(tab, "mousePressed", { ...slab, ...leftButton });
+    await mouse(tab, "mouseMoved", { ...slab, x: 20, ...leftButton });
+    await mouse(tab, "mouseReleased", { ...slab, x: 20, ...leftButton });
   },
   async finger(tab, slab) {
     await touch(tab, "touchStart", slab);
@@ -63,10 +61,10 @@ const gestures = {
 };
 
 async function expectSounds(browser, title, steps, expected) {
-  const tab = await browser.privateTab(`(${prelude})()`);
+  const tab = await browser.privateTab(`${startWith(poses)}; (${listen})()`);
   const slab = await middleOf(tab, "#window");
   for (const step of steps) await step(tab, slab);
-  await tab.until(`document.querySelector("#window").ariaLabel.includes("holding 0 of")`);
+  await tab.until(holds(0));
   await tab.until("notes.played.length === notes.started");
   const played = (await tab.read("notes.played")).sort((a, b) => a - b);
   assert.deepEqual(played, expected, `${title}: played [${played}], and not [${expected}]`);

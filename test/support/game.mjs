@@ -1,5 +1,5 @@
 // What the scripts do and look at in the game.
-const hung = (x, y, turn = 0) => ({ place: { x, y }, turn });
+export const hung = (x, y, turn = 0) => ({ place: { x, y }, turn });
 
 // Both are on First Boat's handful. The muddle's mismatch is 168.
 export const buoy = [hung(0, 100), {}, {}, {}, hung(0, 50, 3), hung(0, -150, 6)];
@@ -23,6 +23,17 @@ export async function press(tab, key) {
   await tab.send("Input.dispatchKeyEvent", { type: "keyUp", key });
 }
 
+export async function pressAll(tab, keys) {
+  for (const key of keys) await press(tab, key);
+}
+
+export const mouse = (tab, type, event) => tab.send("Input.dispatchMouseEvent", { type, ...event });
+export const leftButton = { button: "left", clickCount: 1 };
+
+export const boxOf = (tab, selector) =>
+  tab.read(`document.querySelector("${selector}").getBoundingClientRect().toJSON()`);
+
+// These three are expressions for a tab to read, or to wait for.
 export const text = (selector) => `document.querySelector("${selector}")?.textContent`;
 export const shows = (title) => `${text(".sketch h2")} === ${JSON.stringify(title)}`;
 export const holds = (count) => `document.querySelector("#window").ariaLabel.includes("holding ${count} of")`;
