@@ -1,11 +1,22 @@
 // The player's own sketches, newest first, and every change that's made to them.
 import json { Json }
 import ./rules/light { Pose }
+import ./saved_list { parse_leniently }
 import ./studio/picture { Picture }
 
 // One of the player's sketches, and its hanging.
 pub data Kept { picture: Picture, poses: List<Pose> = [] }
 pub Kept is Json { is_saved = true }
+
+// If only its hanging can't be read, the sketch begins afresh.
+pub fn read_kept(text: Text) -> Kept? {
+  item = try parse_leniently(text)
+  picture = try json.try_decode<Picture>(item.at("picture").json())
+  Kept {
+    picture: picture.tidied(),
+    poses: json.try_decode<List<Pose>>(item.at("poses").json()) else [],
+  }
+}
 
 pub fn holds(all: [Kept], picture: Picture) -> Bool { all.any(kept => kept.picture == picture) }
 

@@ -2,7 +2,7 @@
 // where a tab that's still running an earlier version of the page would erase them.
 import json { Json }
 import storage
-import ./play
+import ./news
 import ./rules/light { Pose }
 import ./saved_list { items_in, write_list }
 import ./studio/sketchbook { PageNumber }
@@ -20,10 +20,10 @@ live saved = storage.slot(
   from_text: read_drafts,
   to_text: write_list<Draft>,
   area: :unsent,
-  on.outside_change: play.catch_up(),
+  on.outside_change: news.note(),
 )
 
-pub fn look_again() { @saved.read_again() }
+pub fn reread_drafts() { @saved.read_again() }
 pub fn with_handful(handful: PageNumber) -> Draft { found_in(@saved.value, handful) }
 
 pub fn keep(handful: PageNumber, poses: [Pose]) {

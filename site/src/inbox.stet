@@ -3,8 +3,8 @@
 import json
 import page
 import storage
-import ./collection { Kept }
-import ./own
+import ./collection { Kept, read_kept }
+import ./news
 import ./rules/light { Pose }
 import ./studio/picture { Picture }
 
@@ -16,7 +16,7 @@ data Arrival { text: Text, kept: Kept? }
 // The keys sort by their times.
 var arrivals = read(Map())
 
-live other_tabs = storage.watch(prefix, on.outside_change: own.look_again())
+live other_tabs = storage.watch(prefix, on.outside_change: reread_arrivals())
 
 // Oldest first.
 pub live sketches = @arrivals.values().filter_map(arrival => arrival.kept)
@@ -29,19 +29,18 @@ fn read(known: Map<Text, Arrival>) -> Map<Text, Arrival> {
     all[key] = if known.get(key) is some(arrival) and arrival.text == text {
       arrival
     } else {
-      Arrival { text, kept: own.read_kept(text) }
+      Arrival { text, kept: read_kept(text) }
     }
   }
 
   all
 }
 
-// Returns whether anything has changed.
-pub fn look_again() -> Bool {
+pub fn reread_arrivals() {
   latest = read(@arrivals)
-  if latest == @arrivals { return false }
+  if latest == @arrivals { return }
   @arrivals = latest
-  true
+  news.note()
 }
 
 // These two return false if nothing was saved.
@@ -66,6 +65,6 @@ fn write(keys: [Text], text: Str?) -> Bool {
     if not Storage.set(:unsent, key, text) { is_saved = false }
   }
 
-  _ = look_again()
+  @arrivals = read(@arrivals)
   is_saved
 }

@@ -5,7 +5,7 @@
 // would another tab's save, but only a recovery brings a time from before the page opened.
 import json { Json }
 import storage
-import ./play
+import ./news
 import ./studio/picture { Picture }
 
 // Times are in milliseconds. A picture here overrides the shelf's bookmark.
@@ -17,7 +17,7 @@ live saved = storage.slot(
   Opened {},
   area: :unsent,
   shows_notice: false,
-  on.outside_change: play.catch_up(),
+  on.outside_change: news.note(),
 )
 
 var loaded_at = Clock.now().ms()
@@ -27,7 +27,7 @@ var known = @saved.value.time
 
 pub live picture = @saved.value.picture
 
-pub fn look_again() { @saved.read_again() }
+pub fn reread_bookmark() { @saved.read_again() }
 
 // This never goes back, even if the clock does.
 pub fn now() -> Int { max(Clock.now().ms(), max(@loaded_at, @saved.value.time)) }

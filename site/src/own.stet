@@ -2,12 +2,12 @@
 // from the shelf.
 import json { Json }
 import storage
-import ./collection { Kept }
+import ./collection { Kept, read_kept }
 import ./inbox
 import ./last_opened
-import ./play
+import ./news
 import ./rules/light { Pose }
-import ./saved_list { items_in, parse_leniently, write_list }
+import ./saved_list { items_in, write_list }
 import ./studio/picture { Painted, Picture }
 
 fn read_all(text: Str) -> List<Kept>? {
@@ -21,23 +21,13 @@ fn read_all(text: Str) -> List<Kept>? {
   all
 }
 
-// If only its hanging can't be read, the sketch begins afresh.
-pub fn read_kept(text: Text) -> Kept? {
-  item = try parse_leniently(text)
-  picture = try json.try_decode<Picture>(item.at("picture").json())
-  Kept {
-    picture: picture.tidied(),
-    poses: json.try_decode<List<Pose>>(item.at("poses").json()) else [],
-  }
-}
-
 live saved = storage.slot(
   "suncatcher-own",
   List<Kept>(),
   from_text: read_all,
   to_text: write_list<Kept>,
   area: :unsent,
-  on.outside_change: play.catch_up(),
+  on.outside_change: news.note(),
 )
 
 // When any tab last removed a sketch.
@@ -60,11 +50,9 @@ fn with_arrivals(take all: List<Kept>, arrivals: [Kept]) -> List<Kept> {
 // Newest first. A damaged save may have one that can't be painted, which is passed over.
 pub live pictures = @listed.map(kept => kept.picture)
 
-// The list comes first, or a sketch that has just moved there would seem to have gone.
-pub fn look_again() {
-  @last_removal.read_again()
+pub fn reread_list() {
   @saved.read_again()
-  if inbox.look_again() { play.catch_up() }
+  inbox.reread_arrivals()
 }
 
 pub fn has(picture: Picture) -> Bool { collection.holds(@listed, picture) }
@@ -83,7 +71,6 @@ pub fn after(picture: Picture) -> Painted? {
 }
 
 pub fn receive(picture: Picture) {
-  look_again()
   time = last_opened.now()
   @receipts.change(all => all.push(Receipt { picture, time }))
   if not has(picture) { post(picture) }
@@ -95,6 +82,7 @@ pub fn was_received(picture: Picture, since: Int) -> Bool {
 
 // If a link's sketch has gone though nothing has been removed since, a crash's recovery erased it.
 pub fn receive_lost() {
+  @last_removal.read_again()
   for receipt in copy @receipts.value {
     if receipt.time > @last_removal.value and not has(receipt.picture) { post(receipt.picture) }
   }
@@ -117,7 +105,6 @@ pub fn keep(picture: Picture, poses: [Pose]) {
 }
 
 pub fn remove(picture: Picture) {
-  look_again()
   @last_removal.set(last_opened.now())
   inbox.remove([picture])
   change(all => collection.remove(edit all, picture))
@@ -125,7 +112,7 @@ pub fn remove(picture: Picture) {
 
 // Only the player's own hand changes the list, in one tab at a time. The inbox moves into it first.
 fn change(make_change: pure fn(edit List<Kept>)) {
-  look_again()
+  reread_list()
   arrivals = copy inbox.sketches
   @saved.change(all => {
     collection.add_each(edit all, arrivals)

@@ -1,6 +1,7 @@
 // Holds the page's one session, and saves its moves and sounds them.
 import ./grip { Grip }
 import ./last_opened
+import ./news
 import ./own
 import ./rules/geometry { Point }
 import ./rules/light { Pose }
@@ -51,27 +52,41 @@ pub fn open_own(painted: Painted, poses: [Pose]) {
 
 pub fn open_link(painted: Painted) {
   @has_acted = true
+  own.reread_list()
+  catch_up()
   own.receive(painted.picture)
   show(:own(painted))
   shelf.bookmark_apart(painted.picture)
 }
 
 pub fn remove_own(picture: Picture) {
+  own.reread_list()
+  catch_up()
   own.remove(picture)
   if is_removed() { open(first_page) }
 }
 
 fn is_removed() -> Bool { @sheet is :own(painted) and not own.has(painted.picture) }
 
-pub fn catch_up() {
-  // Several saves may have changed together, and each is heard by itself.
-  shelf.look_again()
-  own.receive_lost()
-  if last_opened.take_recovery() is some(time) { settle(time) }
-  if is_removed() {
-    @current = session_on(first_page)
-  } else {
-    @current.catch_up(shelf.poses_on(@sheet))
+task follow_the_saves {
+  restart on news.count
+
+  catch_up()
+}
+
+// Takes up whatever has been saved behind this tab's back. What it saves in turn may find more.
+fn catch_up() {
+  while news.is_waiting {
+    // Several saves may have changed together, and each is heard by itself.
+    shelf.reread_all()
+    news.mark_taken_up()
+    own.receive_lost()
+    if last_opened.take_recovery() is some(time) { settle(time) }
+    if is_removed() {
+      @current = session_on(first_page)
+    } else {
+      @current.catch_up(shelf.poses_on(@sheet))
+    }
   }
 }
 
@@ -110,7 +125,8 @@ fn make_move(change: fn(edit Session), is_silent: Bool = false) {
 
   // If another tab turns out to have changed this hanging or removed its sketch, the move was meant
   // for the old one.
-  shelf.look_again()
+  shelf.reread_all()
+  catch_up()
   if @game != before { return }
 
   change(edit @current)

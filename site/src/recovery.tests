@@ -54,6 +54,16 @@ test "a link outlasts a recovery that's made by another tab, or after a quick re
   expect outcome(tab) == clean
 }
 
+test "a tab that's in the background saves its link again as soon as a recovery has erased it" {
+  set_time_limit(180s)
+  tab = open_game()
+  latest = saves_after(tab, Map(), :move_on_page)
+  load_with(tab, Map(), fragment: link_to("Buoy"))
+  tab.hide()
+  write_changes(tab, saves_in(tab), latest)
+  expect saved_sketches(tab).map(it => it.picture.title) == ["Buoy"]
+}
+
 test "a player who acts before the saves are put back stays there, also after a reload" {
   set_time_limit(400s)
   tab = tab_with_a_past()

@@ -4,7 +4,7 @@ import storage
 import ./drafts
 import ./last_opened
 import ./own
-import ./play
+import ./news
 import ./rules/game { Game }
 import ./rules/light { Pose }
 import ./saved_list { parse_leniently }
@@ -50,7 +50,7 @@ fn salvage(text: Str) -> Shelf? {
 
 // Earlier versions of the page saved here. It stands in until the first save, and is never written.
 live earlier =
-  storage.slot("suncatcher", Shelf {}, from_text: read_shelf, on.outside_change: play.catch_up())
+  storage.slot("suncatcher", Shelf {}, from_text: read_shelf, on.outside_change: news.note())
 
 // Of the browser's areas, only :unsent keeps its latest saves when the browser is killed.
 live saved = storage.slot(
@@ -58,15 +58,15 @@ live saved = storage.slot(
   @earlier.value,
   from_text: read_shelf,
   area: :unsent,
-  on.outside_change: play.catch_up(),
+  on.outside_change: news.note(),
 )
 
 // A tab that was frozen doesn't hear of the saves that other tabs made meanwhile.
-pub fn look_again() {
+pub fn reread_all() {
   @saved.read_again()
-  last_opened.look_again()
-  drafts.look_again()
-  own.look_again()
+  last_opened.reread_bookmark()
+  drafts.reread_drafts()
+  own.reread_list()
 }
 
 pub fn open_sheet() -> Sheet {
