@@ -1,13 +1,13 @@
 // Holds the page's one session, and saves its moves and sounds them.
 import ./grip { Grip }
-import ./last_opened
-import ./news
-import ./own
 import ./rules/geometry { Point }
 import ./rules/light { Pose }
+import ./saves/bookmark
+import ./saves/news
+import ./saves/own
+import ./saves/shelf
 import ./session { Session }
 import ./sheet { Sheet, first_page }
-import ./shelf
 import ./sound
 import ./studio/picture { Painted, Picture }
 import ./vector { Vector }
@@ -41,7 +41,7 @@ fn show(opened: Sheet) {
 pub fn open(opened: Sheet) {
   @has_acted = true
   show(opened)
-  shelf.bookmark(opened)
+  shelf.bookmark_sheet(opened)
 }
 
 // The poses are its first hanging, if it's new to this browser.
@@ -81,7 +81,7 @@ fn catch_up() {
     shelf.reread_all()
     news.mark_taken_up()
     own.receive_lost()
-    if last_opened.take_recovery() is some(time) { settle(time) }
+    if bookmark.take_recovery() is some(time) { settle(time) }
     if is_removed() {
       @current = session_on(first_page)
     } else {
@@ -98,7 +98,7 @@ fn settle(time: Int) {
     if not own.has(painted.picture) { own.add(painted.picture, @game.poses()) }
     shelf.bookmark_apart(painted.picture)
   } else {
-    shelf.bookmark(@sheet)
+    shelf.bookmark_sheet(@sheet)
   }
 }
 

@@ -1,7 +1,7 @@
 // What stands in for the sketch and the advice while the player makes a picture.
-import ../drafts
 import ../play
 import ../rules/sketch { Sketch }
+import ../saves/drafts
 import ../studio/picture { Picture, Refusal, longest_title, paint }
 import ../studio/sketchbook { PageNumber }
 import ./painting { PinnedSketch }

@@ -3,7 +3,7 @@ import browser
 import icons { Icon }
 import widgets/toasts
 import ../play
-import ../shelf
+import ../saves/shelf
 import ./controls { IconButton, is_first_click }
 
 pub view FinishButtons() {

@@ -1,9 +1,9 @@
 // The sketchbook, from which the player picks a sketch.
 import widgets/dialog
-import ../own
 import ../play
+import ../saves/own
+import ../saves/shelf
 import ../sheet { Sheet }
-import ../shelf
 import ../studio/picture { Painted, Picture }
 import ../studio/sketchbook { TideNumber, drawn_count, page_of_tide, tide_count, tide_on }
 import ./controls { Popup }

@@ -1,8 +1,8 @@
 import test_tabs { BrowserTab, becomes_true, css, wait }
-import ./testing/hangings { buoy, hung_at }
-import ./testing/painter { make_your_own, paint_as, remove_sketch, tab_with_painted, your_own }
-import ./testing/player { at, hang, hung_count, mismatch, open_game, open_sketch, title }
-import ./testing/saves { read_save, save_elsewhere, saved_draft, saved_sketches }
+import ../testing/hangings { buoy, hung_at }
+import ../testing/painter { make_your_own, paint_as, remove_sketch, tab_with_painted, your_own }
+import ../testing/player { at, hang, hung_count, mismatch, open_game, open_sketch, title }
+import ../testing/saves { read_save, save_elsewhere, saved_draft, saved_sketches }
 
 with test_tabs
 

@@ -1,8 +1,8 @@
 // The player's own sketches, newest first, and every change that's made to them.
 import json { Json }
-import ./rules/light { Pose }
+import ../rules/light { Pose }
+import ../studio/picture { Picture }
 import ./saved_list { parse_leniently }
-import ./studio/picture { Picture }
 
 // One of the player's sketches, and its hanging.
 pub data Kept { picture: Picture, poses: List<Pose> = [] }

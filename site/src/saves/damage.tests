@@ -2,12 +2,12 @@
 import json
 import random { Rng }
 import test_tabs { BrowserTab, open_blank_tab }
-import ./rules/geometry { Point }
-import ./rules/light { Pose }
-import ./studio/sketchbook { sketch_on }
-import ./testing/player { hang_one, hung_count, open_sketch }
-import ./testing/referee { expect_shown }
-import ./testing/saves { SavedHanging, read_save }
+import ../rules/geometry { Point }
+import ../rules/light { Pose }
+import ../studio/sketchbook { sketch_on }
+import ../testing/player { hang_one, hung_count, open_sketch }
+import ../testing/referee { expect_shown }
+import ../testing/saves { SavedHanging, read_save }
 
 with test_tabs
 

@@ -2,13 +2,13 @@
 // from the shelf.
 import json { Json }
 import storage
+import ../rules/light { Pose }
+import ../studio/picture { Painted, Picture }
+import ./bookmark
 import ./collection { Kept, read_kept }
 import ./inbox
-import ./last_opened
 import ./news
-import ./rules/light { Pose }
 import ./saved_list { items_in, write_list }
-import ./studio/picture { Painted, Picture }
 
 fn read_all(text: Str) -> List<Kept>? {
   var all = List<Kept>(), seen = Set<Picture>()
@@ -71,7 +71,7 @@ pub fn after(picture: Picture) -> Painted? {
 }
 
 pub fn receive(picture: Picture) {
-  time = last_opened.now()
+  time = bookmark.now()
   @receipts.change(all => all.push(Receipt { picture, time }))
   if not has(picture) { post(picture) }
 }
@@ -105,7 +105,7 @@ pub fn keep(picture: Picture, poses: [Pose]) {
 }
 
 pub fn remove(picture: Picture) {
-  @last_removal.set(last_opened.now())
+  @last_removal.set(bookmark.now())
   inbox.remove([picture])
   change(all => collection.remove(edit all, picture))
 }

@@ -3,10 +3,10 @@
 import json
 import page
 import storage
+import ../rules/light { Pose }
+import ../studio/picture { Picture }
 import ./collection { Kept, read_kept }
 import ./news
-import ./rules/light { Pose }
-import ./studio/picture { Picture }
 
 const prefix = "suncatcher-link/"
 

@@ -5,8 +5,8 @@
 // would another tab's save, but only a recovery brings a time from before the page opened.
 import json { Json }
 import storage
+import ../studio/picture { Picture }
 import ./news
-import ./studio/picture { Picture }
 
 // Times are in milliseconds. A picture here overrides the shelf's bookmark.
 data Opened { time: Int = 0, picture: Picture? = none }

@@ -1,11 +1,11 @@
 import test_tabs { wait }
-import ./testing/hangings { buoy, hung_at }
-import ./testing/painter { make_your_own, shows_figures }
-import ./testing/player {
+import ../testing/hangings { buoy, hung_at }
+import ../testing/painter { make_your_own, shows_figures }
+import ../testing/player {
   at, color_in_room, hang, hang_one, hung_count, is_about, mismatch, open_game, open_sketch, place,
   title, turn_upright,
 }
-import ./testing/saves { saved_draft }
+import ../testing/saves { saved_draft }
 
 with test_tabs
 

@@ -1,12 +1,12 @@
 import json
 import test_tabs { BrowserTab, TabStorageArea, css, open_blank_tab, wait }
-import ./rules/geometry { Point }
-import ./rules/light { Pose }
-import ./studio/sketchbook { sketch_on }
-import ./testing/player {
+import ../rules/geometry { Point }
+import ../rules/light { Pose }
+import ../studio/sketchbook { sketch_on }
+import ../testing/player {
   at, finish, hang, hang_one, hung_count, mismatch, open_game, open_sketch, title,
 }
-import ./testing/saves { Save, SavedHanging, expect_shown_as_saved, read_save, save_elsewhere }
+import ../testing/saves { Save, SavedHanging, expect_shown_as_saved, read_save, save_elsewhere }
 
 with test_tabs
 

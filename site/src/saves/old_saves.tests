@@ -1,8 +1,8 @@
 // Players' browsers hold saves in just this form, so it's written out without the page's help.
 import test_tabs
-import ./testing/painter { make_your_own, your_own }
-import ./testing/player { hung_count, mismatch, open_game, open_sketch, title }
-import ./testing/saves { Saves, load_with }
+import ../testing/painter { make_your_own, your_own }
+import ../testing/player { hung_count, mismatch, open_game, open_sketch, title }
+import ../testing/saves { Saves, load_with }
 
 with test_tabs
 

@@ -1,10 +1,10 @@
 // What the page settles on when the saves that a crash took are put back.
 import test_tabs { BrowserTab }
-import ./testing/deeds { Deed, move_on, saves_after, tab_with_a_past }
-import ./testing/hangings { link_to }
-import ./testing/painter { make_your_own, paint_as }
-import ./testing/player { at, carry, hang_one, hung_count, open_game, slot_of, title }
-import ./testing/saves {
+import ../testing/deeds { Deed, move_on, saves_after, tab_with_a_past }
+import ../testing/hangings { link_to }
+import ../testing/painter { make_your_own, paint_as }
+import ../testing/player { at, carry, hang_one, hung_count, open_game, slot_of, title }
+import ../testing/saves {
   SavedHanging, SavedSketch, load_with, read_save, saved_sketches, saves_in, write_changes,
 }
 

@@ -2,10 +2,10 @@
 // where a tab that's still running an earlier version of the page would erase them.
 import json { Json }
 import storage
+import ../rules/light { Pose }
+import ../studio/sketchbook { PageNumber }
 import ./news
-import ./rules/light { Pose }
 import ./saved_list { items_in, write_list }
-import ./studio/sketchbook { PageNumber }
 
 pub data Draft { handful: PageNumber, title: Text = "", poses: List<Pose> = [] }
 Draft is Json { is_saved = true }

@@ -1,16 +1,16 @@
 // What this browser remembers: which sheet is open, and each one's hanging.
 import json { Json }
 import storage
+import ../rules/game { Game }
+import ../rules/light { Pose }
+import ../sheet { Sheet, first_page }
+import ../studio/picture { Painted, Picture }
+import ../studio/sketchbook { PageNumber, TideNumber, page_after, sketch_on, tide_on }
+import ./bookmark
 import ./drafts
-import ./last_opened
-import ./own
 import ./news
-import ./rules/game { Game }
-import ./rules/light { Pose }
+import ./own
 import ./saved_list { parse_leniently }
-import ./sheet { Sheet, first_page }
-import ./studio/picture { Painted, Picture }
-import ./studio/sketchbook { PageNumber, TideNumber, page_after, sketch_on, tide_on }
 
 data Hanging { page: PageNumber, poses: List<Pose> }
 Hanging is Json
@@ -64,13 +64,13 @@ live saved = storage.slot(
 // A tab that was frozen doesn't hear of the saves that other tabs made meanwhile.
 pub fn reread_all() {
   @saved.read_again()
-  last_opened.reread_bookmark()
+  bookmark.reread_bookmark()
   drafts.reread_drafts()
   own.reread_list()
 }
 
 pub fn open_sheet() -> Sheet {
-  if last_opened.picture is some(picture) { return if_kept(picture) }
+  if bookmark.picture is some(picture) { return if_kept(picture) }
   match @saved.value.open_instead {
     some(:draft(handful)) => :draft(handful)
     some(:own(picture)) => if_kept(picture)
@@ -116,7 +116,7 @@ pub fn latest_tide() -> TideNumber {
 
 pub fn game_on(sheet: Sheet) -> Game { Game(sheet.sketch(), poses: poses_on(sheet)) }
 
-pub fn bookmark(sheet: Sheet) {
+pub fn bookmark_sheet(sheet: Sheet) {
   match sheet {
     :page(page) => set_bookmark(page, none)
     :draft(handful) => set_bookmark(0, :draft(handful))
@@ -125,7 +125,7 @@ pub fn bookmark(sheet: Sheet) {
 }
 
 fn set_bookmark(page: PageNumber, instead: Bookmark?) {
-  last_opened.note(none)
+  bookmark.note(none)
   @saved.change(it => {
     it.open_page = page
     it.open_instead = instead
@@ -134,7 +134,7 @@ fn set_bookmark(page: PageNumber, instead: Bookmark?) {
 
 // This is for a tab that opens a sketch by itself, as at a link. It leaves the shelf alone, where
 // another tab may be saving a hanging.
-pub fn bookmark_apart(picture: Picture) { last_opened.note(copy picture) }
+pub fn bookmark_apart(picture: Picture) { bookmark.note(copy picture) }
 
 pub fn keep(sheet: Sheet, poses: [Pose]) {
   match sheet {
