@@ -12,7 +12,7 @@ import ./sound
 import ./studio/picture { Painted, Picture }
 import ./vector { Vector }
 
-var current = session_on(shelf.open_sheet())
+var current = session_on(bookmark.last_opened())
 
 // Whether the player has opened a sheet or moved glass in this tab.
 var has_acted = false
@@ -41,7 +41,7 @@ fn show(opened: Sheet) {
 pub fn open(opened: Sheet) {
   @has_acted = true
   show(opened)
-  shelf.bookmark_sheet(opened)
+  bookmark.set(opened)
 }
 
 // The poses are its first hanging, if it's new to this browser.
@@ -56,7 +56,7 @@ pub fn open_link(painted: Painted) {
   catch_up()
   own.receive(painted.picture)
   show(:own(painted))
-  shelf.bookmark_apart(painted.picture)
+  bookmark.set_apart(painted.picture)
 }
 
 pub fn remove_own(picture: Picture) {
@@ -93,12 +93,12 @@ fn catch_up() {
 // A recovery has put back a bookmark of this time. A player who's busy stays where they are.
 fn settle(time: Int) {
   is_by_link = @sheet is :own(painted) and own.was_received(painted.picture, time)
-  if not (@has_acted or is_by_link or @grip is not none) { return show(shelf.open_sheet()) }
+  if not (@has_acted or is_by_link or @grip is not none) { return show(bookmark.last_opened()) }
   if @sheet is :own(painted) {
     if not own.has(painted.picture) { own.add(painted.picture, @game.poses()) }
-    shelf.bookmark_apart(painted.picture)
+    bookmark.set_apart(painted.picture)
   } else {
-    shelf.bookmark_sheet(@sheet)
+    bookmark.set(@sheet)
   }
 }
 

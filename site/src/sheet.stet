@@ -10,6 +10,8 @@ pub type Sheet = page(PageNumber) | draft(PageNumber) | own(Painted)
 
 pub const first_page = Sheet.page(0)
 
+pub fn own_or_first(painted: Painted?) -> Sheet { painted.map(it => Sheet.own(it)) else first_page }
+
 // The page whose glass it has.
 pub fn Sheet.handful(self) -> PageNumber {
   match self {

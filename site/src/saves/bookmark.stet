@@ -1,14 +1,18 @@
-// When any tab last opened a sheet, which tells a crash's recovery from another tab's work.
+// Which sheet was last opened in any tab, and when. A reload opens that sheet.
 //
-// A browser that was killed comes back with old saves. A moment after the page opens, the latest
-// ones are put back, over what the page has saved by itself meanwhile. The page hears that as it
-// would another tab's save, but only a recovery brings a time from before the page opened.
+// It's saved in three places, and the first of these that holds anything is the answer:
+//   1. `Opened.picture`, a sketch that a tab opened by itself, as at a link.
+//   2. The shelf's `open_instead`, a draft or a sketch of their own that the player opened.
+//   3. The shelf's `open_page`. Beside an `open_instead` it's First Boat, in case that's damaged.
 import json { Json }
 import storage
-import ../studio/picture { Picture }
+import ../sheet { Sheet, first_page, own_or_first }
+import ../studio/picture { Painted, Picture }
 import ./news
+import ./own
+import ./shelf
 
-// Times are in milliseconds. A picture here overrides the shelf's bookmark.
+// Times are in milliseconds.
 data Opened { time: Int = 0, picture: Picture? = none }
 Opened is Json
 
@@ -20,27 +24,52 @@ live saved = storage.slot(
   on.outside_change: news.note(),
 )
 
-var loaded_at = Clock.now().ms()
+internal var loaded_at = Clock.now().ms()
 
 // The time that this tab last found or wrote there.
-var known = @saved.value.time
-
-pub live picture = @saved.value.picture
+var known_time = @saved.value.time
 
 pub fn reread_bookmark() { @saved.read_again() }
 
-// This never goes back, even if the clock does.
-pub fn now() -> Int { max(Clock.now().ms(), max(@loaded_at, @saved.value.time)) }
-
-pub fn note(instead: Picture?) {
-  @known = now()
-  @saved.set(Opened { time: @known, picture: instead })
+pub fn last_opened() -> Sheet {
+  if @saved.value.picture is some(picture) { return if_kept(picture) }
+  match shelf.open_instead {
+    some(:draft(handful)) => :draft(handful)
+    some(:own(picture)) => if_kept(picture)
+    none => :page(shelf.open_page)
+  }
 }
+
+fn if_kept(picture: Picture) -> Sheet {
+  if own.has(picture) { own_or_first(Painted.of(picture)) } else { first_page }
+}
+
+// This is for a sheet that the player opens. It clears the first place, which would hide the others.
+pub fn set(sheet: Sheet) {
+  save_opened(none)
+  match sheet {
+    :page(page) => shelf.set_open(page, none)
+    :draft(handful) => shelf.set_open(0, :draft(handful))
+    :own(painted) => shelf.set_open(0, :own(painted.picture))
+  }
+}
+
+// This is for a sketch that a tab opens by itself. It leaves the shelf alone, where another tab may
+// be saving a hanging.
+pub fn set_apart(picture: Picture) { save_opened(copy picture) }
+
+fn save_opened(picture: Picture?) {
+  @known_time = now()
+  @saved.set(Opened { time: @known_time, picture })
+}
+
+// This never goes back, even if the clock does.
+internal fn now() -> Int { max(Clock.now().ms(), max(@loaded_at, @saved.value.time)) }
 
 // If a recovery has come since this was last asked, it returns the time that was put back.
 pub fn take_recovery() -> Int? {
   time = @saved.value.time
-  is_recovery = time != @known and time < @loaded_at
-  @known = time
+  is_recovery = time != @known_time and time < @loaded_at
+  @known_time = time
   if is_recovery { time } else { none }
 }

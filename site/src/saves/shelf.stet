@@ -3,8 +3,8 @@ import json { Json }
 import storage
 import ../rules/game { Game }
 import ../rules/light { Pose }
-import ../sheet { Sheet, first_page }
-import ../studio/picture { Painted, Picture }
+import ../sheet { Sheet, own_or_first }
+import ../studio/picture { Picture }
 import ../studio/sketchbook { PageNumber, TideNumber, page_after, sketch_on, tide_on }
 import ./bookmark
 import ./drafts
@@ -15,8 +15,8 @@ import ./saved_list { parse_leniently }
 data Hanging { page: PageNumber, poses: List<Pose> }
 Hanging is Json
 
-// An open sheet that isn't a page. `open_page` is then First Boat, in case this can't be read.
-type Bookmark = draft(PageNumber) | own(Picture)
+// An open sheet that isn't a page.
+internal type Bookmark = draft(PageNumber) | own(Picture)
 Bookmark is Json
 
 data Shelf {
@@ -69,26 +69,11 @@ pub fn reread_all() {
   own.reread_list()
 }
 
-pub fn open_sheet() -> Sheet {
-  if bookmark.picture is some(picture) { return if_kept(picture) }
-  match @saved.value.open_instead {
-    some(:draft(handful)) => :draft(handful)
-    some(:own(picture)) => if_kept(picture)
-    none => :page(@saved.value.open_page)
-  }
-}
-
-fn if_kept(picture: Picture) -> Sheet {
-  if own.has(picture) { own_or_first(Painted.of(picture)) } else { first_page }
-}
-
 // Where Next sketch goes.
 pub fn sheet_after(sheet: Sheet) -> Sheet {
   if sheet is :own(painted) { return own_or_first(own.after(painted.picture)) }
   :page(page_after(sheet.handful()))
 }
-
-fn own_or_first(painted: Painted?) -> Sheet { painted.map(it => Sheet.own(it)) else first_page }
 
 pub fn poses_on(sheet: Sheet) -> List<Pose> {
   match sheet {
@@ -116,25 +101,16 @@ pub fn latest_tide() -> TideNumber {
 
 pub fn game_on(sheet: Sheet) -> Game { Game(sheet.sketch(), poses: poses_on(sheet)) }
 
-pub fn bookmark_sheet(sheet: Sheet) {
-  match sheet {
-    :page(page) => set_bookmark(page, none)
-    :draft(handful) => set_bookmark(0, :draft(handful))
-    :own(painted) => set_bookmark(0, :own(painted.picture))
-  }
-}
+// These are for bookmark.stet, which says what they mean together.
+internal live open_page = @saved.value.open_page
+internal live open_instead = @saved.value.open_instead
 
-fn set_bookmark(page: PageNumber, instead: Bookmark?) {
-  bookmark.note(none)
+internal fn set_open(page: PageNumber, instead: Bookmark?) {
   @saved.change(it => {
     it.open_page = page
     it.open_instead = instead
   })
 }
-
-// This is for a tab that opens a sketch by itself, as at a link. It leaves the shelf alone, where
-// another tab may be saving a hanging.
-pub fn bookmark_apart(picture: Picture) { bookmark.note(copy picture) }
 
 pub fn keep(sheet: Sheet, poses: [Pose]) {
   match sheet {
