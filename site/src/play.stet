@@ -5,6 +5,7 @@ import ./rules/light { Pose }
 import ./saves/bookmark
 import ./saves/news
 import ./saves/own
+import ./saves/recovery
 import ./saves/shelf
 import ./session { Session }
 import ./sheet { Sheet, first_page }
@@ -54,6 +55,7 @@ pub fn open_link(painted: Painted) {
   @has_acted = true
   own.reread_list()
   catch_up()
+  recovery.note_link(painted.picture)
   own.receive(painted.picture)
   show(:own(painted))
   bookmark.set_apart(painted.picture)
@@ -62,6 +64,7 @@ pub fn open_link(painted: Painted) {
 pub fn remove_own(picture: Picture) {
   own.reread_list()
   catch_up()
+  recovery.note_removal()
   own.remove(picture)
   if is_removed() { open(first_page) }
 }
@@ -80,25 +83,13 @@ fn catch_up() {
     // Several saves may have changed together, and each is heard by itself.
     shelf.reread_all()
     news.mark_taken_up()
-    own.receive_lost()
-    if bookmark.take_recovery() is some(time) { settle(time) }
+    is_player_busy = @has_acted or @grip is not none
+    if recovery.mend(@sheet, @game.poses(), is_player_busy) is some(instead) { show(instead) }
     if is_removed() {
       @current = session_on(first_page)
     } else {
       @current.catch_up(shelf.poses_on(@sheet))
     }
-  }
-}
-
-// A recovery has put back a bookmark of this time. A player who's busy stays where they are.
-fn settle(time: Int) {
-  is_by_link = @sheet is :own(painted) and own.was_received(painted.picture, time)
-  if not (@has_acted or is_by_link or @grip is not none) { return show(bookmark.last_opened()) }
-  if @sheet is :own(painted) {
-    if not own.has(painted.picture) { own.add(painted.picture, @game.poses()) }
-    bookmark.set_apart(painted.picture)
-  } else {
-    bookmark.set(@sheet)
   }
 }
 

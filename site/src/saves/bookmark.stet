@@ -66,10 +66,8 @@ fn save_opened(picture: Picture?) {
 // This never goes back, even if the clock does.
 internal fn now() -> Int { max(Clock.now().ms(), max(@loaded_at, @saved.value.time)) }
 
-// If a recovery has come since this was last asked, it returns the time that was put back.
-pub fn take_recovery() -> Int? {
+// The time that something other than this tab has saved, if there's a new one since the last call.
+internal fn take_new_time() -> Int? {
   time = @saved.value.time
-  is_recovery = time != @known_time and time < @loaded_at
-  @known_time = time
-  if is_recovery { time } else { none }
+  if replace(edit @known_time, time) == time { none } else { time }
 }

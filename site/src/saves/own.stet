@@ -1,10 +1,8 @@
 // The player's own sketches, as this browser remembers them. Like the drafts, they're saved apart
 // from the shelf.
-import json { Json }
 import storage
 import ../rules/light { Pose }
 import ../studio/picture { Painted, Picture }
-import ./bookmark
 import ./collection { Kept, read_kept }
 import ./inbox
 import ./news
@@ -29,16 +27,6 @@ live saved = storage.slot(
   area: :unsent,
   on.outside_change: news.note(),
 )
-
-// When any tab last removed a sketch.
-live last_removal = storage.slot<Int>("suncatcher-removed", 0, area: :unsent, shows_notice: false)
-
-// A sketch that a link has brought to this tab, and when. A recovery may only come after a reload.
-data Receipt { picture: Picture, time: Int }
-Receipt is Json
-
-live receipts =
-  storage.slot("suncatcher-received", List<Receipt>(), area: :session, shows_notice: false)
 
 live listed = with_arrivals(@saved.value, inbox.sketches)
 
@@ -70,27 +58,10 @@ pub fn after(picture: Picture) -> Painted? {
   none
 }
 
-pub fn receive(picture: Picture) {
-  time = bookmark.now()
-  @receipts.change(all => all.push(Receipt { picture, time }))
-  if not has(picture) { post(picture) }
-}
-
-pub fn was_received(picture: Picture, since: Int) -> Bool {
-  @receipts.value.any(it => it.picture == picture and it.time > since)
-}
-
-// If a link's sketch has gone though nothing has been removed since, a crash's recovery erased it.
-pub fn receive_lost() {
-  @last_removal.read_again()
-  for receipt in copy @receipts.value {
-    if receipt.time > @last_removal.value and not has(receipt.picture) { post(receipt.picture) }
-  }
-}
-
 // Links are followed in many tabs at once, so this leaves the list alone. If the browser won't save
 // the sketch, though, the list holds it for now and tells the player.
-fn post(picture: Picture) {
+pub fn receive(picture: Picture) {
+  if has(picture) { return }
   if not inbox.add(picture) { add(picture, []) }
 }
 
@@ -105,7 +76,6 @@ pub fn keep(picture: Picture, poses: [Pose]) {
 }
 
 pub fn remove(picture: Picture) {
-  @last_removal.set(bookmark.now())
   inbox.remove([picture])
   change(all => collection.remove(edit all, picture))
 }

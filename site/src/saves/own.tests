@@ -1,3 +1,4 @@
+import json
 import test_tabs { BrowserTab, becomes_true, css, wait }
 import ../testing/hangings { buoy, hung_at }
 import ../testing/painter { make_your_own, paint_as, remove_sketch, tab_with_painted, your_own }
