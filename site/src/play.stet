@@ -1,12 +1,12 @@
-// Holds the page's one session, and saves its moves and sounds them.
+// Holds the page's one session. It saves and sounds the moves, and follows what other tabs save.
 import ./grip { Grip }
 import ./rules/geometry { Point }
 import ./rules/light { Pose }
+import ./saves
 import ./saves/bookmark
 import ./saves/news
 import ./saves/own
 import ./saves/recovery
-import ./saves/shelf
 import ./session { Session }
 import ./sheet { Sheet, first_page }
 import ./sound
@@ -33,7 +33,7 @@ pub live chosen_piece = @chosen.map(index => @shown.pieces[index])
 // The sun doesn't come out for a piece that's only passing through the right place.
 pub live is_finished = @game.is_sunny() and @shown.is_sunny()
 
-fn session_on(opened: Sheet) -> Session { Session(opened, poses: shelf.poses_on(opened)) }
+fn session_on(opened: Sheet) -> Session { Session(opened, poses: saves.poses_on(opened)) }
 
 fn show(opened: Sheet) {
   if opened != @sheet { @current = session_on(opened) }
@@ -53,8 +53,7 @@ pub fn open_own(painted: Painted, poses: [Pose]) {
 
 pub fn open_link(painted: Painted) {
   @has_acted = true
-  own.reread_list()
-  catch_up()
+  catch_up_on_own_sketches()
   recovery.note_link(painted.picture)
   own.receive(painted.picture)
   show(:own(painted))
@@ -62,8 +61,7 @@ pub fn open_link(painted: Painted) {
 }
 
 pub fn remove_own(picture: Picture) {
-  own.reread_list()
-  catch_up()
+  catch_up_on_own_sketches()
   recovery.note_removal()
   own.remove(picture)
   if is_removed() { open(first_page) }
@@ -77,20 +75,26 @@ task follow_the_saves {
   catch_up()
 }
 
-// Takes up whatever has been saved behind this tab's back. What it saves in turn may find more.
+// Brings the session up to date with the news. Mending a save may bring more, hence the loop.
 fn catch_up() {
   while news.is_waiting {
     // Several saves may have changed together, and each is heard by itself.
-    shelf.reread_all()
+    saves.reread_all()
     news.mark_taken_up()
     is_player_busy = @has_acted or @grip is not none
     if recovery.mend(@sheet, @game.poses(), is_player_busy) is some(instead) { show(instead) }
     if is_removed() {
       @current = session_on(first_page)
     } else {
-      @current.catch_up(shelf.poses_on(@sheet))
+      @current.catch_up(saves.poses_on(@sheet))
     }
   }
+}
+
+// A tab that has slept finds out what's in that list before it adds to it or takes from it.
+fn catch_up_on_own_sketches() {
+  own.reread_list()
+  catch_up()
 }
 
 // These leave the hanging as it is, so there's nothing to save.
@@ -116,13 +120,13 @@ fn make_move(change: fn(edit Session), is_silent: Bool = false) {
 
   // If another tab turns out to have changed this hanging or removed its sketch, the move was meant
   // for the old one.
-  shelf.reread_all()
+  saves.reread_all()
   catch_up()
   if @game != before { return }
 
   change(edit @current)
   if @game == before { return }
   @has_acted = true
-  shelf.keep(@sheet, @game.poses())
+  saves.keep(@sheet, @game.poses())
   if not is_silent { sound.announce_move(before, @game) }
 }

@@ -44,7 +44,8 @@ fn if_kept(picture: Picture) -> Sheet {
   if own.has(picture) { own_or_first(Painted.of(picture)) } else { first_page }
 }
 
-// This is for a sheet that the player opens. It clears the first place, which would hide the others.
+// This is for a sheet that the player opens. It clears the first place, which would hide the
+// others.
 pub fn set(sheet: Sheet) {
   save_opened(none)
   match sheet {

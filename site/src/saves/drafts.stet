@@ -1,5 +1,5 @@
 // The drafts that this browser remembers, one for each handful. They're saved apart from the shelf,
-// where a tab that's still running an earlier version of the page would erase them.
+// since a tab that's running a version without drafts would erase them there.
 import json { Json }
 import storage
 import ../rules/light { Pose }

@@ -1,15 +1,10 @@
-// What this browser remembers: which sheet is open, and each one's hanging.
+// The save that has the hangings of our sketches, and part of the bookmark.
 import json { Json }
 import storage
-import ../rules/game { Game }
 import ../rules/light { Pose }
-import ../sheet { Sheet, own_or_first }
 import ../studio/picture { Picture }
-import ../studio/sketchbook { PageNumber, TideNumber, page_after, sketch_on, tide_on }
-import ./bookmark
-import ./drafts
+import ../studio/sketchbook { PageNumber, TideNumber, sketch_on, tide_on }
 import ./news
-import ./own
 import ./saved_list { parse_leniently }
 
 data Hanging { page: PageNumber, poses: List<Pose> }
@@ -48,7 +43,8 @@ fn salvage(text: Str) -> Shelf? {
   shelf
 }
 
-// Earlier versions of the page saved here. It stands in until the first save, and is never written.
+// A browser may still hold a shelf in its ordinary storage. That stands in until the first save,
+// and is never written.
 live earlier =
   storage.slot("suncatcher", Shelf {}, from_text: read_shelf, on.outside_change: news.note())
 
@@ -61,29 +57,9 @@ live saved = storage.slot(
   on.outside_change: news.note(),
 )
 
-// A tab that was frozen doesn't hear of the saves that other tabs made meanwhile.
-pub fn reread_all() {
-  @saved.read_again()
-  bookmark.reread_bookmark()
-  drafts.reread_drafts()
-  own.reread_list()
-}
+pub fn reread_shelf() { @saved.read_again() }
 
-// Where Next sketch goes.
-pub fn sheet_after(sheet: Sheet) -> Sheet {
-  if sheet is :own(painted) { return own_or_first(own.after(painted.picture)) }
-  :page(page_after(sheet.handful()))
-}
-
-pub fn poses_on(sheet: Sheet) -> List<Pose> {
-  match sheet {
-    :page(page) => poses_on_page(page)
-    :draft(handful) => drafts.with_handful(handful).poses
-    :own(painted) => own.poses_on(painted.picture)
-  }
-}
-
-fn poses_on_page(page: PageNumber) -> List<Pose> {
+pub fn poses_on(page: PageNumber) -> List<Pose> {
   var found = @saved.value.hangings.filter(hanging => hanging.page == page)
 
   // Only a damaged save has several, and then one that doesn't fit mustn't hide one that does.
@@ -94,12 +70,17 @@ fn poses_on_page(page: PageNumber) -> List<Pose> {
   found.first()?.poses else []
 }
 
+pub fn keep(page: PageNumber, poses: [Pose]) {
+  @saved.change(it => {
+    it.hangings.retain(hanging => hanging.page != page)
+    it.hangings.push(Hanging { page, poses })
+  })
+}
+
 // The tide on which a piece was last moved.
 pub fn latest_tide() -> TideNumber {
   @saved.value.hangings.filter_map(hanging => tide_on(hanging.page)).last() else 1
 }
-
-pub fn game_on(sheet: Sheet) -> Game { Game(sheet.sketch(), poses: poses_on(sheet)) }
 
 // These are for bookmark.stet, which says what they mean together.
 internal live open_page = @saved.value.open_page
@@ -110,15 +91,4 @@ internal fn set_open(page: PageNumber, instead: Bookmark?) {
     it.open_page = page
     it.open_instead = instead
   })
-}
-
-pub fn keep(sheet: Sheet, poses: [Pose]) {
-  match sheet {
-    :page(page) => @saved.change(it => {
-      it.hangings.retain(hanging => hanging.page != page)
-      it.hangings.push(Hanging { page, poses })
-    })
-    :draft(handful) => drafts.keep(handful, poses)
-    :own(painted) => own.keep(painted.picture, poses)
-  }
 }

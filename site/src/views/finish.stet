@@ -3,7 +3,7 @@ import browser
 import icons { Icon }
 import widgets/toasts
 import ../play
-import ../saves/shelf
+import ../saves
 import ./controls { IconButton, is_first_click }
 
 pub view FinishButtons() {
@@ -12,7 +12,7 @@ pub view FinishButtons() {
   </IconButton>
   <button
     class="primary"
-    on.click={if is_first_click(event) { play.open(shelf.sheet_after(play.sheet)) }}
+    on.click={if is_first_click(event) { play.open(saves.sheet_after(play.sheet)) }}
   >
     "Next sketch"
   </button>

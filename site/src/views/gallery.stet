@@ -1,6 +1,7 @@
 // The sketchbook, from which the player picks a sketch.
 import widgets/dialog
 import ../play
+import ../saves
 import ../saves/own
 import ../saves/shelf
 import ../sheet { Sheet }
@@ -82,7 +83,7 @@ view OwnSketch(picture: Picture, on.pick: Painted) {
 }
 
 view Thumbnail(sheet: Sheet, on.pick) {
-  live game = shelf.game_on(sheet)
+  live game = saves.game_on(sheet)
 
   <button class="plain" aria-current={sheet == play.sheet} on.click={on.pick()}>
     <Painting sketch={@game.sketch}/>
