@@ -54,10 +54,10 @@ pub fn Grip.follow(edit self, at: Vector) {
 // which would otherwise be out of reach wherever a larger one overlaps it. Where there's no glass,
 // it's the loose piece whose slot this is.
 fn piece_at(game: Game, stage: Stage, at: Vector) -> Int? {
-  is_cleared = game.is_sunny()
+  is_sunny = game.is_sunny()
   var under = List<Int>(), near = List<Int>()
   for index, piece in game.pieces {
-    slot = stage.slot_for(game.pieces, index, is_cleared)
+    slot = stage.slot_for(game.pieces, index, is_sunny)
     if Sprite.resting(piece, slot).covers(piece.glass.outline, at) { under.push(index) }
     if not piece.is_hung() and slot.has(at) { near.push(index) }
   }

@@ -14,7 +14,7 @@ pub live ghost = ghost_for(@latest)
 
 fn ghost_for(given: Hint?) -> Piece? {
   Hint { sheet, index } = try given
-  if sheet != play.sheet or play.is_finished { return none }
+  if sheet != play.sheet or play.is_sunny { return none }
   painted = play.game.sketch.pieces[index]
   if painted.is_hung() and painted != play.game.pieces[index] { painted } else { none }
 }

@@ -31,7 +31,7 @@ pub live offer = @shown.offer(@advice)
 pub live chosen_piece = @chosen.map(index => @shown.pieces[index])
 
 // The sun doesn't come out for a piece that's only passing through the right place.
-pub live is_finished = @game.is_sunny() and @shown.is_sunny()
+pub live is_sunny = @game.is_sunny() and @shown.is_sunny()
 
 fn session_on(opened: Sheet) -> Session { Session(opened, poses: saves.poses_on(opened)) }
 

@@ -15,7 +15,7 @@ pub data Scene {
   advised: Int?,
   offer: Offer?,
   ghost: Piece?,
-  is_finished: Bool,
+  is_sunny: Bool,
 }
 
 // A finished hanging sways for this many seconds. After that there's nothing more to paint.
@@ -27,7 +27,7 @@ pub data Motion { sprites: List<Sprite>, sunshine: F64 = 0.0, sunny_seconds: F64
 
 pub fn Motion.at_rest(scene: Scene, stage: Stage) -> Motion {
   sprites = List.filled_by(scene.game.pieces.size, index => scene.sprite_for(index, stage))
-  if scene.is_finished {
+  if scene.is_sunny {
     Motion { sprites, sunshine: 1.0, sunny_seconds: breeze_length }
   } else {
     Motion { sprites }
@@ -54,7 +54,7 @@ pub fn Motion.swayed_sprites(self) -> List<Sprite> {
 
 fn Scene.sprite_for(self, index: Int, stage: Stage) -> Sprite {
   piece = @game.pieces[index]
-  resting = Sprite.resting(piece, stage.slot_for(@game.pieces, index, @is_finished))
+  resting = Sprite.resting(piece, stage.slot_for(@game.pieces, index, @is_sunny))
 
   // Outside the hoop, a piece in hand is drawn small, as a sign that it won't hang there.
   if @grip is some(grip)

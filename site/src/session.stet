@@ -264,7 +264,7 @@ fn Session.move_to(edit self, take next: Game) {
   @abandon_grip()
   if next == @game { return }
   @history.record(@game.poses())
-  if next.is_finished() and not @game.is_finished() { @chosen = none }
+  if next.all_spots_match() and not @game.all_spots_match() { @chosen = none }
   @set_game(next)
 }
 

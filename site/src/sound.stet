@@ -16,7 +16,7 @@ pub fn toggle() { @setting.set(not @is_on) }
 
 pub fn announce_move(before: Game, after: Game) {
   if not @is_on { return }
-  if after.is_finished() and not before.is_finished() {
+  if after.all_spots_match() and not before.all_spots_match() {
     for beat, note in [0, 2, 3, 5, 4, 7] { strike(scale[note], 2.5, delay: 0.14 * F64(beat)) }
   } else if after.matched_count() > before.matched_count() {
     strike(scale[after.matched_count() * (scale.size - 1) / after.sketch.spots.size], 1.0)

@@ -40,9 +40,10 @@ pub data Slot { middle: Vector, width: F64 }
 
 const slot_height = 116.0
 
-// Once the table is cleared for the light, the pieces that are left over lie on the sill.
-pub fn Stage.slot_for(self, pieces: [Piece], index: Int, is_cleared: Bool) -> Slot {
-  if not is_cleared { return @slot(index, pieces.size) }
+// While the sun is out, the pieces that are left over lie on the sill, to leave the table to the
+// light.
+pub fn Stage.slot_for(self, pieces: [Piece], index: Int, is_sunny: Bool) -> Slot {
+  if not is_sunny { return @slot(index, pieces.size) }
   rank = pieces[..index].count(piece => not piece.is_hung())
   side = if rank % 2 == 0 { 1.0 } else { -1.0 }
 

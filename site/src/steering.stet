@@ -31,7 +31,7 @@ pub fn finish_by_keys(edit session: Session) {
   require session.sheet is :own(_)
 
   // From any hanging, whatever link or save the sketch came from.
-  claim session.sheet == old session.sheet and session.game.is_finished()
+  claim session.sheet == old session.sheet and session.game.all_spots_match()
 
   for index in 0..session.game.pieces.size {
     invariant session.sheet == old session.sheet

@@ -53,14 +53,15 @@ pub fn Game.mismatch(self) -> Int {
   light.mismatch(@pieces, @sketch.spots)
 }
 
-pub fn Game.is_finished(self) -> Bool {
+// This is what finishes a sketch. It's also true of every draft, which has no spots.
+pub fn Game.all_spots_match(self) -> Bool {
   claim result == every spot in @sketch.spots { shade_at(@pieces, spot.at) == spot.wanted }
 
   @mismatch() == 0
 }
 
-// A draft has no spots to match, and the sun doesn't come out for that.
-pub fn Game.is_sunny(self) -> Bool { not @sketch.spots.is_empty() and @is_finished() }
+// The sun comes out for a finished sketch, and never for a draft.
+pub fn Game.is_sunny(self) -> Bool { not @sketch.spots.is_empty() and @all_spots_match() }
 
 pub fn Game.advice(self) -> Advice? {
   // No removal beats the advice, or helps at all if there's none.
@@ -216,7 +217,7 @@ pub proof fn hints_never_run_out(game: Game) {
     shade_at(game.pieces, spot.at) returns _ and shade_at(game.sketch.pieces, spot.at) returns _
   }
 
-  claim game.is_finished()
+  claim game.all_spots_match()
 
   prove every spot in game.sketch.spots { shade_at(game.pieces, spot.at) == spot.wanted } by {
     same_glass_gives_same_shade(game.pieces, game.sketch.pieces, spot.at)
@@ -229,5 +230,5 @@ pub proof fn every_sketch_can_be_finished(game: Game) {
     game.pieces[i].pose == allowed(game.sketch.pieces[i].pose)
   }
 
-  claim game.is_finished()
+  claim game.all_spots_match()
 }

@@ -25,9 +25,9 @@ test "any arrangement that matches the spots finishes the game" {
   game.set_pose(0, hung_at(7, 0))
   expect (game.hung_count(), game.mismatch(), game.matched_count()) == (1, 18, 1)
   game.set_pose(2, hung_at(-200, 0))
-  expect not game.is_finished()
+  expect not game.all_spots_match()
   game.set_pose(1, hung_at(70, 0, turn: 3))
-  expect game.is_finished()
+  expect game.all_spots_match()
 }
 
 test "a piece that's let go outside the hoop lands on the table, and keeps its turn" {
@@ -40,7 +40,7 @@ test "a piece that's let go outside the hoop lands on the table, and keeps its t
 
 test "poses that don't fit the handful are ignored" {
   expect Game(small_sketch(), poses: [hung_at(0, 0)]) == Game(small_sketch())
-  expect Game(small_sketch(), poses: [hung_at(0, 0), hung_at(60, 0), Pose {}]).is_finished()
+  expect Game(small_sketch(), poses: [hung_at(0, 0), hung_at(60, 0), Pose {}]).all_spots_match()
 }
 
 test "a piece settles only near its own place, and at its own turn" {

@@ -7,14 +7,14 @@ part proofs/hints
 // Glass that's wrongly hung comes first. Otherwise the advice could be to take down the piece that
 // a hint had just put up, and so on for ever. Subject to that, it's about the chosen piece.
 pub fn hinted_piece(game: Game, chosen: Int?) -> Int? {
-  claim (result is none) == game.is_finished()
+  claim (result is none) == game.all_spots_match()
   claim if result is some(index) { 0 <= index < game.pieces.size and game.is_misplaced(index) }
   claim if result is some(index) { game.pieces[index].is_hung() == has_wrong_glass(game) }
   claim if result is not none and chosen is some(index) and game.is_misplaced(index) {
     result == chosen or (has_wrong_glass(game) and not game.pieces[index].is_hung())
   }
 
-  if game.is_finished() { return none }
+  if game.all_spots_match() { return none }
   first = first_wrongly_hung(game) else game.first_misplaced()
   if first is none {
     proof hints_never_run_out(game)
@@ -50,7 +50,7 @@ fn first_wrongly_hung(game: Game) -> Int? {
 // Returns how many hints it took.
 pub fn follow_every_hint(edit game: Game, choices: [Int?] = []) -> Int {
   // From any hanging, the picture is finished after at most one hint for each piece.
-  claim game.sketch == old game.sketch and game.is_finished()
+  claim game.sketch == old game.sketch and game.all_spots_match()
   claim result <= game.pieces.size
   claim terminates
 
@@ -70,7 +70,7 @@ pub fn follow_every_hint(edit game: Game, choices: [Int?] = []) -> Int {
 // how many steps that took.
 pub fn follow_advice_and_hints(edit game: Game, choices: [Int?] = []) -> Int {
   // The two never lead anyone in a circle.
-  claim game.sketch == old game.sketch and game.is_finished()
+  claim game.sketch == old game.sketch and game.all_spots_match()
   claim result <= 3 * game.pieces.size
   claim terminates
 
@@ -87,7 +87,7 @@ pub fn follow_advice_and_hints(edit game: Game, choices: [Int?] = []) -> Int {
 // Returns false if the page has nothing to offer.
 fn take_step(edit game: Game, chosen: Int?) -> Bool {
   claim game.sketch == old game.sketch
-  claim if result { steps_left(game) < steps_left(old game) } else { game.is_finished() }
+  claim if result { steps_left(game) < steps_left(old game) } else { game.all_spots_match() }
 
   spec before = game
   if game.advice() is some(given) {

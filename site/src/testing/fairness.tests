@@ -8,14 +8,14 @@ import ../steering { is_clear_of_rim }
 pub fn expect_fair(sketch: Sketch) {
   // The advice names a piece, so no two may share a name.
   expect Set.of(sketch.pieces.map(piece => piece.glass.name())).size == sketch.pieces.size
-  expect not Game(sketch).is_finished()
+  expect not Game(sketch).all_spots_match()
 
   // The proof that the keys reach every place takes this as given.
   expect sketch.pieces.filter_map(piece => piece.pose.place).all(is_clear_of_rim)
 
   solved = Game(sketch, poses: sketch.pieces.map(piece => piece.pose))
-  expect solved.is_finished()
-  expect Game(sketch, poses: sketch.pieces.map(piece => nearest_by_keys(piece.pose))).is_finished()
+  expect solved.all_spots_match()
+  expect Game(sketch, poses: sketch.pieces.map(piece => nearest_by_keys(piece.pose))).all_spots_match()
   for index in 0..sketch.pieces.size {
     if sketch.pieces[index].is_hung() { expect_needed_but_not_fussy(solved, index) }
   }
@@ -27,11 +27,11 @@ fn expect_needed_but_not_fussy(solved: Game, index: Int) {
     var pose = solved.pieces[index].pose
     pose.place = pose.place.map(place => place.plus(Point { x, y }))
     game.set_pose(index, pose)
-    expect game.is_finished()
+    expect game.all_spots_match()
   }
 
   game.take_down(index)
-  expect not game.is_finished()
+  expect not game.all_spots_match()
 }
 
 // The arrow keys move a piece from the middle of the hoop, 10 at a time.

@@ -88,7 +88,7 @@ view Thumbnail(sheet: Sheet, on.pick) {
   <button class="plain" aria-current={sheet == play.sheet} on.click={on.pick()}>
     <Painting sketch={@game.sketch}/>
     <strong>{@game.sketch.title}</strong>
-    if @game.is_finished() {
+    if @game.all_spots_match() {
       <small class="finished">"✓ Finished"</small>
     } else if @game.hung_count() > 0 {
       <small>"{@game.matched_count()} of {@game.sketch.spots.size} spots"</small>

@@ -23,9 +23,9 @@ pub view Guidance() {
 
 view Advice() {
   <p id="advice" role="status">
-    if play.is_finished {
+    if play.is_sunny {
       "Every spot matches, and the sun is out."
-    } else if play.shown.is_finished() {
+    } else if play.shown.all_spots_match() {
       "That's it. Let go!"
     } else if play.advice is some(advice) {
       "Take down the " <strong>{play.shown.pieces[advice.index].glass.name()}</strong>
@@ -38,7 +38,7 @@ view Advice() {
   </p>
 
   // The second half of a double click would act on advice that hasn't been read.
-  if play.is_finished {
+  if play.is_sunny {
     <FinishButtons/>
   } else if play.advice is not none {
     <button on.click={if is_first_click(event) { play.follow_advice() }}>

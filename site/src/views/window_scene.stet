@@ -15,7 +15,7 @@ live current = Scene {
   advised: play.advice?.index,
   offer: play.offer,
   ghost: hint.ghost,
-  is_finished: play.is_finished,
+  is_sunny: play.is_sunny,
 }
 
 pub view WindowScene() {
