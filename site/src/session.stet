@@ -239,7 +239,7 @@ pub fn Session.nudge_chosen(edit self, step: Point) {
   pose = copy @game.pieces[index].pose
   place = pose.place?.plus(step) else Point {}
   if is_in_hoop(place) {
-    @set_pose(index, @game.settled_after_key(index, Pose { ..pose, place }))
+    @set_pose(index, @game.settled(index, Pose { ..pose, place }, after: :arrow_key))
   }
 }
 

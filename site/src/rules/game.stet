@@ -1,6 +1,6 @@
 // One sketch, and where the player has put its glass.
 import ./advice { Advice, best_removal, taken_down }
-import ./geometry { Turn }
+import ./geometry { Point, Turn }
 import ./light { Piece, Pose, is_over, same_glass_gives_same_shade, shade_at }
 import ./offer { Offer, all_taken_down, best_offer, cleared, off_without, only }
 import ./sketch { Sketch, allowed }
@@ -8,8 +8,8 @@ import ./sketch { Sketch, allowed }
 // The glass arrives askew, but never so far that its shape is hard to recognize.
 const first_turns: List<Turn> = [2, 21, 4, 22, 3, 19, 1, 20]
 
-// A piece that's dragged this close to where the painter had it, at the same turn, slips into
-// place.
+// A piece that's dragged or turned this close to where the painter had it, at the same turn, slips
+// into place.
 const settling_distance = 20
 
 // How far an arrow key moves a piece.
@@ -79,8 +79,7 @@ pub fn Game.advice(self) -> Advice? {
     }
   }
 
-  is_misplaced = List.filled_by(@pieces.size, index => @is_misplaced(index))
-  best_removal(@pieces, @sketch.spots, is_misplaced: is_misplaced)
+  best_removal(@pieces, @sketch.spots, is_misplaced: @which_are_misplaced())
 }
 
 // What's offered beside the advice. The caller has that already, and it's slow to work out again.
@@ -121,8 +120,7 @@ pub fn Game.offer(self, given: Advice?) -> Offer? {
   }
 
   named = try given?.index
-  is_misplaced = List.filled_by(@pieces.size, index => @is_misplaced(index))
-  best_offer(@pieces, @sketch.spots, named, is_misplaced)
+  best_offer(@pieces, @sketch.spots, named, @which_are_misplaced())
 }
 
 pub fn Game.set_pose(edit self, index: Int, pose: Pose) {
@@ -154,8 +152,10 @@ pub fn Game.take_down_all(edit self, is_down: [Bool]) {
   @pieces = all_taken_down(@pieces, is_down)
 }
 
-// Where a piece comes to rest if it's let go in this pose.
-pub fn Game.settled(self, index: Int, pose: Pose) -> Pose {
+pub type Handling = drag_or_turn | arrow_key
+
+// Where a piece comes to rest if it's left in this pose.
+pub fn Game.settled(self, index: Int, pose: Pose, after: Handling = :drag_or_turn) -> Pose {
   // Settling never turns a piece, hangs a loose one, or takes down a hung one.
   claim result.turn == pose.turn and (result.place is none) == (pose.place is none)
   claim result == pose or result == @sketch.pieces[index].pose
@@ -163,21 +163,20 @@ pub fn Game.settled(self, index: Int, pose: Pose) -> Pose {
 
   painted = @sketch.pieces[index].pose
   (some(place), some(home)) = (pose.place, painted.place) else return pose
-  if pose.turn == painted.turn and place.is_within(settling_distance, of: home) {
+  if pose.turn == painted.turn and is_near_enough(place.minus(home), after) {
     painted
   } else {
     pose
   }
 }
 
-// Where a piece comes to rest if an arrow key leaves it in this pose. The keys can always come
-// within half a stride of a place, and a whole stride always takes a piece out of reach again.
-pub fn Game.settled_after_key(self, index: Int, pose: Pose) -> Pose {
-  painted = @sketch.pieces[index].pose
-  (some(place), some(home)) = (pose.place, painted.place) else return pose
-  gap = place.minus(home)
-  is_near = max(gap.x.abs(), gap.y.abs()) <= stride / 2
-  if pose.turn == painted.turn and is_near { painted } else { pose }
+// The keys can always come within half a stride of a place, and a whole stride always takes a piece
+// out of reach again.
+fn is_near_enough(gap: Point, after: Handling) -> Bool {
+  match after {
+    :drag_or_turn => gap.is_within(settling_distance)
+    :arrow_key => max(gap.x.abs(), gap.y.abs()) <= stride / 2
+  }
 }
 
 // Whether a piece covers any different spots than it did for the painter.
@@ -192,6 +191,10 @@ pub fn Game.is_misplaced(self, index: Int) -> Bool {
 
   (ours, painted) = (@pieces[index], @sketch.pieces[index])
   @sketch.spots.any(spot => ours.absorbs_at(spot.at) != painted.absorbs_at(spot.at))
+}
+
+fn Game.which_are_misplaced(self) -> List<Bool> {
+  List.filled_by(@pieces.size, index => @is_misplaced(index))
 }
 
 pub fn Game.first_misplaced(self) -> Int? {
