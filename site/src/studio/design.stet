@@ -5,10 +5,11 @@ import ../rules/glass { Glass, Thickness, Tint }
 import ../rules/light { Piece, Pose }
 import ../rules/sketch { Mark, Sketch }
 import ../vector { Vector }
-import ./marks { Site, choose_sites }
+import ./design_spots { sites_for_design }
+import ./sites { Site }
 import ./tumbler { tumbled }
 
-// One piece of a picture. Its `subject` is what it stands for, and its corners go clockwise.
+// One piece of a design. Its `subject` is what it stands for, and its corners go clockwise.
 pub data Part { subject: Text, thickness: Thickness, tint: Tint, form: Text, corners: List<Vector> }
 
 // `corners` is written as an SVG polygon's points are, such as "0,0 90,10 40,60".
@@ -39,6 +40,7 @@ pub fn Part.mirrored(self) -> Part {
   Part { ..self, corners: @corners.reversed().map(corner => Vector { x: -corner.x, y: corner.y }) }
 }
 
+// One of our sketches, as it's drawn. What a player hangs and paints is a Picture.
 pub data Design { title: Text, parts: List<Part>, spot_count: Int, spare_count: Size }
 
 // Real glass, set out for the painter.
@@ -50,7 +52,7 @@ pub fn StillLife.painted(self) -> Sketch { Sketch(@title, @pieces, @marks) }
 pub fn Design.set_out(self, seed: Int) -> StillLife {
   var rng = random.new(seed)
   var pieces = @parts.map(part => part.hung(edit rng))
-  marks = choose_sites(pieces, @spot_count).map(site => @mark_for(site, pieces))
+  marks = sites_for_design(pieces, @spot_count).map(site => @mark_for(site, pieces))
   for part in rng.sample(@parts, @spare_count) {
     pieces.push(Piece { glass: part.lookalike().hung(edit rng).glass, pose: Pose {} })
   }
@@ -69,7 +71,7 @@ fn Part.hung(self, edit rng: Rng) -> Piece {
   }
 }
 
-// A spare piece resembles one in the picture, so that it's tempting.
+// A spare piece resembles one in the design, so that it's tempting.
 fn Part.lookalike(self) -> Part { Part { ..@mirrored(), tint: mistaken_for(@tint) } }
 
 table mistaken_for(tint: Tint) -> Tint {

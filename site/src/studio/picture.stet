@@ -5,7 +5,7 @@ import ../rules/geometry { Point }
 import ../rules/light { Piece, Pose }
 import ../rules/sketch { Sketch, is_in_hoop }
 import ./sketchbook { PageNumber, sketch_on }
-import ./spotting { NoRoom, choose_marks }
+import ./picture_spots { NoRoom, marks_for_picture }
 
 pub const longest_title = 40
 const fewest_pieces = 3
@@ -51,7 +51,8 @@ pub type Painted { pub readonly picture: Picture, pub readonly sketch: Sketch }
   claim every i, piece in @sketch.pieces { @picture.poses.get(i) == piece.pose }
   claim every piece in @sketch.pieces { not is_too_far(piece.pose) }
 
-// The ticket's rule. The claims hold the code to this, so keep the two apart.
+// No piece's middle may be more than 250 from the hoop's. The claims hold `is_near_rim` to this, so
+// keep the two apart.
 pub spec fn is_too_far(pose: Pose) -> Bool {
   pose.place is some(place) and place.x * place.x + place.y * place.y > 250 * 250
 }
@@ -89,7 +90,7 @@ fn paint_tidy(picture: Picture) -> Painted fails Refusal {
   handful = sketch_on(picture.handful).pieces
   pieces =
     List.filled_by(handful.size, i => Piece { glass: handful[i].glass, pose: picture.poses[i] })
-  marks = choose_marks(pieces) catch NoRoom { index } { fail Refusal.no_room(index) }
+  marks = marks_for_picture(pieces) catch NoRoom { index } { fail Refusal.no_room(index) }
   Painted { picture, sketch: Sketch(picture.title, pieces, marks) }
 }
 

@@ -28,7 +28,7 @@ fn drifted(parts: [Part], most: Int, edit rng: Rng) -> List<Part> {
 
 fn one_of(tints: [Tint], edit rng: Rng) -> Tint { tints[rng.below(tints.size)] }
 
-// Each part of a picture has a form of its own, so that no two pieces share a name.
+// Each part of a design has a form of its own, so that no two pieces share a name.
 fn sea(edit rng: Rng) -> List<Part> {
   current = oval(rng.between(-60, 60), rng.between(180, 196), rng.between(170, 240), 80)
   [

@@ -15,7 +15,8 @@ pub fn expect_fair(sketch: Sketch) {
 
   solved = Game(sketch, poses: sketch.pieces.map(piece => piece.pose))
   expect solved.all_spots_match()
-  expect Game(sketch, poses: sketch.pieces.map(piece => nearest_by_keys(piece.pose))).all_spots_match()
+  expect Game(sketch, poses: sketch.pieces.map(piece => nearest_by_keys(piece.pose)))
+    .all_spots_match()
   for index in 0..sketch.pieces.size {
     if sketch.pieces[index].is_hung() { expect_needed_but_not_fussy(solved, index) }
   }

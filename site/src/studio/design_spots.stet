@@ -1,25 +1,15 @@
-// Chooses which points of a picture become its marked spots.
+// Chooses the spots of our sketches: those that were drawn by hand, and the tides.
 import ../rules/geometry { Point, fine }
 import ../rules/light { Piece }
 import ../rules/sketch { hoop_radius }
+import ./sites { Site, spacing }
 
 // A spot is about this far from every edge, at least, so that matching it takes no steady hand.
 const margin = 13
 const cells_each_way = hoop_radius / margin
 
-// Spots are at least this far apart, which leaves room for their numbers.
-pub const spacing = 50
-
-// A point, and the indexes of the pieces that cover it.
-pub data Site { at: Point, layers: List<Int> }
-
-// The index of the smallest piece that covers it.
-pub fn Site.smallest(self, pieces: [Piece]) -> Int {
-  @layers.min_by(index => pieces[index].glass.outline.area()) else panic("a site is under glass")
-}
-
-// Returns at most `count` sites, from the top of the picture down.
-pub fn choose_sites(pieces: [Piece], count: Int) -> List<Site> {
+// Returns at most `count` sites, from the top of the sketch down.
+pub fn sites_for_design(pieces: [Piece], count: Int) -> List<Site> {
   var open = roomy_sites(pieces), chosen = List<Site>()
   while chosen.size < count {
     best = copy open.max_by(site => merit(site, chosen)) else break

@@ -1,6 +1,6 @@
 // Finds where a player's picture has room for a spot. Its glass may leave only a sliver, so this
-// looks much more closely than marks.stet does. It's all in whole numbers, so that a friend's
-// browser finds just the same.
+// looks much more closely than design_spots.stet does. It's all in whole numbers, so that a
+// friend's browser finds just the same.
 import ../rules/geometry { Point, fine }
 import ../rules/light { Piece }
 import ../rules/sketch { hoop_radius, is_in_hoop }

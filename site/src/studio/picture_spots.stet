@@ -2,8 +2,8 @@
 import ../rules/geometry { Point }
 import ../rules/light { Piece }
 import ../rules/sketch { Mark }
-import ./marks { Site, spacing }
-import ./overlaps { Overlap, roomy_overlaps }
+import ./picture_overlaps { Overlap, roomy_overlaps }
+import ./sites { Site, spacing }
 
 const most_spots = 15
 
@@ -16,7 +16,7 @@ const most_tries = 2000
 pub data NoRoom { index: Int }
 
 // The marks are in order from the top of the picture down.
-pub fn choose_marks(pieces: [Piece]) -> List<Mark> {
+pub fn marks_for_picture(pieces: [Piece]) -> List<Mark> {
   var overlaps = roomy_overlaps(pieces)
   hung = List.filled_by(pieces.size, index => index).filter(index => pieces[index].is_hung())
   for index in hung {

@@ -1,4 +1,5 @@
-// Holds the spots to the ticket's rules, measured in floats against the edges as they're drawn.
+// Holds a picture's spots to README.md's rules, measured in floats against the edges as they're
+// drawn.
 import random
 import ../rules/light { Pose }
 import ../stage { edge_of }
@@ -59,12 +60,12 @@ fn expect_well_marked(pieces: [Piece], marks: [Mark]) {
 
 test "each drawn sketch, as its painter hung it, has room for its spots" {
   pieces = sketch_on(each(0..drawn_count)).pieces
-  expect_well_marked(pieces, choose_marks(pieces))
+  expect_well_marked(pieces, marks_for_picture(pieces))
 }
 
 test "so has every tide" {
   set_time_limit(120s)
-  expect choose_marks(sketch_on(each(drawn_count..371)).pieces).size >= 3
+  expect marks_for_picture(sketch_on(each(drawn_count..371)).pieces).size >= 3
 }
 
 test "scattered glass is marked by the rules, and is refused only for a piece with little room" {
@@ -73,7 +74,7 @@ test "scattered glass is marked by the rules, and is refused only for a piece wi
   for round in 0..60 {
     page = if round % 2 == 0 { rng.below(drawn_count) } else { rng.below(371) }
     pieces = scattered(page, [120, 250, 250][round % 3], 0.3 + 0.7 * rng.float(), edit rng)
-    marks = choose_marks(pieces) catch NoRoom { index } {
+    marks = marks_for_picture(pieces) catch NoRoom { index } {
       refused += 1
       roomy = plainly_roomy(pieces.map(edge_of)).filter(site => site.layers.has(index))
       expect pieces[index].is_hung()
@@ -96,21 +97,23 @@ fn chip(x: Int, y: Int = 0) -> Piece {
 
 test "a spot moves aside to leave room for another piece's" {
   pieces = [chip(0), chip(44)]
-  expect_well_marked(pieces, choose_marks(pieces))
+  expect_well_marked(pieces, marks_for_picture(pieces))
 }
 
 test "of pieces that crowd each other, the first that's left without a spot is named" {
-  expect choose_marks([chip(0, y: 100), chip(0), chip(36), chip(36, y: 100)]) fails NoRoom {
+  expect marks_for_picture([chip(0, y: 100), chip(0), chip(36), chip(36, y: 100)]) fails NoRoom {
     index: 2,
   }
 }
 
 test "the first piece that has no room at all is named" {
-  expect choose_marks([square(:green, 150), chip(0), chip(15), chip(-15)]) fails NoRoom { index: 1 }
+  expect marks_for_picture([square(:green, 150), chip(0), chip(15), chip(-15)]) fails NoRoom {
+    index: 1,
+  }
 }
 
 test "a spot is inside the hoop, though there's more room outside it" {
   pieces = [square(:green, 300)]
-  expect_well_marked(pieces, choose_marks(pieces))
-  expect choose_marks([square(:green, 312)]) fails NoRoom { index: 0 }
+  expect_well_marked(pieces, marks_for_picture(pieces))
+  expect marks_for_picture([square(:green, 312)]) fails NoRoom { index: 0 }
 }
