@@ -1,4 +1,5 @@
 // A gesture that's under way. It's kept apart from the game, so abandoning it changes nothing.
+import ./knob { Knob }
 import ./rules/game { Game }
 import ./rules/geometry { Turn, radians, turned }
 import ./rules/light { Piece, Pose }
@@ -11,10 +12,6 @@ pub type Hold = body(offset: Vector) | knob(pivot: Vector, first_angle: F64, fir
 
 // `pose` is where the piece is being held, which may be outside the hoop.
 pub data Grip { pointer: Int, index: Int, pose: Pose, hold: Hold }
-
-// A press within this many pixels of the knob's middle takes hold of it, though that's more than is
-// drawn, unless it's on glass of the knob's own piece that the knob leaves showing.
-const knob_slack = 21.0
 
 // What a press here would take hold of. The chosen piece's knob comes first.
 pub fn grip_at(game: Game, chosen: Int?, stage: Stage, at: Vector, pointer: Int) -> Grip? {
@@ -34,9 +31,7 @@ fn Hold.on_body(pose: Pose, at: Vector) -> Hold {
 
 fn Hold.on_knob(piece: Piece, stage: Stage, at: Vector) -> Hold? {
   pivot = Vector.at(try piece.pose.place)
-  is_on_glass = piece.covers(at.rounded())
-  reach = if is_on_glass { stage.knob_radius() } else { knob_slack / stage.scale }
-  if ((try stage.knob_of(piece)) - at).length() > reach { return none }
+  if not (try Knob.of(piece, stage)).is_pressed(at, piece) { return none }
   :knob(pivot, (at - pivot).angle(), piece.pose.turn)
 }
 

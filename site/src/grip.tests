@@ -81,13 +81,13 @@ test "a knob is wholly on the screen, leaves its piece's middle showing, and tur
     middle = middle_of(piece)
     for (width, height) in canvases {
       stage = Stage(width, height)
-      knob = stage.knob_of(piece) else panic("it's hung")
-      (shown, radius) = (stage.on_screen(knob), stage.knob_radius() * stage.scale)
+      Knob { middle: knob, radius: knob_radius, .. } = Knob.of(piece, stage) else panic("it's hung")
+      (shown, radius) = (stage.on_screen(knob), knob_radius * stage.scale)
       expect radius <= shown.x <= width - radius and radius <= shown.y <= height - radius
       expect (shown - stage.on_screen(middle)).length() >= radius + 5.0
 
       // This is on its rim, on the side that's likeliest to lie over the glass.
-      near_side = knob.toward(middle, 0.99 * stage.knob_radius() / (knob - middle).length())
+      near_side = knob.toward(middle, 0.99 * knob_radius / (knob - middle).length())
 
       // A finger that just misses it, and lands off the piece, is forgiven.
       miss = knob.toward(middle, -20.0 / stage.scale / (knob - middle).length())
@@ -110,9 +110,9 @@ test "a press on the chosen piece's visible glass acts as it would with nothing 
     (middle, edge) = (middle_of(piece), edge_of(piece))
     (width, height) = canvases[rng.below(canvases.size)]
     stage = Stage(width, height)
-    knob = stage.knob_of(piece) else panic("it's hung")
+    Knob { middle: knob, radius: knob_radius, .. } = Knob.of(piece, stage) else panic("it's hung")
     around_knob = List.filled_by(24, i => {
-      knob + Vector.polar(stage.knob_radius() * (1.01 + 0.5 * rng.float()), radians(i))
+      knob + Vector.polar(knob_radius * (1.01 + 0.5 * rng.float()), radians(i))
     })
 
     for at in around_knob + [middle] {

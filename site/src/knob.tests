@@ -50,7 +50,7 @@ test "at the bottom of the hoop, a small piece shows, is dragged by its middle a
 
   middle = pixel(tab, at(137, 123))
   piece = Piece { ..sketch_on(trawler).pieces[bead], pose: moved }
-  place = stage_in(tab).knob_of(piece) else panic("it's hung")
+  place = Knob.of(piece, stage_in(tab))?.middle else panic("it's hung")
   expect is_about(color_in_room(tab, place), 23, 112, 122, 4)
   knob = pixel(tab, place)
   swipe(tab, knob, middle + (knob - middle).rotated(tau / 4.0))

@@ -7,8 +7,8 @@ pub const sill_top = 300.0
 pub const table_top = 338.0
 
 // This much of the room always shows, and a canvas of another shape shows more.
-const least_width = 620.0
-const top = -330.0
+pub const least_width = 620.0
+pub const top = -330.0
 pub const bottom = 590.0
 
 // `scale` is the screen's pixels for each unit of the room, and `origin` is in those pixels.
@@ -72,30 +72,6 @@ pub fn Slot.has(self, point: Vector) -> Bool {
 // How much a piece is shrunk to lie in this slot.
 pub fn Slot.scale_for(self, outline: Outline) -> F64 {
   min(0.55, min(0.48 * @width, 78.0) / tip_of(outline).length())
-}
-
-// The knob is the same size on the screen, however small the room is drawn.
-const knob_pixels = 15.3
-
-pub fn Stage.knob_radius(self) -> F64 { knob_pixels / @scale }
-
-// The knob that turns a hung piece is just beyond its tip, unless that's off the screen. If keeping
-// it on the screen would crowd the piece's middle, it goes to the side that faces the hoop's.
-pub fn Stage.knob_of(self, piece: Piece) -> Vector? {
-  middle = Vector.at(try piece.pose.place)
-  tip = tip_of(piece.glass.outline)
-  reach = tip.length() + max(30.0, @knob_radius())
-  knob = @kept_in_view(middle + Vector.polar(reach, tip.angle() + radians(piece.pose.turn)))
-  if (knob - middle).length() >= 1.5 * @knob_radius() { return knob }
-  @kept_in_view(middle - Vector.polar(reach, middle.angle()))
-}
-
-// The nearest place at which the whole knob shows, and is off the table.
-fn Stage.kept_in_view(self, knob: Vector) -> Vector {
-  corner = @in_room(Vector { x: knob_pixels + 1.0, y: knob_pixels + 1.0 })
-  side = min(least_width / 2.0 - 18.0, corner.x.abs())
-  highest = max(top + 18.0, corner.y)
-  Vector { x: knob.x.clamp(-side, side), y: min(max(knob.y, highest), sill_top) }
 }
 
 pub fn tip_of(outline: Outline) -> Vector { Vector.at(outline.tip()) / F64(fine) }

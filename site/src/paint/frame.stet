@@ -1,5 +1,6 @@
 // Paints one frame of the main canvas, from back to front.
 import browser
+import ../knob { Knob }
 import ../rules/light { Piece }
 import ../scene { Motion, Scene }
 import ../sprite { Sprite }
@@ -32,8 +33,8 @@ pub fn paint_frame(easel: Easel, scene: Scene, motion: Motion) {
   if scene.ghost is some(piece) { paint_ghost(pen, piece) }
   paint_halos(pen, scene, sprites)
   faded(pen, 1.0 - motion.sunshine, () => paint_markers(pen, scene.game))
-  if scene.chosen is some(i) and easel.stage().knob_of(pieces[i]) is some(knob) {
-    apart(pen, () => paint_knob(pen, knob, easel.stage().knob_radius()))
+  if scene.chosen is some(i) and Knob.of(pieces[i], easel.stage()) is some(knob) {
+    apart(pen, () => paint_knob(pen, knob))
   }
 }
 

@@ -1,5 +1,6 @@
 // What's drawn over the glass: the sketch's spots, a hint, and the knob that turns a piece.
 import browser
+import ../knob { Knob }
 import ../rules/game { Game }
 import ../rules/light { Piece }
 import ../stage { edge_of }
@@ -40,13 +41,16 @@ pub fn paint_ghost(pen: Pen, piece: Piece) {
   })
 }
 
-// A disc with an arrow that goes round it. The radius takes in its white rim.
-pub fn paint_knob(pen: Pen, middle: Vector, radius: F64) {
-  pen.translate(middle.x, middle.y)
-  pen.scale(radius / 18.0, radius / 18.0)
-  trace_circle(pen, Vector {}, 17.0)
+// A disc with an arrow that goes round it. It's drawn in units of its own, which are scaled so that
+// the outside of its white rim is at the knob's radius.
+pub fn paint_knob(pen: Pen, knob: Knob) {
+  (disc_radius, rim_width) = (17.0, 2.0)
+  scale = knob.radius / (disc_radius + rim_width / 2.0)
+  pen.translate(knob.middle.x, knob.middle.y)
+  pen.scale(scale, scale)
+  trace_circle(pen, Vector {}, disc_radius)
   fill(pen, teal)
-  stroke(pen, "white", 2.0)
+  stroke(pen, "white", rim_width)
   pen.begin_path()
   pen.arc(0, 0, 8.0, 0.6, 5.8)
   stroke(pen, "white", 2.4)
