@@ -60,7 +60,10 @@ async function blankTab(command, site, prelude, context) {
   async function load(method, params) {
     await read("window.isOld = true");
     await send(method, params);
-    await until(`!window.isOld && document.querySelector("#window")`);
+
+    // Chromium drops a question that reaches the old page just as it goes. That can happen only once.
+    const untilLoaded = () => until(`!window.isOld && document.querySelector("#window")`);
+    await untilLoaded().catch((error) => (/navigated/.test(error.message) ? untilLoaded() : Promise.reject(error)));
 
     // Chromium drops any input that comes before it has shown a frame.
     await send("Page.captureScreenshot");
