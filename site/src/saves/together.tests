@@ -2,7 +2,7 @@
 import test_tabs { wait }
 import ../testing/deeds { Deed, move_on, saves_after, tab_with_a_past }
 import ../testing/hangings { link_to }
-import ../testing/player { at, hang_one, hung_count, open_game, title }
+import ../testing/player { hang_one, hung_count, open_game, title }
 import ../testing/saves {
   Saves, load_with, read_save, save_elsewhere, saved_sketches, saves_in, write_changes,
 }
